@@ -1,0 +1,21 @@
+// A definition, as its designer writes it in JSON.
+import json { Json }
+
+// The most records that a type may have. It keeps every id exact in JavaScript.
+pub const max_records = 1_000_000_000_000
+
+pub type RecordCount = Int where 0 <= it <= max_records
+
+// The name of a type or a field, which is safe to put in a URL.
+pub type Name = Text where is_name(it), "must be 1 to 64 letters, digits, _ or -"
+
+fn is_name(text: Str) -> Bool {
+  1 <= text.size <= 64 and text.bytes.all(c => c.is_letter() or c.is_digit() or c is '_' | '-')
+}
+
+pub data Definition { seed: Int, types: Types }
+pub Definition is Json { is_saved = true }
+
+pub type Types = List<TypeDefinition> where 1 <= it.size <= 100, "must have 1 to 100 types"
+
+pub data TypeDefinition { name: Name, count: RecordCount }
