@@ -31,6 +31,28 @@ test "a malformed definition is refused, and the reply says where" with scenario
   })
 }
 
+// Creates a data set, and returns its path.
+fn create_dataset(designer: TestClient, definition: Str = shop) -> Text {
+  "/datasets/{designer.post("/datasets", definition).text_at("id")}"
+}
+
+test "anyone with its id can read a data set, but only its designer lists or deletes it"
+    with scenarios {
+  with_server(() => {
+    (ann, bo) = (sign_up("ann"), sign_up("bo"))
+    dataset = create_dataset(ann)
+    kill()
+    start([])
+
+    expect anonymous().get(dataset).int_at("definition.seed") == 1
+    expect ann.get("/datasets").int_at("datasets.size") == 1
+    expect bo.get("/datasets").int_at("datasets.size") == 0
+    expect bo.delete(dataset).status() == 403
+    expect ann.delete(dataset).status() == 204
+    expect anonymous().get(dataset).status() == 404
+  })
+}
+
 // Creates one member for the tests below, which find each route by themselves.
 fn set_up_customer(name: Str) -> Customer {
   (owner, spare) = (sign_up(name), log_in(name))
@@ -40,7 +62,12 @@ fn set_up_customer(name: Str) -> Customer {
 
 test "each route keeps customers apart" with scenarios {
   set_time_limit(5m)
-  access_test.run(with_server, set_up_customer)
+
+  // A data set is open to whoever has its id, signed in or not.
+  access_test.run(with_server, set_up_customer, [
+    :shared_input("GET /datasets/:dataset", "dataset"),
+    :outlives_removal("GET /datasets/:dataset"),
+  ])
 }
 
 // This fails if a generated request breaks a rule in state.stet, causes a panic or gets a 500.
