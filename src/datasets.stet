@@ -4,6 +4,7 @@ import server/http { Anyone, Created, Reply, Request, Response, SignedIn }
 import server/private_rows { Private }
 import server/verbs { Verbs }
 import ./access
+import ./compile { compile }
 import ./definition { Definition }
 import ./state { database, Dataset }
 
@@ -17,6 +18,7 @@ pub fn add_routes(edit router: http.Router<Text>) {
 data DatasetResponse is Json { id: Text, definition: Definition }
 
 fn create(caller: SignedIn<Text>, request: Request, definition: Definition) -> Response {
+  _ = compile(definition)  // This is what refuses a bad one.
   database.write(request, caller, (state, tx) => {
     id = tx.new_id()
     state.datasets.insert(id, Private(tx.user_id, Dataset { definition: json.encode(definition) }))

@@ -1,5 +1,7 @@
 // A definition, as its designer writes it in JSON.
+import format
 import json { Json }
+import ./values { Places }
 
 // The most records that a type may have. It keeps every id exact in JavaScript.
 pub const max_records = 1_000_000_000_000
@@ -18,4 +20,11 @@ pub Definition is Json { is_saved = true }
 
 pub type Types = List<TypeDefinition> where 1 <= it.size <= 100, "must have 1 to 100 types"
 
-pub data TypeDefinition { name: Name, count: RecordCount }
+pub data TypeDefinition { name: Name, count: RecordCount, fields: Fields }
+pub type Fields = List<FieldDefinition> where it.size <= 100, "may have at most 100 fields"
+pub data FieldDefinition { name: Name, kind: format.Flat<Kind> }
+
+pub type Kind = number(NumberKind)
+pub Kind is Json { tag = :member("kind") }
+
+pub data NumberKind { min: json.Number, max: json.Number, places: Places = 0 }

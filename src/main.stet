@@ -10,11 +10,13 @@ import server/members
 import server/saved_state
 import ./accounts
 import ./datasets
+import ./records
 import ./state { database }
 
 fn add_routes(edit router: http.Router<Text>) {
   accounts.add_routes(edit router)
   datasets.add_routes(edit router)
+  records.add_routes(edit router)
   router.health("/healthz", () => true)
 }
 

@@ -14,7 +14,13 @@ fn log_in(name: Str) -> TestClient {
     .with_login(anonymous().post("/login", "name={name}&password={name}+password", :form))
 }
 
-const shop = `{"seed":1,"types":[{"name":"customers","count":1000000}]}`
+const shop = `
+  {"seed": 1, "types": [
+    {"name": "customers", "count": 1000000, "fields": [
+      {"name": "age", "kind": "number", "min": 18, "max": 90}
+    ]}
+  ]}
+  `
 
 test "a member can create a data set, and a guest can't" with scenarios {
   with_server(() => {
@@ -53,10 +59,42 @@ test "anyone with its id can read a data set, but only its designer lists or del
   })
 }
 
+test "a record is the same in a list, alone, after a restart and in a twin data set"
+    with scenarios {
+  with_server(() => {
+    ann = sign_up("ann")
+    (dataset, twin) = (create_dataset(ann), create_dataset(ann))
+    page = anonymous().get("{dataset}/records/customers?offset=999997&limit=5")
+    expect page.int_at("total") == 1_000_000 and page.int_at("items.size") == 3
+    kill()
+    start([])
+
+    for index in reverse 0..3 {
+      for path in [twin, dataset] {
+        alone = anonymous().get("{path}/records/customers/{999_998 + index}")
+        expect alone.body == page.json_at("items.{index}")
+      }
+    }
+  })
+}
+
+test "a record or a type that isn't there gets 404" with scenarios {
+  with_server(() => {
+    dataset = create_dataset(sign_up("ann"))
+    for path in ["customers/0", "customers/1000001", "customers/x", "cats", "cats/1"] {
+      expect anonymous().get("{dataset}/records/{path}").status() == 404
+    }
+  })
+}
+
 // Creates one member for the tests below, which find each route by themselves.
 fn set_up_customer(name: Str) -> Customer {
   (owner, spare) = (sign_up(name), log_in(name))
-  expect owner.post("/datasets", shop).status() == 201
+  dataset = create_dataset(owner)
+  for path in ["customers", "customers/1"] {
+    expect owner.get("{dataset}/records/{path}").status() == 200
+  }
+
   Customer { people: [owner], leavers: [(spare, spare.new_request("POST", "/logout", ""))] }
 }
 
@@ -65,8 +103,8 @@ test "each route keeps customers apart" with scenarios {
 
   // A data set is open to whoever has its id, signed in or not.
   access_test.run(with_server, set_up_customer, [
-    :shared_input("GET /datasets/:dataset", "dataset"),
-    :outlives_removal("GET /datasets/:dataset"),
+    :shared_input("GET /datasets/:dataset/*", "dataset"),
+    :outlives_removal("GET /datasets/:dataset/*"),
   ])
 }
 

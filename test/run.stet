@@ -25,7 +25,7 @@ fn main() {
   login = Login { name: "ann", password: "a long password" }
   token = api.post_json<Joined>("/join", json.encode(login)).token
   api.auth = web.bearer_from_secret(copy token, url)
-  definition = `{"seed":1,"types":[{"name":"customers","count":1000000}]}`
+  definition = `{"seed":1,"types":[{"name":"customers","count":1000000,"fields":[]}]}`
   _ = api.post_json<Made>("/datasets", definition)
 
   // On Windows, :term is a kill.

@@ -1,0 +1,59 @@
+// Turns a definition into a Schema, or refuses it with a 400 that names the type or field at fault.
+import error
+import ./definition { Definition, FieldDefinition, NumberKind, TypeDefinition }
+import ./dice { Dice }
+import ./schema { Field, RecordType, Schema, Source }
+import ./span { Span }
+import ./values { Notation }
+
+pub fn compile(definition: Definition) -> Schema uses nothing {
+  var schema = Schema { types: [] }
+  for wanted in definition.types {
+    dice = Dice(definition.seed).named(wanted.name)
+    schema.types.push(compile_type(schema, wanted, dice))
+  }
+
+  schema
+}
+
+// `earlier` has the types that come before this one.
+fn compile_type(earlier: Schema, wanted: TypeDefinition, dice: Dice) -> RecordType {
+  if earlier.find_type(wanted.name) is not none {
+    fail error.with_field(error.bad_request("another type has this name"), wanted.name)
+  }
+
+  var record_type = RecordType { name: wanted.name, count: wanted.count, fields: [] }
+  for field in wanted.fields {
+    compiled = compile_field(record_type, field, dice.named(field.name)) catch e {
+      fail error.with_field(e, "{wanted.name}.{field.name}")
+    }
+
+    record_type.fields.push(compiled)
+  }
+
+  record_type
+}
+
+// `own` has the fields that come before this one.
+fn compile_field(own: RecordType, wanted: FieldDefinition, dice: Dice) -> Field {
+  error.check(wanted.name != "id", "every record has an id already")
+  error.check(own.fields.all(it => it.name != wanted.name), "another field has this name")
+  (notation, source) = match wanted.kind.value {
+    :number(number) => compile_number(number)
+  }
+
+  Field { name: wanted.name, notation, source, dice }
+}
+
+fn compile_number(number: NumberKind) -> (Notation, Source) {
+  (some(low), some(high)) = (
+    values.units_of(number.min, number.places),
+    values.units_of(number.max, number.places),
+  )
+    else fail error.bad_request(
+      "min and max may have {number.places} decimal places, and 15 digits in all"
+    )
+
+  error.check(low <= high, "min is above max")
+  (:number(number.places), :uniform(Span { low, high }))
+}

@@ -1,0 +1,36 @@
+// A definition that has been checked, and the records that it generates. A record's id is its
+// position among the records of its type, plus 1.
+import ./definition { RecordCount }
+import ./dice { Dice }
+import ./span { Span }
+import ./values { Notation, Value }
+
+pub data Schema { types: List<RecordType> }
+pub data RecordType { name: Text, count: RecordCount, fields: List<Field> }
+pub data Field { name: Text, notation: Notation, source: Source, dice: Dice }
+
+// Where a field's values come from.
+pub type Source = uniform(Span)
+
+pub data RecordKey { type_index: Size, id: Int }
+
+pub fn Schema.find_type(self, name: Str) -> Size? { @types.find_where(it => it.name == name) }
+
+pub fn Schema.generates(self, key: RecordKey) -> Bool {
+  1 <= key.id <= @types[key.type_index].count
+}
+
+// Returns the record's values, in the order of its type's fields.
+pub fn Schema.generate(self, key: RecordKey) -> List<Value> uses nothing {
+  List.filled_by(@types[key.type_index].fields.size, index => @generate_value(key, index))
+}
+
+pub fn Schema.generate_value(self, key: RecordKey, field_index: Size) -> Value uses nothing {
+  require @generates(key)
+
+  field = @types[key.type_index].fields[field_index]
+  position = key.id - 1
+  match field.source {
+    :uniform(span) => :number(span.draw(field.dice, position))
+  }
+}
