@@ -1,10 +1,13 @@
 // Turns a definition into a Schema, or refuses it with a 400 that names the type or field at fault.
 import error
-import ./definition { Definition, FieldDefinition, NumberKind, TypeDefinition }
+import ./definition {
+  ChoiceKind, DateKind, Definition, FieldDefinition, NumberKind, Percent, TypeDefinition,
+}
 import ./dice { Dice }
 import ./schema { Field, RecordType, Schema, Source }
 import ./span { Span }
 import ./values { Notation }
+import ./weights { Weights }
 
 pub fn compile(definition: Definition) -> Schema uses nothing {
   var schema = Schema { types: [] }
@@ -40,6 +43,9 @@ fn compile_field(own: RecordType, wanted: FieldDefinition, dice: Dice) -> Field 
   error.check(own.fields.all(it => it.name != wanted.name), "another field has this name")
   (notation, source) = match wanted.kind.value {
     :number(number) => compile_number(number)
+    :boolean(boolean) => compile_boolean(boolean.percent_true)
+    :choice(choice) => compile_choice(choice)
+    :date(date) => compile_date(date)
   }
 
   Field { name: wanted.name, notation, source, dice }
@@ -56,4 +62,21 @@ fn compile_number(number: NumberKind) -> (Notation, Source) {
 
   error.check(low <= high, "min is above max")
   (:number(number.places), :uniform(Span { low, high }))
+}
+
+fn compile_boolean(percent_true: Percent) -> (Notation, Source) {
+  (:boolean, :weighted(Weights([100 - percent_true, percent_true])))
+}
+
+fn compile_choice(choice: ChoiceKind) -> (Notation, Source) {
+  options = choice.options.map(it => it.value)
+  weights = choice.options.map(it => it.weight)
+  error.check(Set.of(options).size == options.size, "an option is listed twice")
+  error.check(weights.any(weight => weight > 0), "it needs an option whose weight is above 0")
+  (:choice(options), :weighted(Weights(weights)))
+}
+
+fn compile_date(date: DateKind) -> (Notation, Source) {
+  error.check(date.from <= date.to, "from is after to")
+  (:date, :uniform(Span { low: date.from.day_number(), high: date.to.day_number() }))
 }

@@ -60,3 +60,39 @@ test "a name is used once" {
   expect refusal(type_with(age + "," + age)) == "t.age: another field has this name"
   expect refusal(type_with(age.replace("age", "id"))) == "t.id: every record has an id already"
 }
+
+fn flag(percent: Int) -> Text {
+  `{"name":"vip","kind":"boolean","percent_true":N}`.replace("N", "{percent}")
+}
+
+test "a boolean is true as often as it's asked to be" {
+  expect values_seen(type_with(flag(0))) == ["false"]
+  expect values_seen(type_with(flag(100))) == ["true"]
+  expect 160 < column(type_with(flag(20))).count(it => it == "true") < 240
+}
+
+fn plan(options: Str) -> Text {
+  "\{\"name\":\"plan\",\"kind\":\"choice\",\"options\":[{options}]}"
+}
+
+test "a choice follows its weights" {
+  options = `{"value":"free","weight":9},{"value":"closed","weight":0},{"value":"a \"pro\""}`
+  expect values_seen(type_with(plan(options))) == [`"a \"pro\""`, `"free"`]
+  expect 860 < column(type_with(plan(options))).count(it => it == `"free"`) < 940
+}
+
+test "a choice needs distinct options, and one that can come up" {
+  expect refusal(type_with(plan(`{"value":"a"},{"value":"a"}`)))
+    == "t.plan: an option is listed twice"
+
+  for options in ["", `{"value":"a","weight":0}`] {
+    expect refusal(type_with(plan(options))) == "t.plan: it needs an option whose weight is above 0"
+  }
+}
+
+const signup = `{"name":"signup","kind":"date","from":"2024-02-28","to":"2024-03-01"}`
+
+test "a date takes every day in its range" {
+  expect values_seen(type_with(signup)) == [`"2024-02-28"`, `"2024-02-29"`, `"2024-03-01"`]
+  expect refusal(type_with(signup.replace("03-01", "02-27"))) == "t.signup: from is after to"
+}

@@ -1,7 +1,9 @@
 // A definition, as its designer writes it in JSON.
 import format
 import json { Json }
+import time
 import ./values { Places }
+import ./weights { Weight }
 
 // The most records that a type may have. It keeps every id exact in JavaScript.
 pub const max_records = 1_000_000_000_000
@@ -24,7 +26,12 @@ pub data TypeDefinition { name: Name, count: RecordCount, fields: Fields }
 pub type Fields = List<FieldDefinition> where it.size <= 100, "may have at most 100 fields"
 pub data FieldDefinition { name: Name, kind: format.Flat<Kind> }
 
-pub type Kind = number(NumberKind)
+pub type Kind = number(NumberKind) | boolean(BooleanKind) | choice(ChoiceKind) | date(DateKind)
 pub Kind is Json { tag = :member("kind") }
 
 pub data NumberKind { min: json.Number, max: json.Number, places: Places = 0 }
+pub data BooleanKind { percent_true: Percent = 50 }
+pub type Percent = Int where 0 <= it <= 100
+pub data ChoiceKind { options: List<Option> }
+pub data Option { value: Text, weight: Weight = 1 }
+pub data DateKind { from: time.Date, to: time.Date }

@@ -4,13 +4,14 @@ import ./definition { RecordCount }
 import ./dice { Dice }
 import ./span { Span }
 import ./values { Notation, Value }
+import ./weights { Weights }
 
 pub data Schema { types: List<RecordType> }
 pub data RecordType { name: Text, count: RecordCount, fields: List<Field> }
 pub data Field { name: Text, notation: Notation, source: Source, dice: Dice }
 
 // Where a field's values come from.
-pub type Source = uniform(Span)
+pub type Source = uniform(Span) | weighted(Weights)
 
 pub data RecordKey { type_index: Size, id: Int }
 
@@ -32,5 +33,6 @@ pub fn Schema.generate_value(self, key: RecordKey, field_index: Size) -> Value u
   position = key.id - 1
   match field.source {
     :uniform(span) => :number(span.draw(field.dice, position))
+    :weighted(weights) => :number(weights.draw(field.dice, position))
   }
 }

@@ -1,6 +1,7 @@
 // A field's value, and how it's written in JSON.
 import decimal
 import json
+import time
 import ./span { Units }
 
 // What a number means depends on its field's Notation.
@@ -9,11 +10,17 @@ pub type Value = number(Int)
 pub type Places = Int where 0 <= it <= 9
 
 pub type Notation =
-  | number(Places)  // It counts in units of the last decimal place.
+  | number(Places)      // It counts in units of the last decimal place.
+  | boolean             // 1 is true.
+  | choice(List<Text>)  // It's a position in this list.
+  | date                // It counts days from 1970-01-01.
 
 pub fn Notation.json_of(self, value: Value) -> Text {
   match (self, value) {
     (:number(places), :number(units)) => decimal.text(units, places)
+    (:boolean, :number(bit)) => "{bit == 1}"
+    (:choice(options), :number(index)) => json.quote(options[index])
+    (:date, :number(day)) => "\"{time.Date.from_day_number(day)}\""
   }
 }
 

@@ -1,0 +1,33 @@
+// A choice among options, some of which are likelier than others.
+import ./dice { Dice }
+
+pub type Weight = Int where 0 <= it <= 1_000_000_000
+
+// Each option owns as many rolls as its weight. `ends[i]` is the first roll after option i's.
+pub type Weights { ends: List<Int> }
+
+pub fn Weights.new(weights: [Weight]) -> Weights {
+  require weights.any(weight => weight > 0)
+
+  var ends = List<Int>(), total = 0
+  for weight in weights {
+    total += weight
+    ends.push(total)
+  }
+
+  Weights { ends }
+}
+
+// Returns the position of an option.
+pub fn Weights.draw(self, dice: Dice, position: Int) -> Int {
+  roll = dice.roll(position, @ends[@ends.size - 1])
+  @ends.partition_point(end => end <= roll)
+}
+
+test "options come up in proportion to their weights" {
+  weights = Weights([7, 0, 2, 1])
+  var counts = [0; 4]
+  for position in 0..100_000 { counts[weights.draw(Dice(3), position)] += 1 }
+  expect (counts[0] - 70_000).abs() < 600 and counts[1] == 0
+  expect (counts[2] - 20_000).abs() < 600 and (counts[3] - 10_000).abs() < 600
+}
