@@ -4,6 +4,7 @@ import ./definition {
   ChoiceKind, DateKind, Definition, FieldDefinition, NumberKind, Percent, TypeDefinition,
 }
 import ./dice { Dice }
+import ./pattern { Pattern }
 import ./schema { Field, RecordType, Schema, Source }
 import ./span { Span }
 import ./values { Notation }
@@ -40,12 +41,13 @@ fn compile_type(earlier: Schema, wanted: TypeDefinition, dice: Dice) -> RecordTy
 // `own` has the fields that come before this one.
 fn compile_field(own: RecordType, wanted: FieldDefinition, dice: Dice) -> Field {
   error.check(wanted.name != "id", "every record has an id already")
-  error.check(own.fields.all(it => it.name != wanted.name), "another field has this name")
+  error.check(own.find_field(wanted.name) is none, "another field has this name")
   (notation, source) = match wanted.kind.value {
     :number(number) => compile_number(number)
     :boolean(boolean) => compile_boolean(boolean.percent_true)
     :choice(choice) => compile_choice(choice)
     :date(date) => compile_date(date)
+    :text(text) => compile_text(own, text.pattern, dice)
   }
 
   Field { name: wanted.name, notation, source, dice }
@@ -79,4 +81,13 @@ fn compile_choice(choice: ChoiceKind) -> (Notation, Source) {
 fn compile_date(date: DateKind) -> (Notation, Source) {
   error.check(date.from <= date.to, "from is after to")
   (:date, :uniform(Span { low: date.from.day_number(), high: date.to.day_number() }))
+}
+
+fn compile_text(own: RecordType, source: Str, dice: Dice) -> (Notation, Source) {
+  pattern = Pattern.parse(source, dice, name => {
+    :pattern(copied) = own.fields[try own.find_field(name)].source else return none
+    copied
+  })
+
+  (:text, :pattern(pattern))
 }

@@ -96,3 +96,35 @@ test "a date takes every day in its range" {
   expect values_seen(type_with(signup)) == [`"2024-02-28"`, `"2024-02-29"`, `"2024-03-01"`]
   expect refusal(type_with(signup.replace("03-01", "02-27"))) == "t.signup: from is after to"
 }
+
+fn text_field(pattern: Str, name: Str = "x") -> Text {
+  json.object().put("name", name).put("kind", "text").put("pattern", pattern).finish()
+}
+
+test "a pattern keeps its literal text, and picks each slot's word by itself" {
+  seen = values_seen(type_with(text_field("#\{\{\{digit*2}}"), 2000))
+  expect seen == List.filled_by(100, n => "\"#\{{n.zero_pad(2)}}\"")
+  expect values_seen(type_with(text_field(""))) == [`""`]
+}
+
+test "a pattern can repeat an earlier field, in lower case" {
+  name = text_field(`{first_name} X {last_name}`, "name")
+  handles = column(type_with(name + "," + text_field(`@{@name|lower}`)))
+  expect handles == column(type_with(name)).map(it => "\"@" + it[1..].lower_ascii())
+}
+
+test "a malformed pattern is refused" {
+  (pattern, reason) = each(
+    (`{city`, "a placeholder isn't closed"),
+    (`{planet}`, "a placeholder names no word list"),
+    (`{digit*0}`, "* takes a number from 1 to 100"),
+    (`{digit*}`, "* takes a number from 1 to 100"),
+    (`{digit*100}!`, "a pattern may have at most 100 parts"),
+    (`{company*100}`, "a pattern's text may be at most 1000 bytes long"),
+    (`{city|upper}`, "only lower may follow a |"),
+    (`{@age}`, "@ has to name an earlier text field"),
+    (`{@x}`, "@ has to name an earlier text field"),
+  )
+
+  expect refusal(type_with(age + "," + text_field(pattern))) == "t.x: {reason}"
+}

@@ -26,7 +26,13 @@ pub data TypeDefinition { name: Name, count: RecordCount, fields: Fields }
 pub type Fields = List<FieldDefinition> where it.size <= 100, "may have at most 100 fields"
 pub data FieldDefinition { name: Name, kind: format.Flat<Kind> }
 
-pub type Kind = number(NumberKind) | boolean(BooleanKind) | choice(ChoiceKind) | date(DateKind)
+pub type Kind =
+  | number(NumberKind)
+  | boolean(BooleanKind)
+  | choice(ChoiceKind)
+  | date(DateKind)
+  | text(TextKind)
+
 pub Kind is Json { tag = :member("kind") }
 
 pub data NumberKind { min: json.Number, max: json.Number, places: Places = 0 }
@@ -35,3 +41,4 @@ pub type Percent = Int where 0 <= it <= 100
 pub data ChoiceKind { options: List<Option> }
 pub data Option { value: Text, weight: Weight = 1 }
 pub data DateKind { from: time.Date, to: time.Date }
+pub data TextKind { pattern: Text }

@@ -11,6 +11,9 @@ pub fn Dice.new(seed: Int) -> Dice { Dice { key: splitmix.mix(u64.wrap(seed)) } 
 // so that adding a field to a definition leaves the other fields' values as they were.
 pub fn Dice.named(self, name: Str) -> Dice { Dice { key: splitmix.mix(fnv.hash_64(name, @key)) } }
 
+// Returns independent dice for one of several numbered uses.
+pub fn Dice.numbered(self, number: Int) -> Dice { Dice { key: splitmix.mix(~@bits(number)) } }
+
 // Returns the roll for this position, from 0 to `sides - 1`.
 pub fn Dice.roll(self, position: Int, sides: Int) -> Int {
   require sides >= 1

@@ -2,6 +2,7 @@
 // position among the records of its type, plus 1.
 import ./definition { RecordCount }
 import ./dice { Dice }
+import ./pattern { Pattern }
 import ./span { Span }
 import ./values { Notation, Value }
 import ./weights { Weights }
@@ -11,11 +12,13 @@ pub data RecordType { name: Text, count: RecordCount, fields: List<Field> }
 pub data Field { name: Text, notation: Notation, source: Source, dice: Dice }
 
 // Where a field's values come from.
-pub type Source = uniform(Span) | weighted(Weights)
+pub type Source = uniform(Span) | weighted(Weights) | pattern(Pattern)
 
 pub data RecordKey { type_index: Size, id: Int }
 
 pub fn Schema.find_type(self, name: Str) -> Size? { @types.find_where(it => it.name == name) }
+
+pub fn RecordType.find_field(self, name: Str) -> Size? { @fields.find_where(it => it.name == name) }
 
 pub fn Schema.generates(self, key: RecordKey) -> Bool {
   1 <= key.id <= @types[key.type_index].count
@@ -34,5 +37,6 @@ pub fn Schema.generate_value(self, key: RecordKey, field_index: Size) -> Value u
   match field.source {
     :uniform(span) => :number(span.draw(field.dice, position))
     :weighted(weights) => :number(weights.draw(field.dice, position))
+    :pattern(pattern) => :text(pattern.text_at(position))
   }
 }

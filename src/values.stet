@@ -5,7 +5,9 @@ import time
 import ./span { Units }
 
 // What a number means depends on its field's Notation.
-pub type Value = number(Int)
+pub type Value = number(Int) | text(Text)
+
+pub const max_text_bytes = 1000
 
 pub type Places = Int where 0 <= it <= 9
 
@@ -14,6 +16,7 @@ pub type Notation =
   | boolean             // 1 is true.
   | choice(List<Text>)  // It's a position in this list.
   | date                // It counts days from 1970-01-01.
+  | text
 
 pub fn Notation.json_of(self, value: Value) -> Text {
   match (self, value) {
@@ -21,6 +24,8 @@ pub fn Notation.json_of(self, value: Value) -> Text {
     (:boolean, :number(bit)) => "{bit == 1}"
     (:choice(options), :number(index)) => json.quote(options[index])
     (:date, :number(day)) => "\"{time.Date.from_day_number(day)}\""
+    (:text, :text(text)) => json.quote(text)
+    else => panic("a value suits its field")
   }
 }
 
