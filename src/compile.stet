@@ -7,6 +7,7 @@ import ./dice { Dice }
 import ./pattern { Pattern }
 import ./schema { Field, RecordType, Schema, Source }
 import ./span { Span }
+import ./unique { Pool, Unique }
 import ./values { Notation }
 import ./weights { Weights }
 
@@ -50,7 +51,24 @@ fn compile_field(own: RecordType, wanted: FieldDefinition, dice: Dice) -> Field 
     :text(text) => compile_text(own, text.pattern, dice)
   }
 
-  Field { name: wanted.name, notation, source, dice }
+  var field = Field { name: wanted.name, notation, source, dice }
+  if wanted.unique {
+    field.source = :unique(Unique(pool_of(source), own.count, dice))
+  }
+
+  field
+}
+
+fn pool_of(source: Source) -> Pool {
+  match source {
+    :uniform(span) => :numbers(span)
+    :weighted(weights) => {
+      error.check(weights.are_equal(), "a unique field can't favor some values over others")
+      :numbers(Span { low: 0, high: weights.size() - 1 })
+    }
+    :pattern(pattern) => :texts(pattern)
+    :unique(unique) => unique.pool
+  }
 }
 
 fn compile_number(number: NumberKind) -> (Notation, Source) {

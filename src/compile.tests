@@ -122,9 +122,49 @@ test "a malformed pattern is refused" {
     (`{digit*100}!`, "a pattern may have at most 100 parts"),
     (`{company*100}`, "a pattern's text may be at most 1000 bytes long"),
     (`{city|upper}`, "only lower may follow a |"),
-    (`{@age}`, "@ has to name an earlier text field"),
-    (`{@x}`, "@ has to name an earlier text field"),
+    (`{@age}`, "@ has to name an earlier text field that isn't unique"),
+    (`{@x}`, "@ has to name an earlier text field that isn't unique"),
   )
 
   expect refusal(type_with(age + "," + text_field(pattern))) == "t.x: {reason}"
+}
+
+fn made_unique(field: Str) -> Text { `{"unique":true,` + field[1..] }
+
+test "a unique field can use up all of its values, and one more record is refused" {
+  (field, size) = each(
+    (copy age, 73),
+    (copy signup, 3),
+    (flag(50), 2),
+    (plan(`{"value":"a"},{"value":"b"},{"value":"c"}`), 3),
+    (text_field(`{color}{letter|lower}-{digit}`), 22 * 26 * 10),
+    (text_field("fixed"), 1),
+  )
+
+  expect values_seen(type_with(made_unique(field), size)).size == size
+  expect refusal(type_with(made_unique(field), size + 1))
+    .ends_with("it's unique, but has only {size} possible values for {size + 1} records")
+}
+
+test "a unique text matches the fields that it repeats, which add no possible values" {
+  name = text_field(`{first_name}`, "name")
+  fields = name + "," + made_unique(text_field(`{@name}{digit*3}`))
+  names = column(type_with(name))
+  for position, handle in column(type_with(fields)) {
+    expect handle.starts_with(names[position].trim_suffix(`"`))
+  }
+
+  expect values_seen(type_with(fields)).size == 1000
+  expect refusal(type_with(fields, 1001)).contains("only 1000 possible values")
+}
+
+test "a pattern with more texts than an Int can count serves the largest type" {
+  token = made_unique(text_field(`{hex*32}`))
+  expect refusal(type_with(token, 1_000_000_000_000)) == ""
+  expect values_seen(type_with(token)).size == 1000
+}
+
+test "a unique field can't have weights" {
+  expect refusal(type_with(made_unique(plan(`{"value":"a"},{"value":"b","weight":0}`)), 2))
+    == "t.plan: a unique field can't favor some values over others"
 }

@@ -24,7 +24,7 @@ pub type Types = List<TypeDefinition> where 1 <= it.size <= 100, "must have 1 to
 
 pub data TypeDefinition { name: Name, count: RecordCount, fields: Fields }
 pub type Fields = List<FieldDefinition> where it.size <= 100, "may have at most 100 fields"
-pub data FieldDefinition { name: Name, kind: format.Flat<Kind> }
+pub data FieldDefinition { name: Name, kind: format.Flat<Kind>, unique: Bool = false }
 
 pub type Kind =
   | number(NumberKind)

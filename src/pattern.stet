@@ -1,5 +1,6 @@
 // A pattern for a text field, such as "{first_name} {last_name}" or "SKU-{digit*6}".
 import error
+import ./definition { max_records }
 import ./dice { Dice }
 import ./values { max_text_bytes }
 import ./words { Vocabulary }
@@ -7,7 +8,16 @@ import ./words { Vocabulary }
 const max_slots = 100
 
 // One word of the text. Literal text is a slot that has one word to pick from.
-data Slot { vocabulary: Vocabulary, dice: Dice }
+//
+// The slots that are counted are the digits of a number, which is how a unique field tells its
+// texts apart. A slot that was copied from another field has to match that field, so it isn't one.
+data Slot { vocabulary: Vocabulary, dice: Dice, is_counted: Bool }
+
+fn Slot.choices(self) -> [Text] { @vocabulary.words().all }
+
+fn Slot.rolled_word(self, position: Int) -> Str {
+  @choices()[@dice.roll(position, @choices().size)]
+}
 
 pub type Pattern { slots: List<Slot> }
 
@@ -40,7 +50,18 @@ pub fn Pattern.parse(source: Str, dice: Dice, field_named: fn(Str) -> Pattern?) 
 }
 
 fn add_slot(edit slots: List<Slot>, vocabulary: Vocabulary, dice: Dice) {
-  slots.push(Slot { vocabulary, dice: dice.numbered(slots.size) })
+  // Once there are more texts than any type has records, further slots needn't be counted.
+  is_counted = count_texts(slots) <= max_records
+  slots.push(Slot { vocabulary, dice: dice.numbered(slots.size), is_counted })
+}
+
+fn count_texts(slots: [Slot]) -> Int {
+  var count = 1
+  for slot in slots {
+    if slot.is_counted { count *= slot.choices().size }
+  }
+
+  count
 }
 
 // A placeholder is `list`, `list*count` or `@field`, and may end in `|lower`.
@@ -53,8 +74,9 @@ fn add_placeholder(
   first = slots.size
   (subject, modifier) = placeholder.cut('|')
   if subject.strip_prefix("@") is some(name) {
-    copied = field_named(name) else fail error.bad_request("@ has to name an earlier text field")
-    slots.extend(copied.slots)
+    copied = field_named(name)
+      else fail error.bad_request("@ has to name an earlier text field that isn't unique")
+    slots.append(copied.slots.map(slot => Slot { ..slot, is_counted: false }))
   } else {
     (name, times) = subject.cut('*')
     vocabulary =
@@ -75,9 +97,25 @@ fn add_placeholder(
 
 pub fn Pattern.text_at(self, position: Int) -> Text {
   var text = ""
+  for slot in @slots { text.add(slot.rolled_word(position)) }
+  text
+}
+
+// How many texts `numbered_text` can tell apart.
+pub fn Pattern.size(self) -> Int { count_texts(@slots) }
+
+// Like `text_at`, but the counted slots spell out `number`.
+pub fn Pattern.numbered_text(self, number: Int, position: Int) -> Text {
+  require 0 <= number < @size()
+
+  var text = "", rest = number
   for slot in @slots {
-    choices = slot.vocabulary.words().all
-    text.add(choices[slot.dice.roll(position, choices.size)])
+    if slot.is_counted {
+      text.add(slot.choices()[rest % slot.choices().size])
+      rest /= slot.choices().size
+    } else {
+      text.add(slot.rolled_word(position))
+    }
   }
 
   text

@@ -4,6 +4,7 @@ import ./definition { RecordCount }
 import ./dice { Dice }
 import ./pattern { Pattern }
 import ./span { Span }
+import ./unique { Unique }
 import ./values { Notation, Value }
 import ./weights { Weights }
 
@@ -12,7 +13,7 @@ pub data RecordType { name: Text, count: RecordCount, fields: List<Field> }
 pub data Field { name: Text, notation: Notation, source: Source, dice: Dice }
 
 // Where a field's values come from.
-pub type Source = uniform(Span) | weighted(Weights) | pattern(Pattern)
+pub type Source = uniform(Span) | weighted(Weights) | pattern(Pattern) | unique(Unique)
 
 pub data RecordKey { type_index: Size, id: Int }
 
@@ -38,5 +39,6 @@ pub fn Schema.generate_value(self, key: RecordKey, field_index: Size) -> Value u
     :uniform(span) => :number(span.draw(field.dice, position))
     :weighted(weights) => :number(weights.draw(field.dice, position))
     :pattern(pattern) => :text(pattern.text_at(position))
+    :unique(unique) => unique.value_at(position)
   }
 }

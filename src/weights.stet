@@ -18,6 +18,12 @@ pub fn Weights.new(weights: [Weight]) -> Weights {
   Weights { ends }
 }
 
+pub fn Weights.size(self) -> Size { @ends.size }
+
+pub fn Weights.are_equal(self) -> Bool {
+  every i in 1..@ends.size { @ends[i] - @ends[i - 1] == @ends[0] }
+}
+
 // Returns the position of an option.
 pub fn Weights.draw(self, dice: Dice, position: Int) -> Int {
   roll = dice.roll(position, @ends[@ends.size - 1])

@@ -1,0 +1,42 @@
+// The values of a unique field. Its possible values are numbered and shuffled, and each record
+// takes the one at its own position, so no record has to know about any other.
+import error
+import ./dice { Dice }
+import ./pattern { Pattern }
+import ./shuffle { Shuffle }
+import ./span { Span }
+import ./values { Value }
+
+// The possible values.
+pub type Pool = numbers(Span) | texts(Pattern)
+
+fn Pool.size(self) -> Int {
+  match self {
+    :numbers(span) => span.size()
+    :texts(pattern) => pattern.size()
+  }
+}
+
+pub type Unique { pub readonly pool: Pool, pub readonly count: Size, shuffle: Shuffle }
+
+// Fails unless the pool has a value for each of `count` records.
+pub fn Unique.new(take pool: Pool, count: Size, dice: Dice) -> Unique {
+  size = pool.size()
+  error.check(
+    size >= count,
+    "it's unique, but has only {size} possible values for {count} records",
+    code: "too_few_values",
+  )
+
+  Unique { pool, count, shuffle: Shuffle { size, dice: dice.named("unique") } }
+}
+
+pub fn Unique.value_at(self, position: Int) -> Value {
+  require 0 <= position < @count
+
+  number = @shuffle.forward(position)
+  match @pool {
+    :numbers(span) => :number(span.low + number)
+    :texts(pattern) => :text(pattern.numbered_text(number, position))
+  }
+}
