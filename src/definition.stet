@@ -10,6 +10,9 @@ pub const max_records = 1_000_000_000_000
 
 pub type RecordCount = Int where 0 <= it <= max_records
 
+// How many children one parent may be given.
+pub type FamilySize = Int where 0 <= it <= 10_000
+
 // The name of a type or a field, which is safe to put in a URL.
 pub type Name = Text where is_name(it), "must be 1 to 64 letters, digits, _ or -"
 

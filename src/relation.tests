@@ -1,0 +1,34 @@
+type Few = Int where 0 <= it <= 12
+
+// Expects that each child is listed once, by the parent that it names.
+fn expect_both_ends_agree(relation: Relation) {
+  var listed = List<Int>()
+  for parent in 0..relation.parent_count() {
+    for rank in 0..relation.family_size(parent) {
+      child = relation.child_at(parent, rank)
+      expect relation.parent_of(child) == parent and relation.rank_of(child) == rank
+      listed.push(child)
+    }
+  }
+
+  expect listed.sorted() == List.filled_by(relation.child_count(), child => child)
+}
+
+test "each parent has as many children as it may" (seed: Int, parents: Few, least: Few, more: Few) {
+  relation = Relation.between(parents, least, least + more, Dice(seed))
+  expect_both_ends_agree(relation)
+  for parent in 0..parents { expect least <= relation.family_size(parent) <= least + more }
+}
+
+test "a fixed number of children all find a parent" (seed: Int, parents: Few, children: u8) {
+  relation = Relation.spread(parents + 1, children, Dice(seed))
+  expect relation.child_count() == children
+  expect_both_ends_agree(relation)
+}
+
+test "every size of family is as common as the others" {
+  relation = Relation.between(1_000_000_000, 0, 9, Dice(1))
+  var counts = [0; 10]
+  for parent in 0..10_000 { counts[relation.family_size(parent)] += 1 }
+  expect counts.all(count => 880 < count < 1120)
+}
