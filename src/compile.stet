@@ -1,11 +1,13 @@
 // Turns a definition into a Schema, or refuses it with a 400 that names the type or field at fault.
 import error
 import ./definition {
-  ChoiceKind, DateKind, Definition, FieldDefinition, NumberKind, Percent, TypeDefinition,
+  ChoiceKind, DateKind, Definition, FieldDefinition, NumberKind, ParentKind, Percent, RecordCount,
+  ReferenceKind, TypeDefinition, max_records,
 }
 import ./dice { Dice }
 import ./pattern { Pattern }
-import ./schema { Field, RecordType, Schema, Source }
+import ./relation { Relation }
+import ./schema { Field, Link, RecordType, Schema, Source }
 import ./span { Span }
 import ./unique { Pool, Unique }
 import ./values { Notation }
@@ -27,9 +29,10 @@ fn compile_type(earlier: Schema, wanted: TypeDefinition, dice: Dice) -> RecordTy
     fail error.with_field(error.bad_request("another type has this name"), wanted.name)
   }
 
-  var record_type = RecordType { name: wanted.name, count: wanted.count, fields: [] }
+  count = count_records(earlier, wanted, dice)
+  var record_type = RecordType { name: wanted.name, count, fields: [] }
   for field in wanted.fields {
-    compiled = compile_field(record_type, field, dice.named(field.name)) catch e {
+    compiled = compile_field(earlier, record_type, field, dice.named(field.name)) catch e {
       fail error.with_field(e, "{wanted.name}.{field.name}")
     }
 
@@ -39,8 +42,30 @@ fn compile_type(earlier: Schema, wanted: TypeDefinition, dice: Dice) -> RecordTy
   record_type
 }
 
+fn count_records(earlier: Schema, wanted: TypeDefinition, dice: Dice) -> RecordCount {
+  parents = wanted.fields.filter_map(field => {
+    :parent(parent) = field.kind.value else return none
+    (copy field.name, copy parent)
+  })
+
+  if wanted.count is some(count) and parents.is_empty() { return count }
+  if wanted.count is not none or parents.size != 1 {
+    fail error.with_field(
+      error.bad_request("it needs either a count or one parent field"),
+      wanted.name,
+    )
+  }
+
+  (name, parent) = parents[0]
+  link = parent_link(earlier, wanted.name, parent, dice.named(name)) catch e {
+    fail error.with_field(e, "{wanted.name}.{name}")
+  }
+
+  link.relation.child_count()
+}
+
 // `own` has the fields that come before this one.
-fn compile_field(own: RecordType, wanted: FieldDefinition, dice: Dice) -> Field {
+fn compile_field(earlier: Schema, own: RecordType, wanted: FieldDefinition, dice: Dice) -> Field {
   error.check(wanted.name != "id", "every record has an id already")
   error.check(own.find_field(wanted.name) is none, "another field has this name")
   (notation, source) = match wanted.kind.value {
@@ -49,6 +74,9 @@ fn compile_field(own: RecordType, wanted: FieldDefinition, dice: Dice) -> Field 
     :choice(choice) => compile_choice(choice)
     :date(date) => compile_date(date)
     :text(text) => compile_text(own, text.pattern, dice)
+    :parent(parent) => compile_link(earlier, own, parent_link(earlier, own.name, parent, dice))
+    :reference(reference) =>
+      compile_link(earlier, own, reference_link(earlier, own, reference, dice))
   }
 
   var field = Field { name: wanted.name, notation, source, dice }
@@ -68,6 +96,7 @@ fn pool_of(source: Source) -> Pool {
     }
     :pattern(pattern) => :texts(pattern)
     :unique(unique) => unique.pool
+    :link(_) => fail error.bad_request("for one child each, use a parent field whose max is 1")
   }
 }
 
@@ -108,4 +137,41 @@ fn compile_text(own: RecordType, source: Str, dice: Dice) -> (Notation, Source) 
   })
 
   (:text, :pattern(pattern))
+}
+
+fn compile_link(earlier: Schema, own: RecordType, take link: Link) -> (Notation, Source) {
+  is_taken = earlier.find_list(link.parent_type, link.list_name) is not none
+    or own.fields.any(field => {
+      field.source is :link(other)
+        and other.parent_type == link.parent_type
+        and other.list_name == link.list_name
+    })
+
+  error.check(not is_taken, "its parent has a list of that name already, so set listed_as")
+  (:number(0), :link(link))
+}
+
+fn parent_link(earlier: Schema, child_name: Str, parent: ParentKind, dice: Dice) -> Link {
+  parent_type = earlier_type(earlier, parent.type_name)
+  error.check(parent.min <= parent.max, "min is above max")
+  relation = Relation.between(earlier.types[parent_type].count, parent.min, parent.max, dice)
+  error.check(relation.child_count() <= max_records, "it would make over {max_records} records")
+  Link {
+    parent_type,
+    list_name: parent.listed_as else child_name,
+    relation,
+    max_children: parent.max,
+  }
+}
+
+fn reference_link(earlier: Schema, own: RecordType, reference: ReferenceKind, dice: Dice) -> Link {
+  parent_type = earlier_type(earlier, reference.type_name)
+  parents = earlier.types[parent_type].count
+  error.check(parents > 0 or own.count == 0, "the type that it refers to has no records")
+  relation = Relation.spread(parents, own.count, dice)
+  Link { parent_type, list_name: reference.listed_as else own.name, relation, max_children: none }
+}
+
+fn earlier_type(earlier: Schema, name: Str) -> Size {
+  earlier.find_type(name) else fail error.bad_request("type has to name an earlier type")
 }

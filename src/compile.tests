@@ -168,3 +168,51 @@ test "a unique field can't have weights" {
   expect refusal(type_with(made_unique(plan(`{"value":"a"},{"value":"b","weight":0}`)), 2))
     == "t.plan: a unique field can't favor some values over others"
 }
+
+const owner = `{"name":"t_id","kind":"parent","type":"t","min":2,"max":2}`
+const reference = `{"name":"likes","kind":"reference","type":"t"}`
+
+// A type named u that has these fields. `count` is its member for a count, if it has one.
+fn child_with(fields: Str, count: Str = "") -> Text {
+  "\{\"name\":\"u\",{count}\"fields\":[{fields}]}"
+}
+
+test "a parent field decides how many records there are" {
+  expect column(type_with("", 3) + "," + child_with(owner)).sorted()
+    == ["1", "1", "2", "2", "3", "3"]
+  expect column(type_with("", 0) + "," + child_with(owner)) == []
+  expect refusal(type_with("", 3) + "," + child_with(made_unique(signup) + "," + owner))
+    == "u.signup: it's unique, but has only 3 possible values for 6 records"
+}
+
+test "a reference names a record that exists" {
+  expect values_seen(type_with("", 1) + "," + child_with(reference, `"count":9,`)) == ["1"]
+  expect refusal(type_with("", 0) + "," + child_with(reference, `"count":1,`))
+    == "u.likes: the type that it refers to has no records"
+}
+
+test "a relation has to make sense" {
+  (child, reason) = each(
+    (child_with(""), "u: it needs either a count or one parent field"),
+    (child_with(owner, `"count":1,`), "u: it needs either a count or one parent field"),
+    (child_with(owner + "," + owner), "u: it needs either a count or one parent field"),
+    (child_with(owner.replace(`"t"`, `"u"`)), "u.t_id: type has to name an earlier type"),
+    (child_with(owner.replace(`"min":2`, `"min":3`)), "u.t_id: min is above max"),
+    (
+      child_with(made_unique(owner)),
+      "u.t_id: for one child each, use a parent field whose max is 1",
+    ),
+    (
+      child_with(owner + "," + reference),
+      "u.likes: its parent has a list of that name already, so set listed_as",
+    ),
+  )
+
+  expect refusal(type_with("") + "," + child) == reason
+}
+
+test "a type can't be given too many children" {
+  expect refusal(type_with("", 500_000_000_000) + "," + child_with(owner)) == ""
+  expect refusal(type_with("", 500_000_000_001) + "," + child_with(owner))
+    == "u.t_id: it would make over 1000000000000 records"
+}

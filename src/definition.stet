@@ -25,7 +25,8 @@ pub Definition is Json { is_saved = true }
 
 pub type Types = List<TypeDefinition> where 1 <= it.size <= 100, "must have 1 to 100 types"
 
-pub data TypeDefinition { name: Name, count: RecordCount, fields: Fields }
+// A type has either a count, or a field of the kind `parent`, which decides its count.
+pub data TypeDefinition { name: Name, count: RecordCount?, fields: Fields }
 pub type Fields = List<FieldDefinition> where it.size <= 100, "may have at most 100 fields"
 pub data FieldDefinition { name: Name, kind: format.Flat<Kind>, unique: Bool = false }
 
@@ -35,6 +36,8 @@ pub type Kind =
   | choice(ChoiceKind)
   | date(DateKind)
   | text(TextKind)
+  | parent(ParentKind)
+  | reference(ReferenceKind)
 
 pub Kind is Json { tag = :member("kind") }
 
@@ -45,3 +48,10 @@ pub data ChoiceKind { options: List<Option> }
 pub data Option { value: Text, weight: Weight = 1 }
 pub data DateKind { from: time.Date, to: time.Date }
 pub data TextKind { pattern: Text }
+
+// `type_name` is an earlier type, and `listed_as` is what its records call their list of these
+// children.
+pub data ParentKind { type_name: Name, min: FamilySize = 0, max: FamilySize, listed_as: Name? }
+pub data ReferenceKind { type_name: Name, listed_as: Name? }
+pub ParentKind is Json { type_name as "type" }
+pub ReferenceKind is Json { type_name as "type" }

@@ -17,7 +17,11 @@ fn log_in(name: Str) -> TestClient {
 const shop = `
   {"seed": 1, "types": [
     {"name": "customers", "count": 1000000, "fields": [
-      {"name": "age", "kind": "number", "min": 18, "max": 90}
+      {"name": "age", "kind": "number", "min": 18, "max": 90},
+      {"name": "email", "kind": "text", "pattern": "c{digit*6}@example.com", "unique": true}
+    ]},
+    {"name": "orders", "fields": [
+      {"name": "customer_id", "kind": "parent", "type": "customers", "min": 1, "max": 9}
     ]}
   ]}
   `
@@ -78,10 +82,26 @@ test "a record is the same in a list, alone, after a restart and in a twin data 
   })
 }
 
+test "an order's customer lists that order, and no other customer's" with scenarios {
+  with_server(() => {
+    records = create_dataset(sign_up("ann")) + "/records"
+    order = anonymous().get("{records}/orders/4000000")
+    customer = order.int_at("customer_id")
+    listed = anonymous().get("{records}/customers/{customer}/orders")
+    expect listed.body.contains(order.body)
+    for index in 0..listed.int_at("total") {
+      expect listed.int_at("items.{index}.customer_id") == customer
+    }
+  })
+}
+
 test "a record or a type that isn't there gets 404" with scenarios {
   with_server(() => {
     dataset = create_dataset(sign_up("ann"))
-    for path in ["customers/0", "customers/1000001", "customers/x", "cats", "cats/1"] {
+    for path in [
+      "customers/0", "customers/1000001", "customers/x", "cats", "cats/1", "customers/0/orders",
+      "orders/1/orders",
+    ] {
       expect anonymous().get("{dataset}/records/{path}").status() == 404
     }
   })
@@ -91,7 +111,7 @@ test "a record or a type that isn't there gets 404" with scenarios {
 fn set_up_customer(name: Str) -> Customer {
   (owner, spare) = (sign_up(name), log_in(name))
   dataset = create_dataset(owner)
-  for path in ["customers", "customers/1"] {
+  for path in ["customers", "customers/1", "customers/1/orders"] {
     expect owner.get("{dataset}/records/{path}").status() == 200
   }
 

@@ -10,6 +10,7 @@ import ./state { database }
 pub fn add_routes(edit router: http.Router<Text>) {
   router.read("GET /datasets/:dataset/records/:type_name", list_shared)
   router.read("GET /datasets/:dataset/records/:type_name/:id", show_shared)
+  router.read("GET /datasets/:dataset/records/:type_name/:id/:list_name", list_shared_children)
 }
 
 type PageSize = Int where 1 <= it <= 200
@@ -42,6 +43,32 @@ fn show_shared(_: Anyone, request: Request, dataset: Str, type_name: Str, id: In
     key = RecordKey { type_index: error.found(schema.find_type(type_name)), id }
     if not schema.generates(key) { fail error.not_found() }
     record_json(schema, key)
+  })
+}
+
+fn list_shared_children(
+  _: Anyone,
+  request: Request,
+  dataset: Str,
+  type_name: Str,
+  id: Int,
+  list_name: Str,
+  paging: Paging,
+) -> PageResponse {
+  database.read(request, state => {
+    schema = access.shared_schema(state, dataset)
+    parent = RecordKey { type_index: error.found(schema.find_type(type_name)), id }
+    if not schema.generates(parent) { fail error.not_found() }
+    field = error.found(schema.find_list(parent.type_index, list_name))
+    relation = schema.link(field).relation
+    total = relation.family_size(id - 1)
+    var items = List<RawJson>()
+    for rank in paging.offset..min(paging.offset + paging.limit, total) {
+      child = RecordKey { type_index: field.type_index, id: relation.child_at(id - 1, rank) + 1 }
+      items.push(record_json(schema, child))
+    }
+
+    PageResponse { items, total }
   })
 }
 

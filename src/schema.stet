@@ -3,6 +3,7 @@
 import ./definition { RecordCount }
 import ./dice { Dice }
 import ./pattern { Pattern }
+import ./relation { Relation }
 import ./span { Span }
 import ./unique { Unique }
 import ./values { Notation, Value }
@@ -13,13 +14,44 @@ pub data RecordType { name: Text, count: RecordCount, fields: List<Field> }
 pub data Field { name: Text, notation: Notation, source: Source, dice: Dice }
 
 // Where a field's values come from.
-pub type Source = uniform(Span) | weighted(Weights) | pattern(Pattern) | unique(Unique)
+pub type Source = uniform(Span) | weighted(Weights) | pattern(Pattern) | unique(Unique) | link(Link)
 
+// The field holds the id of a record of an earlier type. A reference has no `max_children`.
+pub data Link { parent_type: Size, list_name: Text, relation: Relation, max_children: Int? }
+
+pub data FieldKey { type_index: Size, field_index: Size }
 pub data RecordKey { type_index: Size, id: Int }
 
 pub fn Schema.find_type(self, name: Str) -> Size? { @types.find_where(it => it.name == name) }
 
 pub fn RecordType.find_field(self, name: Str) -> Size? { @fields.find_where(it => it.name == name) }
+
+pub fn Schema.field(self, key: FieldKey) -> read Field {
+  @types[key.type_index].fields[key.field_index]
+}
+
+pub fn Schema.link(self, key: FieldKey) -> read Link {
+  :link(link) = @field(key).source else panic("the field is a link")
+  link
+}
+
+// Returns the fields that hold an id of this type, in the order of the definition.
+pub fn Schema.links_to(self, parent_type: Size) -> List<FieldKey> {
+  var keys = List<FieldKey>()
+  for type_index, record_type in @types {
+    for field_index, field in record_type.fields {
+      if field.source is :link(link) and link.parent_type == parent_type {
+        keys.push(FieldKey { type_index, field_index })
+      }
+    }
+  }
+
+  keys
+}
+
+pub fn Schema.find_list(self, parent_type: Size, name: Str) -> FieldKey? {
+  @links_to(parent_type).first_where(key => @link(key).list_name == name)
+}
 
 pub fn Schema.generates(self, key: RecordKey) -> Bool {
   1 <= key.id <= @types[key.type_index].count
@@ -40,5 +72,6 @@ pub fn Schema.generate_value(self, key: RecordKey, field_index: Size) -> Value u
     :weighted(weights) => :number(weights.draw(field.dice, position))
     :pattern(pattern) => :text(pattern.text_at(position))
     :unique(unique) => unique.value_at(position)
+    :link(link) => :number(link.relation.parent_of(position) + 1)
   }
 }
