@@ -7,7 +7,7 @@ import ./definition {
 import ./dice { Dice }
 import ./pattern { Pattern }
 import ./relation { Relation }
-import ./schema { Field, Link, RecordType, Schema, Source }
+import ./schema { Field, FieldKey, Later, Link, RecordType, Schema, Source }
 import ./span { Span }
 import ./unique { Pool, Unique }
 import ./values { Notation }
@@ -72,7 +72,7 @@ fn compile_field(earlier: Schema, own: RecordType, wanted: FieldDefinition, dice
     :number(number) => compile_number(number)
     :boolean(boolean) => compile_boolean(boolean.percent_true)
     :choice(choice) => compile_choice(choice)
-    :date(date) => compile_date(date)
+    :date(date) => compile_date(earlier, own, date)
     :text(text) => compile_text(own, text.pattern, dice)
     :parent(parent) => compile_link(earlier, own, parent_link(earlier, own.name, parent, dice))
     :reference(reference) =>
@@ -96,6 +96,7 @@ fn pool_of(source: Source) -> Pool {
     }
     :pattern(pattern) => :texts(pattern)
     :unique(unique) => unique.pool
+    :later(_) => fail error.bad_request("a date can't be both unique and after another")
     :link(_) => fail error.bad_request("for one child each, use a parent field whose max is 1")
   }
 }
@@ -125,9 +126,52 @@ fn compile_choice(choice: ChoiceKind) -> (Notation, Source) {
   (:choice(options), :weighted(Weights(weights)))
 }
 
-fn compile_date(date: DateKind) -> (Notation, Source) {
-  error.check(date.from <= date.to, "from is after to")
-  (:date, :uniform(Span { low: date.from.day_number(), high: date.to.day_number() }))
+fn compile_date(earlier: Schema, own: RecordType, date: DateKind) -> (Notation, Source) {
+  last_day = date.to.day_number()
+  match (date.from, date.after) {
+    (some(from), none) => {
+      error.check(from <= date.to, "from is after to")
+      error.check(date.within_days is none, "within_days needs after")
+      (:date, :uniform(Span { low: from.day_number(), high: last_day }))
+    }
+    (none, some(after)) => {
+      (anchor, via) = find_anchor(earlier, own, after) else fail error.bad_request(
+        "after has to name an earlier date field, or one of the parent's"
+      )
+
+      field = if via is none { own.fields[anchor.field_index] } else { earlier.field(anchor) }
+      error.check(
+        field.source.highest() is some(highest) and highest < last_day,
+        "to has to be later than the to of the date that it comes after",
+      )
+
+      (:date, :later(Later { anchor, via, last_day, within_days: date.within_days }))
+    }
+    else => fail error.bad_request("it needs either from or after")
+  }
+}
+
+// Returns the date field that `path` names, and the parent field that leads to it.
+fn find_anchor(earlier: Schema, own: RecordType, path: Str) -> (FieldKey, Size?)? {
+  (first, second) = path.cut('.')
+  name = second
+    else return (
+      FieldKey { type_index: earlier.types.size, field_index: try find_date(own, first) },
+      none,
+    )
+
+  via = try own.find_field(first)
+  :link(link) = own.fields[via].source else return none
+
+  // A reference won't do. It could have millions of children to check when the anchor is edited.
+  if link.max_children is none { return none }
+  field_index = try find_date(earlier.types[link.parent_type], name)
+  (FieldKey { type_index: link.parent_type, field_index }, via)
+}
+
+fn find_date(record_type: RecordType, name: Str) -> Size? {
+  index = try record_type.find_field(name)
+  if record_type.fields[index].notation is :date { index } else { none }
 }
 
 fn compile_text(own: RecordType, source: Str, dice: Dice) -> (Notation, Source) {

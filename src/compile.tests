@@ -216,3 +216,45 @@ test "a type can't be given too many children" {
   expect refusal(type_with("", 500_000_000_001) + "," + child_with(owner))
     == "u.t_id: it would make over 1000000000000 records"
 }
+
+const placed = `{"name":"placed","kind":"date","after":"t_id.signup","to":"2024-03-02"}`
+
+test "a child's date comes after its parent's" {
+  signups = column(type_with(signup))
+  parents = column(type_with(signup) + "," + child_with(owner))
+  dates = column(type_with(signup) + "," + child_with(owner + "," + placed))
+  for position, parent in parents {
+    expect dates[position] > signups[(parent.to_int() else panic("it's an id")) - 1]
+  }
+
+  expect Set.of(dates).keys().sorted() == [`"2024-02-29"`, `"2024-03-01"`, `"2024-03-02"`]
+}
+
+test "a date can come soon after another in the same record" {
+  first = signup.replace("03-01", "02-28")
+  paid = `{"name":"paid","kind":"date","after":"signup","within_days":2,"to":"9999-12-31"}`
+  expect values_seen(type_with(first + "," + paid)) == [`"2024-02-29"`, `"2024-03-01"`]
+}
+
+test "a date that comes after another has to make sense" {
+  no_anchor = "after has to name an earlier date field, or one of the parent's"
+  (field, reason) = each(
+    (
+      placed.replace("03-02", "03-01"),
+      "to has to be later than the to of the date that it comes after",
+    ),
+    (placed.replace("t_id.signup", "t_id.age"), copy no_anchor),
+    (placed.replace("t_id.signup", "placed"), copy no_anchor),
+    (placed.replace("t_id.signup", "likes.signup"), copy no_anchor),
+    (placed.replace(`"to"`, `"from":"2024-01-01","to"`), "it needs either from or after"),
+    (placed.replace(`"after":"t_id.signup",`, ""), "it needs either from or after"),
+    (
+      placed.replace(`"after":"t_id.signup"`, `"from":"2024-01-01","within_days":1`),
+      "within_days needs after",
+    ),
+    (made_unique(placed), "a date can't be both unique and after another"),
+  )
+
+  fields = [copy owner, reference.replace("}", `,"listed_as":"fans"}`), field].join(",")
+  expect refusal(type_with(age + "," + signup) + "," + child_with(fields)) == "u.placed: {reason}"
+}

@@ -46,7 +46,12 @@ pub data BooleanKind { percent_true: Percent = 50 }
 pub type Percent = Int where 0 <= it <= 100
 pub data ChoiceKind { options: List<Option> }
 pub data Option { value: Text, weight: Weight = 1 }
-pub data DateKind { from: time.Date, to: time.Date }
+
+// It has either `from` or `after`. `after` names an earlier date field, as in "placed", or one of
+// the parent's by way of the parent field, as in "customer_id.signup".
+pub data DateKind { from: time.Date?, to: time.Date, after: Text?, within_days: DayCount? }
+pub type DayCount = Int where 1 <= it <= 1_000_000
+
 pub data TextKind { pattern: Text }
 
 // `type_name` is an earlier type, and `listed_as` is what its records call their list of these

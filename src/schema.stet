@@ -1,6 +1,7 @@
 // A definition that has been checked, and the records that it generates. A record's id is its
 // position among the records of its type, plus 1.
-import ./definition { RecordCount }
+import time
+import ./definition { DayCount, RecordCount }
 import ./dice { Dice }
 import ./pattern { Pattern }
 import ./relation { Relation }
@@ -14,7 +15,38 @@ pub data RecordType { name: Text, count: RecordCount, fields: List<Field> }
 pub data Field { name: Text, notation: Notation, source: Source, dice: Dice }
 
 // Where a field's values come from.
-pub type Source = uniform(Span) | weighted(Weights) | pattern(Pattern) | unique(Unique) | link(Link)
+pub type Source =
+  | uniform(Span)
+  | weighted(Weights)
+  | pattern(Pattern)
+  | unique(Unique)
+  | link(Link)
+  | later(Later)
+
+// Returns the greatest number that the field can hold, if it's drawn from a range.
+pub fn Source.highest(self) -> Int? {
+  match self {
+    :uniform(span) => span.high
+    :unique(unique) => if unique.pool is :numbers(span) { span.high } else { none }
+    :later(later) => later.last_day
+    :weighted(_) | :pattern(_) | :link(_) => none
+  }
+}
+
+// A date that comes after another, its anchor. The anchor is in the same record, or else in the
+// parent that the field `via` names.
+pub data Later { anchor: FieldKey, via: Size?, last_day: time.DayNumber, within_days: DayCount? }
+
+// Returns the days that the date may fall on. `last_day` is after every day that the anchor can
+// hold, so there's always one.
+pub fn Later.days_after(self, anchor_day: time.DayNumber) -> Span {
+  require anchor_day < @last_day
+  claim anchor_day < result.low and result.high <= @last_day
+  claim if @within_days is some(days) { result.high - anchor_day <= days }
+
+  high = if @within_days is some(days) { min(anchor_day + days, @last_day) } else { @last_day }
+  Span { low: anchor_day + 1, high }
+}
 
 // The field holds the id of a record of an earlier type. A reference has no `max_children`.
 pub data Link { parent_type: Size, list_name: Text, relation: Relation, max_children: Int? }
@@ -73,5 +105,11 @@ pub fn Schema.generate_value(self, key: RecordKey, field_index: Size) -> Value u
     :pattern(pattern) => :text(pattern.text_at(position))
     :unique(unique) => unique.value_at(position)
     :link(link) => :number(link.relation.parent_of(position) + 1)
+    :later(later) => {
+      id = if later.via is some(via) { @generate_value(key, via).as_number() } else { key.id }
+      anchor = RecordKey { type_index: later.anchor.type_index, id }
+      anchor_day = @generate_value(anchor, later.anchor.field_index).as_number()
+      :number(later.days_after(anchor_day).draw(field.dice, position))
+    }
   }
 }

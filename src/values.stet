@@ -7,6 +7,11 @@ import ./span { Units }
 // What a number means depends on its field's Notation.
 pub type Value = number(Int) | text(Text)
 
+pub fn Value.as_number(self) -> Int {
+  :number(number) = self else panic("the field isn't text")
+  number
+}
+
 pub const max_text_bytes = 1000
 
 pub type Places = Int where 0 <= it <= 9
