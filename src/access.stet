@@ -1,12 +1,13 @@
 // Who may see what. Handlers look inside stored rows only through these functions.
 import error
 import json
-import server/private_rows
+import server/http
+import server/private_rows { Reader }
 import server/saved_state { Tx }
 import ./compile { compile }
 import ./definition { Definition }
 import ./schema { Schema }
-import ./state { State }
+import ./state { Overlay, State }
 
 // A data set is shared by its id, which can't be guessed, so this doesn't ask who is calling.
 pub fn shared_definition(state: State, id: Str) -> Definition {
@@ -25,4 +26,26 @@ pub fn require_designer(state: State, tx: Tx, id: Str) {
   if error.found(state.datasets.get(id)).owner != tx.user_id {
     fail error.forbidden("only its designer can delete a data set")
   }
+}
+
+// Who is asking. The field is private, so that handlers can't read a row themselves.
+pub check Viewer { reader: Reader }
+
+pub fn viewer_for(caller: http.SignedIn<Text>) -> Viewer {
+  claim result.reader.owner == caller.id
+
+  Viewer { reader: private_rows.read_as(caller.id) }
+}
+
+// Who a change is for, which a handler can't set.
+pub fn writer_for(tx: Tx) -> Viewer {
+  claim result.reader.owner == tx.user_id
+
+  Viewer { reader: private_rows.read_as(tx.user_id) }
+}
+
+// Someone else's overlay gets 404, as if it didn't exist.
+pub fn overlay(state: State, viewer: Viewer, id: Str) -> Overlay {
+  stored = error.found(state.overlays.get((viewer.reader.owner, id)))
+  stored.read(viewer.reader) else panic("a row is kept under its owner")
 }

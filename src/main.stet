@@ -7,15 +7,27 @@ import server/auth
 import server/config
 import server/http
 import server/members
+import server/private_rows
 import server/saved_state
+import ./access
 import ./accounts
 import ./datasets
+import ./overlays
 import ./records
 import ./state { database }
+
+// An overlay can only be read for its owner. The first two of these claim whom they read for, and
+// the third returns only a data set's definition.
+claim never uses private_rows.read_as except [
+  access.viewer_for,
+  access.writer_for,
+  access.shared_definition,
+]
 
 fn add_routes(edit router: http.Router<Text>) {
   accounts.add_routes(edit router)
   datasets.add_routes(edit router)
+  overlays.add_routes(edit router)
   records.add_routes(edit router)
   router.health("/healthz", () => true)
 }

@@ -1,4 +1,5 @@
 // These tests run the real server on a simulated network, disk and clock.
+import json
 import server/access_test { Customer }
 import server/request_search
 import server/scenarios { Reply, TestClient, anonymous, as_user, day, kill, start, wait }
@@ -107,10 +108,30 @@ test "a record or a type that isn't there gets 404" with scenarios {
   })
 }
 
+// Creates an overlay on the data set at this path, and returns the overlay's path.
+fn create_overlay(tester: TestClient, dataset: Str) -> Text {
+  body = json.object().put("dataset", dataset.trim_prefix("/datasets/")).put("name", tester.name)
+  "/overlays/{tester.post("/overlays", body.finish()).text_at("id")}"
+}
+
+test "only its owner lists or deletes an overlay" with scenarios {
+  with_server(() => {
+    (ann, bo) = (sign_up("ann"), sign_up("bo"))
+    overlay = create_overlay(bo, create_dataset(ann))
+    expect bo.post("/overlays", `{"dataset":"none","name":"a"}`).status() == 404
+    expect bo.get("/overlays").text_at("overlays.0.name") == "bo"
+    expect ann.get("/overlays").int_at("overlays.size") == 0
+    expect ann.delete(overlay).status() == 404
+    expect bo.delete(overlay).status() == 204
+    expect bo.get("/overlays").int_at("overlays.size") == 0
+  })
+}
+
 // Creates one member for the tests below, which find each route by themselves.
 fn set_up_customer(name: Str) -> Customer {
   (owner, spare) = (sign_up(name), log_in(name))
   dataset = create_dataset(owner)
+  _ = create_overlay(owner, dataset)
   for path in ["customers", "customers/1", "customers/1/orders"] {
     expect owner.get("{dataset}/records/{path}").status() == 200
   }
@@ -124,6 +145,7 @@ test "each route keeps customers apart" with scenarios {
   // A data set is open to whoever has its id, signed in or not.
   access_test.run(with_server, set_up_customer, [
     :shared_input("GET /datasets/:dataset/*", "dataset"),
+    :shared_input("POST /overlays", "dataset"),
     :outlives_removal("GET /datasets/:dataset/*"),
   ])
 }

@@ -5,6 +5,7 @@
 fn state_with_ann() -> State {
   var state = State {}
   put_dataset(edit state, "ann", "0")
+  put_overlay(edit state, "ann", "0")
   state
 }
 
@@ -19,6 +20,14 @@ fn is_allowed(user_id: Str, make_edit: fn(edit State)) -> Bool {
 
 fn put_dataset(edit state: State, owner: Str, id: Str, definition: Str = "first") {
   state.datasets.put(id, Private(owner, Dataset { definition }))
+}
+
+fn put_overlay(edit state: State, owner: Str, id: Str) {
+  state.overlays.put((owner, id), Private(owner, Overlay {
+    dataset: "0",
+    name: "a",
+    definition: "",
+  }))
 }
 
 test "a member can add and remove only their own data sets" {
@@ -36,9 +45,23 @@ test "a member has at most 100 data sets" {
   expect not is_allowed("ann", state => for i in 1..101 { put_dataset(edit state, "ann", "{i}") })
 }
 
+test "a member can change only their own overlays" {
+  expect is_allowed("ann", state => state.overlays.remove(("ann", "0")))
+  expect not is_allowed("bo", state => state.overlays.remove(("ann", "0")))
+  planted = Private("ann", Overlay { dataset: "0", name: "a", definition: "" })
+  expect not is_allowed("bo", state => state.overlays.put(("bo", "1"), planted))
+}
+
+test "a member has at most 100 overlays" {
+  expect is_allowed("ann", state => for i in 1..100 { put_overlay(edit state, "ann", "{i}") })
+  expect not is_allowed("ann", state => for i in 1..101 { put_overlay(edit state, "ann", "{i}") })
+}
+
 test "a removed member's rows are deleted, and nobody else's are" {
   var state = state_with_ann(), tx = saved_state.fake_tx("ann", Moment.epoch())
   put_dataset(edit state, "bo", "1")
+  put_overlay(edit state, "bo", "1")
   state.remove_member(edit tx, "ann")
   expect state.datasets.all().keys() == ["1"]
+  expect state.overlays.all().keys() == [("bo", "1")]
 }

@@ -1,0 +1,49 @@
+// The routes for overlays. An overlay is one tester's private version of a data set.
+import json { Json }
+import server/http { Created, Reply, Request, Response, SignedIn }
+import server/private_rows { Private }
+import server/verbs { Verbs }
+import ./access
+import ./state { database, Overlay, OverlayName }
+
+pub fn add_routes(edit router: http.Router<Text>) {
+  router.write("POST /overlays", create)
+  router.read("GET /overlays", list)
+  router.write("DELETE /overlays/:overlay", delete)
+}
+
+data NewOverlay is Json { dataset: Text, name: OverlayName }
+data OverlayResponse is Json { id: Text, dataset: Text, name: Text }
+data OverlaysResponse is Json { overlays: List<OverlayResponse> }
+
+fn describe(id: Str, overlay: Overlay) -> OverlayResponse {
+  OverlayResponse { id, dataset: overlay.dataset, name: overlay.name }
+}
+
+fn create(caller: SignedIn<Text>, request: Request, new: NewOverlay) -> Response {
+  database.write(request, caller, (state, tx) => {
+    definition = json.encode(access.shared_definition(state, new.dataset))
+    overlay = Overlay { dataset: new.dataset, name: new.name, definition }
+    id = tx.new_id()
+    state.overlays.insert((tx.user_id, id), Private(tx.user_id, overlay))
+    Created(describe(id, overlay)).respond()
+  })
+}
+
+fn list(caller: SignedIn<Text>, request: Request) -> OverlaysResponse {
+  database.read(request, state => {
+    viewer = access.viewer_for(caller)
+    keys = state.overlays.all().under(caller.id).keys()
+    OverlaysResponse {
+      overlays: keys.map(((_, id)) => describe(id, access.overlay(state, viewer, id))),
+    }
+  })
+}
+
+fn delete(caller: SignedIn<Text>, request: Request, overlay: Str) -> Response {
+  database.write(request, caller, (state, tx) => {
+    _ = access.overlay(state, access.writer_for(tx), overlay)
+    state.overlays.remove((tx.user_id, overlay))
+    http.empty(204)
+  })
+}
