@@ -6,20 +6,17 @@ import server/private_rows { Reader }
 import server/saved_state { Tx }
 import ./compile { compile }
 import ./definition { Definition }
-import ./schema { Schema }
 import ./state { Overlay, State }
+import ./view { View }
 
 // A data set is shared by its id, which can't be guessed, so this doesn't ask who is calling.
 pub fn shared_definition(state: State, id: Str) -> Definition {
   stored = error.found(state.datasets.get(id))
   dataset = stored.read(private_rows.read_as(stored.owner)) else panic("its owner can read a row")
-  json.decode<Definition>(dataset.definition) catch _ { panic("a stored definition was accepted") }
+  decode_definition(dataset.definition)
 }
 
-pub fn shared_schema(state: State, id: Str) -> Schema {
-  definition = shared_definition(state, id)
-  compile(definition) catch _ { panic("a stored definition was accepted") }
-}
+pub fn shared_view(state: State, id: Str) -> View { unchanged_view(shared_definition(state, id)) }
 
 // Fails unless the change is being made for the member who created this data set.
 pub fn require_designer(state: State, tx: Tx, id: Str) {
@@ -48,4 +45,16 @@ pub fn writer_for(tx: Tx) -> Viewer {
 pub fn overlay(state: State, viewer: Viewer, id: Str) -> Overlay {
   stored = error.found(state.overlays.get((viewer.reader.owner, id)))
   stored.read(viewer.reader) else panic("a row is kept under its owner")
+}
+
+pub fn overlay_view(state: State, viewer: Viewer, id: Str) -> View {
+  unchanged_view(decode_definition(overlay(state, viewer, id).definition))
+}
+
+fn decode_definition(stored: Str) -> Definition {
+  json.decode<Definition>(stored) catch _ { panic("a stored definition was accepted") }
+}
+
+fn unchanged_view(definition: Definition) -> View {
+  View(compile(definition) catch _ { panic("a stored definition was accepted") })
 }

@@ -127,13 +127,30 @@ test "only its owner lists or deletes an overlay" with scenarios {
   })
 }
 
+test "a new overlay has its data set's records, for its owner alone, even once that's deleted"
+    with scenarios {
+  with_server(() => {
+    (ann, bo) = (sign_up("ann"), sign_up("bo"))
+    dataset = create_dataset(ann)
+    overlay = create_overlay(bo, dataset)
+    paths = ["/records/customers", "/records/orders/7", "/records/customers/7/orders"]
+    shared = paths.map(path => ann.get(dataset + path).body)
+    expect ann.delete(dataset).status() == 204
+    for index, path in paths {
+      expect bo.get(overlay + path).body == shared[index]
+      expect ann.get(overlay + path).status() == 404
+      expect anonymous().get(overlay + path).status() == 401
+    }
+  })
+}
+
 // Creates one member for the tests below, which find each route by themselves.
 fn set_up_customer(name: Str) -> Customer {
   (owner, spare) = (sign_up(name), log_in(name))
   dataset = create_dataset(owner)
-  _ = create_overlay(owner, dataset)
+  overlay = create_overlay(owner, dataset)
   for path in ["customers", "customers/1", "customers/1/orders"] {
-    expect owner.get("{dataset}/records/{path}").status() == 200
+    for base in [dataset, overlay] { expect owner.get("{base}/records/{path}").status() == 200 }
   }
 
   Customer { people: [owner], leavers: [(spare, spare.new_request("POST", "/logout", ""))] }

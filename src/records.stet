@@ -1,16 +1,19 @@
-// The list and detail routes of each type in a data set.
+// The list and detail routes of each type. A data set and an overlay have the same ones.
 import error
 import json { Json, RawJson }
-import server/http { Anyone, Request }
+import server/http { Anyone, Request, SignedIn }
 import server/verbs { Verbs }
 import ./access
-import ./schema { RecordKey, Schema }
 import ./state { database }
+import ./view { Page, View }
 
 pub fn add_routes(edit router: http.Router<Text>) {
   router.read("GET /datasets/:dataset/records/:type_name", list_shared)
   router.read("GET /datasets/:dataset/records/:type_name/:id", show_shared)
-  router.read("GET /datasets/:dataset/records/:type_name/:id/:list_name", list_shared_children)
+  router.read("GET /datasets/:dataset/records/:type_name/:id/:list_name", children_shared)
+  router.read("GET /overlays/:overlay/records/:type_name", list_own)
+  router.read("GET /overlays/:overlay/records/:type_name/:id", show_own)
+  router.read("GET /overlays/:overlay/records/:type_name/:id/:list_name", children_own)
 }
 
 type PageSize = Int where 1 <= it <= 200
@@ -24,29 +27,14 @@ fn list_shared(
   type_name: Str,
   paging: Paging,
 ) -> PageResponse {
-  database.read(request, state => {
-    schema = access.shared_schema(state, dataset)
-    type_index = error.found(schema.find_type(type_name))
-    total = schema.types[type_index].count
-    var items = List<RawJson>()
-    for position in paging.offset..min(paging.offset + paging.limit, total) {
-      items.push(record_json(schema, RecordKey { type_index, id: position + 1 }))
-    }
-
-    PageResponse { items, total }
-  })
+  database.read(request, state => list(access.shared_view(state, dataset), type_name, paging))
 }
 
 fn show_shared(_: Anyone, request: Request, dataset: Str, type_name: Str, id: Int) -> RawJson {
-  database.read(request, state => {
-    schema = access.shared_schema(state, dataset)
-    key = RecordKey { type_index: error.found(schema.find_type(type_name)), id }
-    if not schema.generates(key) { fail error.not_found() }
-    record_json(schema, key)
-  })
+  database.read(request, state => show(access.shared_view(state, dataset), type_name, id))
 }
 
-fn list_shared_children(
+fn children_shared(
   _: Anyone,
   request: Request,
   dataset: Str,
@@ -56,28 +44,66 @@ fn list_shared_children(
   paging: Paging,
 ) -> PageResponse {
   database.read(request, state => {
-    schema = access.shared_schema(state, dataset)
-    parent = RecordKey { type_index: error.found(schema.find_type(type_name)), id }
-    if not schema.generates(parent) { fail error.not_found() }
-    field = error.found(schema.find_list(parent.type_index, list_name))
-    relation = schema.link(field).relation
-    total = relation.family_size(id - 1)
-    var items = List<RawJson>()
-    for rank in paging.offset..min(paging.offset + paging.limit, total) {
-      child = RecordKey { type_index: field.type_index, id: relation.child_at(id - 1, rank) + 1 }
-      items.push(record_json(schema, child))
-    }
-
-    PageResponse { items, total }
+    children(access.shared_view(state, dataset), type_name, id, list_name, paging)
   })
 }
 
-fn record_json(schema: Schema, key: RecordKey) -> RawJson {
-  values = schema.generate(key)
-  var object = json.object().int("id", key.id)
-  for index, field in schema.types[key.type_index].fields {
-    object = object.raw(field.name, field.notation.json_of(values[index]))
-  }
+fn list_own(
+  caller: SignedIn<Text>,
+  request: Request,
+  overlay: Str,
+  type_name: Str,
+  paging: Paging,
+) -> PageResponse {
+  database.read(request, state => {
+    list(access.overlay_view(state, access.viewer_for(caller), overlay), type_name, paging)
+  })
+}
 
-  object.finish_raw()
+fn show_own(
+  caller: SignedIn<Text>,
+  request: Request,
+  overlay: Str,
+  type_name: Str,
+  id: Int,
+) -> RawJson {
+  database.read(request, state => {
+    show(access.overlay_view(state, access.viewer_for(caller), overlay), type_name, id)
+  })
+}
+
+fn children_own(
+  caller: SignedIn<Text>,
+  request: Request,
+  overlay: Str,
+  type_name: Str,
+  id: Int,
+  list_name: Str,
+  paging: Paging,
+) -> PageResponse {
+  database.read(request, state => {
+    view = access.overlay_view(state, access.viewer_for(caller), overlay)
+    children(view, type_name, id, list_name, paging)
+  })
+}
+
+fn list(view: View, type_name: Str, paging: Paging) -> PageResponse {
+  type_index = error.found(view.schema.find_type(type_name))
+  page_response(view, view.page(type_index, paging.offset, paging.limit))
+}
+
+fn show(view: View, type_name: Str, id: Int) -> RawJson {
+  key = error.found(view.find(type_name, id))
+  view.schema.record_json(key, view.values(key))
+}
+
+fn children(view: View, type_name: Str, id: Int, list_name: Str, paging: Paging) -> PageResponse {
+  parent = error.found(view.find(type_name, id))
+  field = error.found(view.schema.find_list(parent.type_index, list_name))
+  page_response(view, view.children(field, parent.id, paging.offset, paging.limit))
+}
+
+fn page_response(view: View, page: Page) -> PageResponse {
+  items = page.keys.map(key => view.schema.record_json(key, view.values(key)))
+  PageResponse { items, total: page.total }
 }

@@ -1,5 +1,6 @@
 // A definition that has been checked, and the records that it generates. A record's id is its
 // position among the records of its type, plus 1.
+import json { RawJson }
 import time
 import ./definition { DayCount, RecordCount }
 import ./dice { Dice }
@@ -112,4 +113,13 @@ pub fn Schema.generate_value(self, key: RecordKey, field_index: Size) -> Value u
       :number(later.days_after(anchor_day).draw(field.dice, position))
     }
   }
+}
+
+pub fn Schema.record_json(self, key: RecordKey, values: [Value]) -> RawJson {
+  var object = json.object().int("id", key.id)
+  for index, field in @types[key.type_index].fields {
+    object = object.raw(field.name, field.notation.json_of(values[index]))
+  }
+
+  object.finish_raw()
 }
