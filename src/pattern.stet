@@ -120,3 +120,18 @@ pub fn Pattern.numbered_text(self, number: Int, position: Int) -> Text {
 
   text
 }
+
+// Undoes `numbered_text`. Returns none if the text doesn't follow the pattern.
+pub fn Pattern.number_of(self, text: Str) -> Int? {
+  var number = 0, scale = 1, rest = text
+  for slot in @slots {
+    digit = try slot.choices().find_where(word => rest.starts_with(word))
+    rest = rest[slot.choices()[digit].size..]
+    if slot.is_counted {
+      number += digit * scale
+      scale *= slot.choices().size
+    }
+  }
+
+  if rest.is_empty() { number } else { none }
+}

@@ -11,6 +11,8 @@ pub data Span { low: Units, high: Units } where low <= high
 
 pub fn Span.size(self) -> Int { @high - @low + 1 }
 
+pub fn Span.has(self, number: Int) -> Bool { @low <= number <= @high }
+
 pub fn Span.draw(self, dice: Dice, position: Int) -> Int {
   claim @low <= result <= @high
 

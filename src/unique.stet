@@ -17,6 +17,14 @@ fn Pool.size(self) -> Int {
   }
 }
 
+fn Pool.number_of(self, value: Value) -> Int? {
+  match (self, value) {
+    (:numbers(span), :number(number)) if span.has(number) => number - span.low
+    (:texts(pattern), :text(text)) => pattern.number_of(text)
+    else => none
+  }
+}
+
 pub type Unique { pub readonly pool: Pool, pub readonly count: Size, shuffle: Shuffle }
 
 // Fails unless the pool has a value for each of `count` records.
@@ -39,4 +47,12 @@ pub fn Unique.value_at(self, position: Int) -> Value {
     :numbers(span) => :number(span.low + number)
     :texts(pattern) => :text(pattern.numbered_text(number, position))
   }
+}
+
+// Returns the position of the one record that was generated with this value, if there is one.
+pub fn Unique.position_of(self, value: Value) -> Int? {
+  position = @shuffle.backward(try @pool.number_of(value))
+
+  // A text may have the right number, and still differ in a slot that isn't counted.
+  if position < @count and @value_at(position) == value { position } else { none }
 }
