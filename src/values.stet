@@ -2,7 +2,7 @@
 import decimal
 import json
 import time
-import ./span { Units }
+import ./span { Units, max_units }
 
 // What a number means depends on its field's Notation.
 pub type Value = number(Int) | text(Text)
@@ -31,6 +31,25 @@ pub fn Notation.json_of(self, value: Value) -> Text {
     (:date, :number(day)) => "\"{time.Date.from_day_number(day)}\""
     (:text, :text(text)) => json.quote(text)
     else => panic("a value suits its field")
+  }
+}
+
+// Reads what `json_of` writes.
+pub fn Notation.read(self, node: json.Node) -> Value fails json.Error {
+  match self {
+    :number(places) => :number(node.decimal(-max_units, max_units, places))
+    :boolean => :number(if node.bool() { 1 } else { 0 })
+    :choice(options) =>
+      :number(options.find(node.text()) else fail node.error("isn't one of the options"))
+    :date => {
+      date = time.Date.parse(node.text()) else fail node.error("must be a date, such as 2024-12-31")
+      :number(date.day_number())
+    }
+    :text => {
+      text = node.text()
+      if text.size > max_text_bytes { fail node.error("may have at most {max_text_bytes} bytes") }
+      :text(text)
+    }
   }
 }
 

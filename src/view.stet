@@ -2,6 +2,7 @@
 // set is a view that has no changes.
 import ./listing { Listing }
 import ./schema { FieldKey, RecordKey, Schema }
+import ./unique { Unique }
 import ./values { Value }
 
 // What became of one record. An added record is `saved` under an id that isn't generated.
@@ -34,6 +35,32 @@ pub fn View.values(self, key: RecordKey) -> List<Value> {
   change = @changes[key.type_index].get(key.id) else return @schema.generate(key)
   :saved(values) = change.value else panic("the record isn't deleted")
   values
+}
+
+// Returns one value of a record that the view has.
+pub fn View.value(self, field: FieldKey, id: Int) -> Value {
+  change = @changes[field.type_index].get(id) else return @schema.generate_value(
+    RecordKey { type_index: field.type_index, id },
+    field.field_index,
+  )
+
+  :saved(values) = change.value else panic("the record isn't deleted")
+  values[field.field_index]
+}
+
+// Returns the ids of the records that have this value in a unique field.
+pub fn View.holders(self, field: FieldKey, unique: Unique, value: Value) -> List<Int> {
+  changes = @changes[field.type_index]
+  var ids = List<Int>()
+  if unique.position_of(value) is some(position) and not changes.has(position + 1) {
+    ids.push(position + 1)
+  }
+
+  for id, change in changes {
+    if change.value is :saved(values) and values[field.field_index] == value { ids.push(id) }
+  }
+
+  ids
 }
 
 // Part of a list, and the length of the whole.

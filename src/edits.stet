@@ -1,0 +1,103 @@
+// A tester's changes to a view. Each is refused unless the records would still fit their
+// definition: with a 400 if the value is wrong in itself, and a 409 if it clashes with another.
+import error
+import json
+import ./schema { FieldKey, Later, Link, RecordKey }
+import ./span { Span }
+import ./values { Value }
+import ./view { Change, View }
+
+// Returns the record's values, with those that `body` gives in place of the old ones.
+pub fn update(take view: View, key: RecordKey, body: json.Node) -> List<Value> {
+  var values = view.values(key)
+  record_type = view.schema.types[key.type_index]
+  for member in body.entries() {
+    // A screen often sends back the whole record that it was given.
+    if member.name == "id" and member.value.as_int() == key.id { continue }
+    index = record_type.find_field(member.name)
+      else fail error.with_field(error.bad_request("it isn't a field that can be set"), member.name)
+
+    values[index] = record_type.fields[index].notation.read(member.value)
+  }
+
+  view.apply(key, Frozen.of(Change.saved(values)))
+  check_record(view, key)
+  check_children(view, key)
+  values
+}
+
+fn check_record(view: View, key: RecordKey) {
+  values = view.values(key)
+  for field_index, field in view.schema.types[key.type_index].fields {
+    check_field(view, key, values, field_index) catch e { fail error.with_field(e, field.name) }
+  }
+}
+
+fn check_field(view: View, key: RecordKey, values: [Value], field_index: Size) {
+  field_key = FieldKey { type_index: key.type_index, field_index }
+  field = view.schema.field(field_key)
+  value = values[field_index]
+  match field.source {
+    :weighted(_) | :pattern(_) => {}  // Any option will do, and any text.
+    :uniform(span) => check_range(span, value)
+    :unique(unique) => {
+      if unique.pool is :numbers(span) { check_range(span, value) }
+      if view.holders(field_key, unique, value).first_where(id => id != key.id) is some(other) {
+        fail error.conflict("record {other} has this value already", code: "not_unique")
+      }
+    }
+    :link(link) => check_link(view, field_key, link, value.as_number())
+    :later(later) => {
+      anchor_id = if later.via is some(via) { values[via].as_number() } else { key.id }
+      check_later(later, view.value(later.anchor, anchor_id), value)
+    }
+  }
+}
+
+fn check_range(span: Span, value: Value) {
+  error.check(span.has(value.as_number()), "it's outside the range that the definition gives")
+}
+
+fn check_link(view: View, field: FieldKey, link: Link, parent_id: Int) {
+  if not view.has(RecordKey { type_index: link.parent_type, id: parent_id }) {
+    fail error.conflict("there's no record {parent_id}", code: "no_such_parent")
+  }
+
+  if link.max_children is some(most) and view.children(field, parent_id, 0, 0).total > most {
+    fail error.conflict(
+      "record {parent_id} may have at most {most} of these",
+      code: "too_many_children",
+    )
+  }
+}
+
+fn check_later(later: Later, anchor: Value, value: Value) {
+  days = later.days_after(anchor.as_number())
+  if value.as_number() < days.low {
+    fail error.conflict("it has to be later than the date that it follows", code: "date_too_early")
+  }
+
+  if value.as_number() > days.high {
+    fail error.conflict("it's later than the definition allows", code: "date_too_late")
+  }
+}
+
+// Checks that the record's children still have dates that come after its own.
+fn check_children(view: View, parent: RecordKey) {
+  for link_key in view.schema.links_to(parent.type_index) {
+    most = view.schema.link(link_key).max_children else continue
+    children = view.children(link_key, parent.id, 0, most).keys
+    child_type = view.schema.types[link_key.type_index]
+    for field_index, field in child_type.fields {
+      :later(later) = field.source else continue
+      if later.via != link_key.field_index { continue }
+      anchor = view.value(later.anchor, parent.id)
+      for child in children {
+        date = view.value(FieldKey { type_index: child.type_index, field_index }, child.id)
+        check_later(later, anchor, date) catch e {
+          fail error.with_field(e, "{child_type.name}/{child.id}.{field.name}")
+        }
+      }
+    }
+  }
+}

@@ -1,0 +1,123 @@
+import ./compile { compile }
+import ./definition { Definition }
+
+// Every signup is on January 1st or 2nd, and every customer has 2 orders.
+const shop = `
+  {"seed": 1, "types": [
+    {"name": "customers", "count": 3, "fields": [
+      {"name": "email", "kind": "text", "pattern": "c{digit}", "unique": true},
+      {"name": "vip", "kind": "boolean"},
+      {"name": "plan", "kind": "choice", "options": [{"value": "free"}, {"value": "pro"}]},
+      {"name": "credit", "kind": "number", "min": 0, "max": 10, "places": 2},
+      {"name": "signup", "kind": "date", "from": "2024-01-01", "to": "2024-01-02"}
+    ]},
+    {"name": "orders", "fields": [
+      {"name": "customer", "kind": "parent", "type": "customers", "min": 2, "max": 2},
+      {"name": "placed", "kind": "date", "after": "customer.signup", "to": "2024-01-09"},
+      {"name": "paid", "kind": "date", "after": "placed", "to": "2024-12-31"}
+    ]}
+  ]}
+  `
+
+fn new_view() -> View { View(compile(json.decode<Definition>(shop))) }
+
+fn customer(id: Int) -> RecordKey { RecordKey { type_index: 0, id } }
+
+fn View.orders_of(self, id: Int) -> List<RecordKey> {
+  @children(FieldKey { type_index: 1, field_index: 0 }, id, 0, 99).keys
+}
+
+fn View.json(self, key: RecordKey) -> Text { @schema.record_json(key, @values(key)).json() }
+
+// Makes the edit and returns "", or returns why it was refused.
+fn View.try_update(edit self, key: RecordKey, body: Str) -> Text {
+  doc = json.parse(body)
+  values = update(self, key, doc.root()) catch e {
+    return match e {
+      error.Error(refused) => "{refused.status} {refused.public_message()}"
+      json.Error(malformed) => "400 {malformed.public_message()}"
+    }
+  }
+
+  @apply(key, Frozen.of(Change.saved(values)))
+  ""
+}
+
+test "an edit sets the fields that it gives, and a record can be sent back as it came" {
+  var view = new_view()
+  expect view.try_update(customer(2), view.json(customer(2))) == ""
+  expect view.json(customer(2)) == new_view().json(customer(2))
+  expect view.try_update(customer(2), `{"email":"Ån \"x\"","vip":true,"plan":"pro"}`) == ""
+  expect view.try_update(customer(2), `{"credit":1.5,"signup":"2024-01-01"}`) == ""
+  expect view.json(customer(2))
+    == `{"id":2,"email":"Ån \"x\"","vip":true,"plan":"pro","credit":1.50,"signup":"2024-01-01"}`
+}
+
+test "a value that doesn't suit its field is refused" {
+  body = each(
+    `[]`,
+    `{"id":2}`,
+    `{"name":"x"}`,
+    `{"email":1}`,
+    `{"email":null}`,
+    `{"vip":1}`,
+    `{"plan":"gold"}`,
+    `{"credit":10.01}`,
+    `{"credit":-1}`,
+    `{"credit":0.001}`,
+    `{"credit":1e99}`,
+    `{"credit":"1"}`,
+    `{"signup":"2024-01-03"}`,
+    `{"signup":"2024-02-30"}`,
+  )
+
+  var view = new_view()
+  expect view.try_update(customer(1), body).starts_with("400 ")
+}
+
+test "a text may have 1000 bytes" {
+  var view = new_view()
+  expect view.try_update(customer(1), json.object().put("email", "é".repeat(500)).finish()) == ""
+  expect view.try_update(customer(1), json.object().put("email", "é".repeat(501)).finish())
+    .starts_with("400 ")
+}
+
+test "a unique value can be taken only once its holder has let go of it" {
+  var view = new_view()
+  first = json.parse(view.json(customer(1))).at("email").text()
+  take_first = json.object().put("email", first).finish()
+  expect view.try_update(customer(2), take_first) == "409 email: record 1 has this value already"
+  expect view.try_update(customer(1), `{"vip":true}`) == ""
+  expect view.try_update(customer(2), take_first) == "409 email: record 1 has this value already"
+  expect view.try_update(customer(1), `{"email":"new"}`) == ""
+  expect view.try_update(customer(2), take_first) == ""
+  expect view.try_update(customer(1), take_first) == "409 email: record 2 has this value already"
+  expect view.try_update(customer(3), `{"email":"new"}`)
+    == "409 email: record 1 has this value already"
+}
+
+test "a child can only move to a parent that exists and has room" {
+  var view = new_view()
+  moved = view.orders_of(1)[0]
+  expect view.try_update(moved, `{"customer":4}`) == "409 customer: there's no record 4"
+  expect view.try_update(moved, `{"customer":2}`)
+    == "409 customer: record 2 may have at most 2 of these"
+}
+
+test "an order stays after its customer's signup, whichever of them is edited" {
+  var view = new_view()
+  first = view.orders_of(1)[0]
+  expect view.try_update(customer(1), `{"signup":"2024-01-01"}`) == ""
+  expect view.try_update(first, `{"placed":"2024-01-01"}`)
+    == "409 placed: it has to be later than the date that it follows"
+
+  expect view.try_update(first, `{"placed":"2024-01-10"}`)
+    == "409 placed: it's later than the definition allows"
+
+  expect view.try_update(first, `{"placed":"2024-01-02","paid":"2024-01-03"}`) == ""
+  expect view.try_update(first, `{"placed":"2024-01-03"}`)
+    == "409 paid: it has to be later than the date that it follows"
+
+  expect view.try_update(customer(1), `{"signup":"2024-01-02"}`)
+    == "409 orders/{first.id}.placed: it has to be later than the date that it follows"
+}
