@@ -6,6 +6,7 @@ import server/private_rows { Reader }
 import server/saved_state { Tx }
 import ./compile { compile }
 import ./definition { Definition }
+import ./schema { RecordKey }
 import ./state { Overlay, State }
 import ./view { View }
 
@@ -48,7 +49,15 @@ pub fn overlay(state: State, viewer: Viewer, id: Str) -> Overlay {
 }
 
 pub fn overlay_view(state: State, viewer: Viewer, id: Str) -> View {
-  unchanged_view(decode_definition(overlay(state, viewer, id).definition))
+  var view = unchanged_view(decode_definition(overlay(state, viewer, id).definition))
+  for row in state.changes.all().under((viewer.reader.owner, id)) {
+    (_, _, type_index, record_id) = row.key()
+    stored = row.value()
+    change = stored.read(viewer.reader) else panic("a row is kept under its owner")
+    view.apply(RecordKey { type_index, id: record_id }, change)
+  }
+
+  view
 }
 
 fn decode_definition(stored: Str) -> Definition {

@@ -2,28 +2,48 @@
 // definition: with a 400 if the value is wrong in itself, and a 409 if it clashes with another.
 import error
 import json
-import ./schema { FieldKey, Later, Link, RecordKey }
+import ./schema { FieldKey, Later, Link, RecordKey, RecordType }
 import ./span { Span }
 import ./values { Value }
 import ./view { Change, View }
 
 // Returns the record's values, with those that `body` gives in place of the old ones.
-pub fn update(take view: View, key: RecordKey, body: json.Node) -> List<Value> {
+pub fn update(view: View, key: RecordKey, body: json.Node) -> List<Value> {
   var values = view.values(key)
-  record_type = view.schema.types[key.type_index]
-  for member in body.entries() {
-    // A screen often sends back the whole record that it was given.
-    if member.name == "id" and member.value.as_int() == key.id { continue }
+  for (index, value) in read_fields(view.schema.types[key.type_index], body, key.id) {
+    values[index] = value
+  }
+
+  check_save(view, key, values)
+  values
+}
+
+// Returns the values that `body` gives, each with its field's position. A screen often sends back
+// the whole record that it was given, so the body may have the record's own id too.
+fn read_fields(record_type: RecordType, body: json.Node, id: Int) -> List<(Size, Value)> {
+  members = body.as_object() else fail error.bad_request("the body has to be a JSON object")
+  var given = List<(Size, Value)>()
+  for member in members {
+    if member.name == "id" and member.value.as_int() == id { continue }
     index = record_type.find_field(member.name)
       else fail error.with_field(error.bad_request("it isn't a field that can be set"), member.name)
 
-    values[index] = record_type.fields[index].notation.read(member.value)
+    value = record_type.fields[index].notation.read(member.value) catch e {
+      fail error.with_field(error.bad_request(e.reason_as_sentence()), member.name)
+    }
+
+    given.push((index, value))
   }
 
-  view.apply(key, Frozen.of(Change.saved(values)))
-  check_record(view, key)
-  check_children(view, key)
-  values
+  given
+}
+
+// Fails unless all would be well once the record had these values.
+fn check_save(view: View, key: RecordKey, values: [Value]) {
+  var after = copy view
+  after.apply(key, Frozen.of(Change.saved(values)))
+  check_record(after, key)
+  check_children(after, key)
 }
 
 fn check_record(view: View, key: RecordKey) {

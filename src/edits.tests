@@ -32,13 +32,7 @@ fn View.json(self, key: RecordKey) -> Text { @schema.record_json(key, @values(ke
 // Makes the edit and returns "", or returns why it was refused.
 fn View.try_update(edit self, key: RecordKey, body: Str) -> Text {
   doc = json.parse(body)
-  values = update(self, key, doc.root()) catch e {
-    return match e {
-      error.Error(refused) => "{refused.status} {refused.public_message()}"
-      json.Error(malformed) => "400 {malformed.public_message()}"
-    }
-  }
-
+  values = update(self, key, doc.root()) catch e { return "{e.status} {e.public_message()}" }
   @apply(key, Frozen.of(Change.saved(values)))
   ""
 }

@@ -11,6 +11,7 @@ import server/private_rows
 import server/saved_state
 import ./access
 import ./accounts
+import ./changes
 import ./datasets
 import ./overlays
 import ./records
@@ -29,6 +30,7 @@ fn add_routes(edit router: http.Router<Text>) {
   datasets.add_routes(edit router)
   overlays.add_routes(edit router)
   records.add_routes(edit router)
+  changes.add_routes(edit router)
   router.health("/healthz", () => true)
 }
 

@@ -1,5 +1,6 @@
 // These tests run the real server on a simulated network, disk and clock.
 import json
+import tasks
 import server/access_test { Customer }
 import server/request_search
 import server/scenarios { Reply, TestClient, anonymous, as_user, day, kill, start, wait }
@@ -144,11 +145,84 @@ test "a new overlay has its data set's records, for its owner alone, even once t
   })
 }
 
+test "an edit shows in its own overlay alone, survives a crash, and is undone by a reset"
+    with scenarios {
+  with_server(() => {
+    (ann, bo) = (sign_up("ann"), sign_up("bo"))
+    dataset = create_dataset(ann)
+    (edited, other) = (create_overlay(bo, dataset), create_overlay(bo, dataset))
+    record = "/records/customers/7"
+    generated = bo.get(dataset + record).body
+    expect bo.patch(other + "/records/customers/8", `{"email":"eight"}`).status() == 200
+    expect bo.patch(edited + record, `{"email":"seven"}`).text_at("email") == "seven"
+    expect ann.patch(edited + record, `{"email":"ann"}`).status() == 404
+    expect ann.post("{edited}/reset", "").status() == 404
+    kill()
+    start([])
+
+    expect bo.get(edited + record).text_at("email") == "seven"
+    expect bo.get("{edited}/records/customers").text_at("items.6.email") == "seven"
+    for base in [dataset, other] { expect bo.get(base + record).body == generated }
+    expect bo.post("{edited}/reset", "").status() == 204
+    expect bo.get(edited + record).body == generated
+    expect bo.get(other + "/records/customers/8").text_at("email") == "eight"
+    expect bo.delete(other).status() == 204
+  })
+}
+
+test "a refused edit says which field is wrong, and changes nothing" with scenarios {
+  with_server(() => {
+    ann = sign_up("ann")
+    record = create_overlay(ann, create_dataset(ann)) + "/records/customers/7"
+    before = ann.get(record).body
+    for age in ["91", `"old"`] {
+      refused = ann.patch(record, "\{\"email\":\"a\",\"age\":{age}}")
+      expect refused.status() == 400 and refused.text_at("field") == "age"
+    }
+
+    expect ann.patch(record, "[]").status() == 400
+    expect ann.get(record).body == before
+  })
+}
+
+test "when three requests want the same unique value, only one gets it" with scenarios {
+  with_server(() => {
+    ann = sign_up("ann")
+    customers = create_overlay(ann, create_dataset(ann)) + "/records/customers"
+    statuses = simulate(only: [], () => tasks.map_index(3, i => {
+      ann.patch("{customers}/{i + 1}", `{"email":"same"}`).status()
+    }))
+
+    expect statuses.sorted() == [200, 409, 409]
+  })
+}
+
+test "nobody else can tell that Ann has made an edit" with scenarios {
+  with_server(() => {
+    (ann, bo) = (sign_up("ann"), sign_up("bo"))
+    dataset = create_dataset(bo)
+    (anns, bos) = (create_overlay(ann, dataset), create_overlay(bo, dataset))
+    var paths: List<Text> = ["/datasets", "/overlays", copy dataset]
+    for base in [dataset, anns, bos] {
+      for path in ["customers", "customers/1", "customers/1/orders"] {
+        paths.push("{base}/records/{path}")
+      }
+    }
+
+    before = paths.map(path => (bo.get(path).body, anonymous().get(path).body))
+    expect ann.patch("{anns}/records/customers/1", `{"email":"secret"}`).status() == 200
+    expect paths.map(path => (bo.get(path).body, anonymous().get(path).body)) == before
+    expect bo.patch("{bos}/records/customers/2", `{"email":"secret"}`).status() == 200
+  })
+}
+
 // Creates one member for the tests below, which find each route by themselves.
 fn set_up_customer(name: Str) -> Customer {
   (owner, spare) = (sign_up(name), log_in(name))
   dataset = create_dataset(owner)
   overlay = create_overlay(owner, dataset)
+  edit_body = json.object().put("email", name).finish()
+  expect owner.patch("{overlay}/records/customers/1", edit_body).status() == 200
   for path in ["customers", "customers/1", "customers/1/orders"] {
     for base in [dataset, overlay] { expect owner.get("{base}/records/{path}").status() == 200 }
   }

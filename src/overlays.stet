@@ -9,6 +9,7 @@ import ./state { database, Overlay, OverlayName }
 pub fn add_routes(edit router: http.Router<Text>) {
   router.write("POST /overlays", create)
   router.read("GET /overlays", list)
+  router.write("POST /overlays/:overlay/reset", reset)
   router.write("DELETE /overlays/:overlay", delete)
 }
 
@@ -40,9 +41,18 @@ fn list(caller: SignedIn<Text>, request: Request) -> OverlaysResponse {
   })
 }
 
+fn reset(caller: SignedIn<Text>, request: Request, overlay: Str) -> Response {
+  database.write(request, caller, (state, tx) => {
+    _ = access.overlay(state, access.writer_for(tx), overlay)
+    _ = state.changes.remove_range(:under((tx.user_id, overlay)))
+    http.empty(204)
+  })
+}
+
 fn delete(caller: SignedIn<Text>, request: Request, overlay: Str) -> Response {
   database.write(request, caller, (state, tx) => {
     _ = access.overlay(state, access.writer_for(tx), overlay)
+    _ = state.changes.remove_range(:under((tx.user_id, overlay)))
     state.overlays.remove((tx.user_id, overlay))
     http.empty(204)
   })

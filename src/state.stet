@@ -2,6 +2,7 @@
 import server/private_rows { Private }
 import server/saved_state { Tx }
 import server/store
+import ./view { Change }
 
 // `definition` is the JSON of a Definition that was accepted.
 pub data Dataset { definition: Text }
@@ -18,11 +19,29 @@ pub type OverlayName = Text where 1 <= it.size <= 200, "must have 1 to 200 bytes
 // other people's work with it.
 pub data Overlay { dataset: Text, name: OverlayName, definition: Text }
 
+pub const max_changes = 10_000
+const max_text_changed = 20_000_000
+
+// The owner, the overlay's id, the type's place in the definition, and the record's id.
+pub type ChangeKey = (Text, Text, Int, Int)
+
+// It's frozen so that a request can load all of an overlay's changes without copying them.
+pub type ChangeRow = Private<Frozen<Change>>
+
+pub data ChangeIndexes { text_bytes: store.Index<Text> }
+
+ChangeIndexes is store.Indexes<ChangeKey, ChangeRow> {
+  fn add_keys(edit self, _key: ChangeKey, row: ChangeRow) {
+    @text_bytes.add_amount(row.owner, row.read_for_index(@text_bytes).text_bytes())
+  }
+}
+
 pub type State {
   // By id alone, since people other than the owner look them up.
   pub datasets: store.Table<Text, Private<Dataset>, store.InMemory, DatasetIndexes> = store.Table(),
   // By owner and id.
   pub overlays: store.Table<(Text, Text), Private<Overlay>> = store.Table(),
+  pub changes: store.Table<ChangeKey, ChangeRow, store.InMemory, ChangeIndexes> = store.Table(),
 }
 
 pub State is store.Tables
@@ -31,8 +50,10 @@ pub const database = saved_state.Database<State>.new()
 
 // Deletes all that a removed member stored. The library calls it as that member.
 pub fn State.remove_member(edit self, edit tx: Tx, _member_id: Str) {
-  State { datasets: _, overlays: _ } = self  // A new table won't compile until it's listed here.
+  // A new table won't compile until it's listed here.
+  State { datasets: _, overlays: _, changes: _ } = self
   for id in @datasets.all_with_key(it => it.owner, tx.user_id).keys() { @datasets.remove(id) }
+  _ = @changes.remove_range(:under(tx.user_id))
   _ = @overlays.remove_range(:under(tx.user_id))
 }
 
@@ -41,7 +62,8 @@ pub State is saved_state.Stored {
 
   // This runs after every change, whichever route made it. If a rule is broken, nothing is saved.
   fn rules(before: State, after: State, edit tx: Tx) {
-    State { datasets, overlays } = after  // A new table won't compile until it's listed here.
+    // A new table won't compile until it's listed here.
+    State { datasets, overlays, changes } = after
 
     own_datasets = datasets.all_old_rows(before.datasets, row => row.owner == tx.user_id)
       and datasets.all_new_values(before.datasets, row => row.owner, id => id == tx.user_id)
@@ -68,6 +90,30 @@ pub State is saved_state.Stored {
       "a member has at most 100 overlays",
       overlays.count_under(tx.user_id) <= 100,
       message: "You have 100 overlays already. Delete one first.",
+    )
+
+    own_changes = changes.all_changes(
+      before.changes,
+      ((owner, _, _, _), _, _) => owner == tx.user_id,
+    ) and changes.all_new_values(before.changes, row => row.owner, id => id == tx.user_id)
+
+    tx.guard_rule("a member can change only their own records", own_changes)
+
+    in_an_overlay = changes.all_changes(before.changes, ((owner, overlay, _, _), _, now) => {
+      now is none or overlays.has((owner, overlay))
+    })
+
+    none_left = overlays.all_changes(before.overlays, ((owner, overlay), _, now) => {
+      now is not none or changes.count_under((owner, overlay)) == 0
+    })
+
+    tx.guard_rule("every change is in an overlay", in_an_overlay and none_left)
+
+    tx.guard_rule(
+      "a member has at most 10,000 changed records, with 20 MB of text",
+      changes.count_under(tx.user_id) <= max_changes
+        and changes.sum_by(it => it.text_bytes, tx.user_id) <= max_text_changed,
+      message: "You have too many changes. Reset an overlay first.",
     )
   }
 }

@@ -8,6 +8,11 @@ import ./values { Value }
 // What became of one record. An added record is `saved` under an id that isn't generated.
 pub type Change = saved(List<Value>) | deleted
 
+pub fn Change.text_bytes(self) -> Size {
+  :saved(values) = self else return 0
+  values.sum(value => if value is :text(text) { text.size } else { 0 })
+}
+
 // `changes` has each type's changes, by id.
 pub type View { pub readonly schema: Schema, changes: List<Map<Int, Frozen<Change>>> }
 

@@ -1,0 +1,39 @@
+// The routes that change an overlay's records. Each checks and saves in one change to the store, so
+// two requests can't both take the last place or the same unique value.
+import error
+import json
+import server/http { Request, Response, SignedIn }
+import server/private_rows { Private }
+import server/saved_state { Tx }
+import server/verbs { Verbs }
+import ./access
+import ./edits
+import ./schema { RecordKey }
+import ./state { database, State }
+import ./view { Change }
+
+pub fn add_routes(edit router: http.Router<Text>) {
+  router.write("PATCH /overlays/:overlay/records/:type_name/:id", update)
+}
+
+fn update(
+  caller: SignedIn<Text>,
+  request: Request,
+  overlay: Str,
+  type_name: Str,
+  id: Int,
+  body: json.Doc,
+) -> Response {
+  database.write(request, caller, (state, tx) => {
+    view = access.overlay_view(state, access.writer_for(tx), overlay)
+    key = error.found(view.find(type_name, id))
+    values = edits.update(view, key, body.root())
+    save(edit state, tx, overlay, key, :saved(values))
+    http.json_of(200, view.schema.record_json(key, values))
+  })
+}
+
+fn save(edit state: State, tx: Tx, overlay: Str, key: RecordKey, take change: Change) {
+  row = Private(tx.user_id, Frozen.of(change))
+  state.changes.put((tx.user_id, overlay, key.type_index, key.id), row)
+}
