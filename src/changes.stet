@@ -2,7 +2,7 @@
 // two requests can't both take the last place or the same unique value.
 import error
 import json
-import server/http { Request, Response, SignedIn }
+import server/http { Created, Reply, Request, Response, SignedIn }
 import server/private_rows { Private }
 import server/saved_state { Tx }
 import server/verbs { Verbs }
@@ -13,7 +13,23 @@ import ./state { database, State }
 import ./view { Change }
 
 pub fn add_routes(edit router: http.Router<Text>) {
+  router.write("POST /overlays/:overlay/records/:type_name", add)
   router.write("PATCH /overlays/:overlay/records/:type_name/:id", update)
+}
+
+fn add(
+  caller: SignedIn<Text>,
+  request: Request,
+  overlay: Str,
+  type_name: Str,
+  body: json.Doc,
+) -> Response {
+  database.write(request, caller, (state, tx) => {
+    view = access.overlay_view(state, access.writer_for(tx), overlay)
+    (key, values) = edits.add(view, error.found(view.schema.find_type(type_name)), body.root())
+    save(edit state, tx, overlay, key, :saved(values))
+    Created(view.schema.record_json(key, values)).respond()
+  })
 }
 
 fn update(

@@ -7,10 +7,26 @@ import ./span { Span }
 import ./values { Value }
 import ./view { Change, View }
 
+// Returns the key and the values of a new record. `body` has to give every field.
+pub fn add(view: View, type_index: Size, body: json.Node) -> (RecordKey, List<Value>) {
+  key = RecordKey { type_index, id: view.next_id(type_index) }
+  record_type = view.schema.types[type_index]
+  given = read_fields(record_type, body, none)
+  var values = List<Value>()
+  for index, field in record_type.fields {
+    values.push(
+      given.get(index) else fail error.with_field(error.bad_request("is needed"), field.name)
+    )
+  }
+
+  check_save(view, key, values)
+  (key, values)
+}
+
 // Returns the record's values, with those that `body` gives in place of the old ones.
 pub fn update(view: View, key: RecordKey, body: json.Node) -> List<Value> {
   var values = view.values(key)
-  for (index, value) in read_fields(view.schema.types[key.type_index], body, key.id) {
+  for index, value in read_fields(view.schema.types[key.type_index], body, key.id) {
     values[index] = value
   }
 
@@ -18,13 +34,13 @@ pub fn update(view: View, key: RecordKey, body: json.Node) -> List<Value> {
   values
 }
 
-// Returns the values that `body` gives, each with its field's position. A screen often sends back
+// Returns the values that `body` gives, by their fields' positions. A screen often sends back
 // the whole record that it was given, so the body may have the record's own id too.
-fn read_fields(record_type: RecordType, body: json.Node, id: Int) -> List<(Size, Value)> {
+fn read_fields(record_type: RecordType, body: json.Node, id: Int?) -> Map<Size, Value> {
   members = body.as_object() else fail error.bad_request("the body has to be a JSON object")
-  var given = List<(Size, Value)>()
+  var given = Map<Size, Value>()
   for member in members {
-    if member.name == "id" and member.value.as_int() == id { continue }
+    if member.name == "id" and id is not none and member.value.as_int() == id { continue }
     index = record_type.find_field(member.name)
       else fail error.with_field(error.bad_request("it isn't a field that can be set"), member.name)
 
@@ -32,7 +48,7 @@ fn read_fields(record_type: RecordType, body: json.Node, id: Int) -> List<(Size,
       fail error.with_field(error.bad_request(e.reason_as_sentence()), member.name)
     }
 
-    given.push((index, value))
+    given[index] = value
   }
 
   given

@@ -115,3 +115,40 @@ test "an order stays after its customer's signup, whichever of them is edited" {
   expect view.try_update(customer(1), `{"signup":"2024-01-02"}`)
     == "409 orders/{first.id}.placed: it has to be later than the date that it follows"
 }
+
+// Adds the record and returns its JSON, or returns why it was refused.
+fn View.try_add(edit self, type_index: Size, body: Str) -> Text {
+  doc = json.parse(body)
+  (key, values) = add(self, type_index, doc.root()) catch e {
+    return "{e.status} {e.public_message()}"
+  }
+
+  @apply(key, Frozen.of(Change.saved(values)))
+  @json(key)
+}
+
+const new_customer = `{"email":"new","vip":true,"plan":"pro","credit":2.00,"signup":"2024-01-02"}`
+const new_order = `{"customer":4,"placed":"2024-01-03","paid":"2024-01-04"}`
+
+test "an added record gets the next id, and follows the same rules as the others" {
+  var view = new_view()
+  expect view.try_add(1, new_order) == "409 customer: there's no record 4"
+  expect view.try_add(0, new_customer) == `{"id":4,` + new_customer[1..]
+  expect view.try_add(0, new_customer) == "409 email: record 4 has this value already"
+  expect view.try_add(1, new_order.replace("01-03", "01-02")).starts_with("409 placed: ")
+  for id in [7, 8] {
+    expect view.try_add(1, new_order).starts_with("\{\"id\":{id},")
+  }
+
+  expect view.try_add(1, new_order) == "409 customer: record 4 may have at most 2 of these"
+  expect view.orders_of(4).map(key => key.id) == [7, 8]
+}
+
+test "an added record needs every field, and can't choose its id" {
+  var view = new_view()
+  expect view.try_add(0, new_customer.replace(`"vip":true,`, "")) == "400 vip: is needed"
+  for id in ["4", "null"] {
+    expect view.try_add(0, "\{\"id\":{id}," + new_customer[1..])
+      == "400 id: it isn't a field that can be set"
+  }
+}

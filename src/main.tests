@@ -216,6 +216,31 @@ test "nobody else can tell that Ann has made an edit" with scenarios {
   })
 }
 
+fn add_customer(tester: TestClient, overlay: Str, i: Int) -> Reply {
+  body = json.object().put("age", 30).put("email", "{tester.name}{i}").finish()
+  tester.with_header("idempotency-key", "key-{i}").post("{overlay}/records/customers", body)
+}
+
+// This runs many times, each with a different fault inside `simulate`: a crash, a power loss, a
+// full disk or a failed sync.
+test "whatever fails, an acknowledged record is kept and a retry doesn't add it twice"
+    with scenarios {
+  with_server(() => {
+    ann = sign_up("ann")
+    overlay = create_overlay(ann, create_dataset(ann))
+    replies = simulate(() => tasks.map_index(3, i => add_customer(ann, overlay, i)))
+    for reply in replies {
+      if reply.end is :status(201) {
+        expect ann.get("{overlay}/records/customers/{reply.int_at("id")}").body == reply.body
+      }
+    }
+
+    retries = tasks.map_index(3, i => add_customer(ann, overlay, i))
+    expect retries.map(reply => reply.int_at("id")).sorted() == [1_000_001, 1_000_002, 1_000_003]
+    expect ann.get("{overlay}/records/customers").int_at("total") == 1_000_003
+  })
+}
+
 // Creates one member for the tests below, which find each route by themselves.
 fn set_up_customer(name: Str) -> Customer {
   (owner, spare) = (sign_up(name), log_in(name))
@@ -223,6 +248,7 @@ fn set_up_customer(name: Str) -> Customer {
   overlay = create_overlay(owner, dataset)
   edit_body = json.object().put("email", name).finish()
   expect owner.patch("{overlay}/records/customers/1", edit_body).status() == 200
+  expect add_customer(owner, overlay, 0).status() == 201
   for path in ["customers", "customers/1", "customers/1/orders"] {
     for base in [dataset, overlay] { expect owner.get("{base}/records/{path}").status() == 200 }
   }

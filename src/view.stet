@@ -35,6 +35,13 @@ pub fn View.find(self, type_name: Str, id: Int) -> RecordKey? {
   if @has(key) { key } else { none }
 }
 
+// A deleted record stays among the changes, so its id isn't used again until a reset.
+pub fn View.next_id(self, type_index: Size) -> Int {
+  var highest: Int = @schema.types[type_index].count
+  for id, _ in @changes[type_index] { highest = max(highest, id) }
+  highest + 1
+}
+
 // Returns the values of a record that the view has.
 pub fn View.values(self, key: RecordKey) -> List<Value> {
   change = @changes[key.type_index].get(key.id) else return @schema.generate(key)
