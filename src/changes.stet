@@ -9,12 +9,13 @@ import server/verbs { Verbs }
 import ./access
 import ./edits
 import ./schema { RecordKey }
-import ./state { database, State }
+import ./state { database, max_changes, State }
 import ./view { Change }
 
 pub fn add_routes(edit router: http.Router<Text>) {
   router.write("POST /overlays/:overlay/records/:type_name", add)
   router.write("PATCH /overlays/:overlay/records/:type_name/:id", update)
+  router.write("DELETE /overlays/:overlay/records/:type_name/:id", delete)
 }
 
 fn add(
@@ -46,6 +47,36 @@ fn update(
     values = edits.update(view, key, body.root())
     save(edit state, tx, overlay, key, :saved(values))
     http.json_of(200, view.schema.record_json(key, values))
+  })
+}
+
+data DeleteOptions is http.Query { cascade: Bool = false }
+
+fn delete(
+  caller: SignedIn<Text>,
+  request: Request,
+  overlay: Str,
+  type_name: Str,
+  id: Int,
+  options: DeleteOptions,
+) -> Response {
+  database.write(request, caller, (state, tx) => {
+    view = access.overlay_view(state, access.writer_for(tx), overlay)
+    key = error.found(view.find(type_name, id))
+    keys = if options.cascade {
+      edits.with_descendants(view, key, max_changes) else fail error.conflict(
+        "that would delete over {max_changes} records",
+        code: "too_many_changes",
+      )
+    } else {
+      edits.with_descendants(view, key, 1) else fail error.conflict(
+        "other records name this one, and cascade=true deletes them too",
+        code: "has_children",
+      )
+    }
+
+    for doomed in keys { save(edit state, tx, overlay, doomed, :deleted) }
+    http.empty(204)
   })
 }
 

@@ -34,6 +34,27 @@ pub fn update(view: View, key: RecordKey, body: json.Node) -> List<Value> {
   values
 }
 
+// Returns what has to go if this record does: itself, the records that name it, those that name
+// them, and so on. Returns none if that's more than `most` records.
+pub fn with_descendants(view: View, key: RecordKey, most: Int) -> List<RecordKey>? {
+  var ids = List.filled(view.schema.types.size, Set<Int>()), keys: List<RecordKey> = [key]
+  ids[key.type_index].add(key.id)
+
+  // A type only links to earlier ones, so each type's set is complete by the time it's reached.
+  for parent_type in key.type_index..ids.size {
+    for field in view.schema.links_to(parent_type) {
+      for id in view.children_of_any(field, ids[parent_type], most) {
+        if ids[field.type_index].has(id) { continue }
+        ids[field.type_index].add(id)
+        keys.push(RecordKey { type_index: field.type_index, id })
+        if keys.size > most { return none }
+      }
+    }
+  }
+
+  keys
+}
+
 // Returns the values that `body` gives, by their fields' positions. A screen often sends back
 // the whole record that it was given, so the body may have the record's own id too.
 fn read_fields(record_type: RecordType, body: json.Node, id: Int?) -> Map<Size, Value> {

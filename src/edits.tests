@@ -152,3 +152,15 @@ test "an added record needs every field, and can't choose its id" {
       == "400 id: it isn't a field that can be set"
   }
 }
+
+test "a record's descendants are those that name it now" {
+  var view = new_view()
+  [moved, stayed] = view.orders_of(1) else panic("it has two")
+  expect with_descendants(view, customer(1), 3) == [customer(1), moved, stayed]
+  expect with_descendants(view, customer(1), 2) is none
+
+  _ = view.try_add(0, new_customer)
+  expect view.try_update(moved, new_order) == ""
+  expect with_descendants(view, customer(1), 3) == [customer(1), stayed]
+  expect with_descendants(view, customer(4), 3) == [customer(4), moved]
+}

@@ -241,6 +241,60 @@ test "whatever fails, an acknowledged record is kept and a retry doesn't add it 
   })
 }
 
+test "a parent is deleted only along with its children" with scenarios {
+  with_server(() => {
+    ann = sign_up("ann")
+    records = create_overlay(ann, create_dataset(ann)) + "/records"
+    orders = ann.get("{records}/customers/1/orders")
+    total = ann.get("{records}/orders").int_at("total")
+    expect ann.delete("{records}/customers/1").text_at("error") == "has_children"
+    expect ann.delete("{records}/customers/1?cascade=true").status() == 204
+
+    expect ann.get("{records}/orders").int_at("total") == total - orders.int_at("total")
+    expect ann.get("{records}/customers").int_at("items.0.id") == 2
+    for path in ["customers/1", "orders/{orders.int_at("items.0.id")}"] {
+      expect ann.get("{records}/{path}").status() == 404
+      expect ann.patch("{records}/{path}", "\{}").status() == 404
+      expect ann.delete("{records}/{path}").status() == 404
+    }
+  })
+}
+
+test "a child can't be added to a parent while that's being deleted" with scenarios {
+  with_server(() => {
+    ann = sign_up("ann")
+    overlay = create_overlay(ann, create_dataset(ann))
+    id = add_customer(ann, overlay, 0).int_at("id")
+    statuses = simulate(only: [], () => tasks.map_index(2, i => {
+      if i == 0 {
+        return ann.delete("{overlay}/records/customers/{id}").status()
+      }
+
+      ann.post("{overlay}/records/orders", json.object().put("customer_id", id).finish()).status()
+    }))
+
+    expect statuses == [204, 409] or statuses == [409, 201]
+  })
+}
+
+test "a cascade to billions of records is refused" with scenarios {
+  with_server(() => {
+    ann = sign_up("ann")
+    huge = `
+      {"seed": 1, "types": [
+        {"name": "shops", "count": 1, "fields": []},
+        {"name": "sales", "count": 1000000000000, "fields": [
+          {"name": "shop", "kind": "reference", "type": "shops"}
+        ]}
+      ]}
+      `
+
+    record = create_overlay(ann, create_dataset(ann, huge)) + "/records/shops/1"
+    expect ann.delete("{record}?cascade=true").text_at("error") == "too_many_changes"
+    expect ann.get("{record}/sales?offset=999999999999").int_at("items.size") == 1
+  })
+}
+
 // Creates one member for the tests below, which find each route by themselves.
 fn set_up_customer(name: Str) -> Customer {
   (owner, spare) = (sign_up(name), log_in(name))

@@ -1,6 +1,7 @@
 // The records as a caller sees them: the generated ones, with an overlay's changes on top. A data
 // set is a view that has no changes.
 import ./listing { Listing }
+import ./relation { Relation }
 import ./schema { FieldKey, RecordKey, Schema }
 import ./unique { Unique }
 import ./values { Value }
@@ -103,13 +104,7 @@ pub fn View.children(self, field: FieldKey, parent_id: Int, offset: Size, limit:
     if is_child and not was_child { added.push(id) }
   }
 
-  generated = if parent_id <= relation.parent_count() {
-    relation.family_size(parent_id - 1)
-  } else {
-    0
-  }
-
-  listing = Listing(generated, gaps.sorted(), added.sorted())
+  listing = Listing(generated_children(relation, parent_id), gaps.sorted(), added.sorted())
   page_of(
     listing,
     field.type_index,
@@ -117,6 +112,33 @@ pub fn View.children(self, field: FieldKey, parent_id: Int, offset: Size, limit:
     limit,
     rank => relation.child_at(parent_id - 1, rank) + 1,
   )
+}
+
+// Returns the ids of the records whose `field` names any of these parents. A parent may have
+// billions, so this stops looking once it has found more than `enough`.
+pub fn View.children_of_any(self, field: FieldKey, parent_ids: Set<Int>, enough: Int) -> List<Int> {
+  changes = @changes[field.type_index]
+  var ids = List<Int>()
+  for id, change in changes {
+    :saved(values) = change.value else continue
+    if parent_ids.has(values[field.field_index].as_number()) { ids.push(id) }
+  }
+
+  relation = @schema.link(field).relation
+  for parent_id in parent_ids {
+    for rank in 0..generated_children(relation, parent_id) {
+      if ids.size > enough { return ids }
+      id = relation.child_at(parent_id - 1, rank) + 1
+      if not changes.has(id) { ids.push(id) }
+    }
+  }
+
+  ids
+}
+
+// A parent that was added has none.
+fn generated_children(relation: Relation, parent_id: Int) -> Int {
+  if parent_id <= relation.parent_count() { relation.family_size(parent_id - 1) } else { 0 }
 }
 
 fn page_of(
