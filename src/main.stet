@@ -27,10 +27,16 @@ claim never uses private_rows.read_as except [
 
 fn add_routes(edit router: http.Router<Text>) {
   accounts.add_routes(edit router)
-  datasets.add_routes(edit router)
-  overlays.add_routes(edit router)
-  records.add_routes(edit router)
-  changes.add_routes(edit router)
+
+  // The screens under test run on other sites, such as a developer's own machine. They send a
+  // bearer token and no cookie, so no page can act for a member unless it was given their token.
+  router.any_origin(group => {
+    datasets.add_routes(edit group)
+    overlays.add_routes(edit group)
+    records.add_routes(edit group)
+    changes.add_routes(edit group)
+  })
+
   router.health("/healthz", () => true)
 }
 

@@ -295,6 +295,27 @@ test "a cascade to billions of records is refused" with scenarios {
   })
 }
 
+test "a page on another site can read records, and change them with a token" with scenarios {
+  with_server(() => {
+    ann = sign_up("ann")
+    dataset = create_dataset(ann)
+    record = create_overlay(ann, dataset) + "/records/customers/1"
+    page = anonymous().with_header("origin", "https://screens.example")
+    expect page.get("{dataset}/records/customers").header("access-control-allow-origin") == "*"
+
+    preflight = page
+      .with_header("access-control-request-method", "PATCH")
+      .with_header("access-control-request-headers", "authorization, content-type, idempotency-key")
+      .call("OPTIONS", record, "")
+
+    expect preflight.header("access-control-allow-methods").contains("PATCH")
+    expect preflight.header("access-control-allow-headers").contains("idempotency-key")
+    expect page.patch(record, `{"age":20}`).status() == 401
+    expect ann.with_header("origin", "https://screens.example").patch(record, `{"age":20}`).status()
+      == 200
+  })
+}
+
 // Creates one member for the tests below, which find each route by themselves.
 fn set_up_customer(name: Str) -> Customer {
   (owner, spare) = (sign_up(name), log_in(name))
