@@ -80,7 +80,7 @@ fn check_save(view: View, key: RecordKey, values: [Value]) {
   var after = copy view
   after.apply(key, Frozen.of(Change.saved(values)))
   check_record(after, key)
-  check_children(after, key)
+  if view.has(key) { check_children(view, after, key) }
 }
 
 fn check_record(view: View, key: RecordKey) {
@@ -139,18 +139,19 @@ fn check_later(later: Later, anchor: Value, value: Value) {
   }
 }
 
-// Checks that the record's children still have dates that come after its own.
-fn check_children(view: View, parent: RecordKey) {
-  for link_key in view.schema.links_to(parent.type_index) {
-    most = view.schema.link(link_key).max_children else continue
-    children = view.children(link_key, parent.id, 0, most).keys
-    child_type = view.schema.types[link_key.type_index]
+// Checks each child's date that comes after one of the parent's that has changed.
+fn check_children(before: View, after: View, parent: RecordKey) {
+  for link_key in after.schema.links_to(parent.type_index) {
+    most = after.schema.link(link_key).max_children else continue
+    child_type = after.schema.types[link_key.type_index]
     for field_index, field in child_type.fields {
       :later(later) = field.source else continue
       if later.via != link_key.field_index { continue }
-      anchor = view.value(later.anchor, parent.id)
-      for child in children {
-        date = view.value(FieldKey { type_index: child.type_index, field_index }, child.id)
+      anchor = after.value(later.anchor, parent.id)
+      if anchor == before.value(later.anchor, parent.id) { continue }
+
+      for child in after.children(link_key, parent.id, 0, most).keys {
+        date = after.value(FieldKey { type_index: child.type_index, field_index }, child.id)
         check_later(later, anchor, date) catch e {
           fail error.with_field(e, "{child_type.name}/{child.id}.{field.name}")
         }
