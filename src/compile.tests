@@ -1,3 +1,4 @@
+import fnv
 import json
 import ./definition { Definition }
 import ./schema { RecordKey }
@@ -257,4 +258,24 @@ test "a date that comes after another has to make sense" {
 
   fields = [copy owner, reference.replace("}", `,"listed_as":"fans"}`), field].join(",")
   expect refusal(type_with(age + "," + signup) + "," + child_with(fields)) == "u.placed: {reason}"
+}
+
+const example: [u8] = embed "../examples/shop.json"
+
+// People write these values into their own tests, so no release may change them.
+test "the example's records are the same as they always were" {
+  schema = compile(json.decode_strict<Definition>(example))
+  order = RecordKey { type_index: 2, id: 1 }
+  expect schema.record_json(order, schema.generate(order)).json()
+    == `{"id":1,"customer_id":364500,"product_id":1491,"quantity":2,"placed":"2025-12-26","shipped":"2025-12-27"}`
+
+  var digest = fnv.hash_64("")
+  for type_index in 0..3 {
+    for id in 1..=2000 {
+      key = RecordKey { type_index, id }
+      digest = fnv.hash_64(schema.record_json(key, schema.generate(key)).json(), digest)
+    }
+  }
+
+  expect digest == 2802987099207657301
 }

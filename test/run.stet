@@ -8,6 +8,16 @@ import web
 data Login is Json { name: Text, password: Text }
 data Joined is Json { token: Text }
 data Made is Json { id: Text }
+data Page<T> { items: List<T>, total: Int }
+Page<T: Json> is Json
+data Customer is Json { id: Int, email: Text, signup: Text }
+data Order is Json { id: Int, customer_id: Int, placed: Text }
+
+const example: [u8] = embed "../examples/shop.json"
+
+fn ensure(holds: Bool, what: Str) {
+  if not holds { panic("this doesn't hold: {what}") }
+}
 
 // Starts the server, and waits until it says that it's ready.
 fn start() -> exec.Child {
@@ -18,15 +28,97 @@ fn start() -> exec.Child {
   server
 }
 
+fn create_overlay(api: web.Client, definition: Str) -> Text {
+  dataset = api.post_json<Made>("/datasets", definition).id
+  api.post_json<Made>(
+    "/overlays",
+    json.object().put("dataset", dataset).put("name", "a").finish(),
+  ).id
+}
+
+fn read_a_million_customers(api: web.Client, overlay: Str) {
+  var emails = Set<Text>()
+  for offset in 0..1_000_000 by 200 {
+    page = api.get_json<Page<Customer>>(
+      "/overlays/{overlay}/records/customers?limit=200&offset={offset}"
+    )
+    for customer in page.items { emails.add(customer.email) }
+  }
+
+  ensure(emails.size == 1_000_000, "no email repeats")
+}
+
+fn follow_orders_to_their_customers(api: web.Client, overlay: Str) {
+  for id in 1..=4_500_000 by 9_000 {
+    order = api.get_json<Order>("/overlays/{overlay}/records/orders/{id}")
+    customer = api.get_json<Customer>("/overlays/{overlay}/records/customers/{order.customer_id}")
+    listed = api.get_json<Page<Order>>("/overlays/{overlay}/records/customers/{customer.id}/orders")
+    ensure(listed.items.has(order) and listed.total <= 9, "its customer lists it among at most 9")
+    ensure(order.placed > customer.signup, "it's dated after the signup")
+  }
+}
+
+// The most records, with the most fields, each of the longest text.
+fn read_the_largest_page(api: web.Client) {
+  pattern = "x".repeat(901) + `{digit*99}`
+  fields = List.filled_by(100, i => {
+    field = json.object().put("name", "f{i}").put("kind", "text")
+    field.put("pattern", if i == 0 { pattern[..] } else { `{@f0}` }).finish()
+  })
+
+  record_type =
+    json.object().put("name", "t").put("count", 1_000_000_000_000).raw_list("fields", fields)
+  overlay = create_overlay(
+    api,
+    json.object().put("seed", 1).raw_list("types", [record_type.finish()]).finish(),
+  )
+  page = api.request("/overlays/{overlay}/records/t?offset=999999999800&limit=200", web.Request {
+    max_body: 30_000_000,
+  })
+
+  ensure(page.body.size > 20_000_000, "the page is whole")
+}
+
+// Makes as many changes as a member may have, in one request, and returns the overlay's id.
+fn make_the_most_changes(api: web.Client) -> Text {
+  overlay = create_overlay(api, `
+    {"seed": 1, "types": [
+      {"name": "shops", "count": 3, "fields": []},
+      {"name": "sales", "fields": [
+        {"name": "shop", "kind": "parent", "type": "shops", "min": 9999, "max": 9999}
+      ]}
+    ]}
+    `)
+
+  _ = api.request("/overlays/{overlay}/records/shops/2?cascade=true", web.Request {
+    method: "DELETE",
+  })
+
+  overlay
+}
+
+fn count_sales(api: web.Client, overlay: Str) -> Int {
+  api.get_json<Page<json.RawJson>>("/overlays/{overlay}/records/sales?limit=200").total
+}
+
 fn main() {
   url = settings.url("URL") else panic("URL isn't set")
-  var api = web.Client { site: web.site(url) }
-  server = start()
+  var api = web.Client { site: web.site(url) }, server = start()
   login = Login { name: "ann", password: "a long password" }
   token = api.post_json<Joined>("/join", json.encode(login)).token
   api.auth = web.bearer_from_secret(copy token, url)
-  definition = `{"seed":1,"types":[{"name":"customers","count":1000000,"fields":[]}]}`
-  _ = api.post_json<Made>("/datasets", definition)
+
+  shop = create_overlay(api, example.utf8() else panic("the example is text"))
+  read_a_million_customers(api, shop)
+  follow_orders_to_their_customers(api, shop)
+  read_the_largest_page(api)
+
+  changed = make_the_most_changes(api)
+  _ = exec.stop(server, :kill, 0s)
+  server = start()
+  ensure(count_sales(api, changed) == 2 * 9999, "the changes survive a kill")
+  _ = api.request("/overlays/{changed}/reset", web.Request { method: "POST" })
+  ensure(count_sales(api, changed) == 3 * 9999, "a reset undoes them")
 
   // On Windows, :term is a kill.
   stopped = exec.stop(server, :term, 10s)
