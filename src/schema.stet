@@ -95,6 +95,7 @@ pub fn Schema.generate(self, key: RecordKey) -> List<Value> uses nothing {
   List.filled_by(@types[key.type_index].fields.size, index => @generate_value(key, index))
 }
 
+// allow(may-not-terminate): a date only follows a field that comes earlier in the definition.
 pub fn Schema.generate_value(self, key: RecordKey, field_index: Size) -> Value uses nothing {
   require @generates(key)
 

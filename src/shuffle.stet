@@ -12,29 +12,76 @@ pub data Shuffle { size: Int, dice: Dice } where size >= 0
 
 pub fn Shuffle.forward(self, number: Int) -> Int {
   require 0 <= number < @size
+  claim 0 <= result < @size and result == @place_of(number)
 
   var place = number
-  for round in 0..rounds { place = @trade(round, place) }
+  for round in 0..rounds {
+    invariant 0 <= place < @size and @rounds_from(round, place) == @place_of(number)
+
+    place = @trade(round, place)
+  }
+
   place
 }
 
-// Undoes `forward`.
 pub fn Shuffle.backward(self, place: Int) -> Int {
   require 0 <= place < @size
+  claim 0 <= result < @size and @place_of(result) == place
 
   var number = place
-  for round in reverse 0..rounds { number = @trade(round, number) }
+  for round in reverse 0..rounds {
+    invariant 0 <= number < @size and @rounds_from(round, number) == place
+
+    proof trade_undoes_itself(self, round, number)
+    number = @trade(round, number)
+  }
+
   number
 }
 
 // A round undoes itself, since both numbers of a pair see the same toss.
 fn Shuffle.trade(self, round: Int, number: Int) -> Int {
   require 0 <= number < @size
+  claim 0 <= result < @size
 
   dice = @dice.numbered(round)
   pivot = dice.roll(-1, @size)
   partner = if pivot >= number { pivot - number } else { pivot - number + @size }
   if dice.roll(max(number, partner), 2) == 1 { partner } else { number }
+}
+
+pub spec fn Shuffle.place_of(self, number: Int) -> Int { @rounds_from(0, number) }
+
+// Where the rounds from this one on take a number.
+spec fn Shuffle.rounds_from(self, round: Int, number: Int) -> Int {
+  decreases rounds - round
+
+  if not 0 <= round < rounds or not 0 <= number < @size { return number }
+  @rounds_from(round + 1, @trade(round, number))
+}
+
+proof fn trade_undoes_itself(shuffle: Shuffle, round: Int, number: Int) {
+  require 0 <= number < shuffle.size
+  claim shuffle.trade(round, shuffle.trade(round, number)) == number
+}
+
+pub proof fn no_place_is_shared(shuffle: Shuffle, a: Int, b: Int) {
+  require 0 <= a < shuffle.size, 0 <= b < shuffle.size
+  claim if shuffle.place_of(a) == shuffle.place_of(b) { a == b }
+
+  stay_apart(shuffle, 0, a, b)
+}
+
+proof fn stay_apart(shuffle: Shuffle, round: Int, a: Int, b: Int) {
+  require 0 <= round <= rounds, 0 <= a < shuffle.size, 0 <= b < shuffle.size
+  claim if shuffle.rounds_from(round, a) == shuffle.rounds_from(round, b) { a == b }
+  decreases rounds - round
+
+  if round < rounds {
+    trade_undoes_itself(shuffle, round, a)
+    trade_undoes_itself(shuffle, round, b)
+    stay_apart(shuffle, round + 1, shuffle.trade(round, a), shuffle.trade(round, b))
+  }
 }
 
 test "every number gets a place of its own, and can be found from it" (seed: Int, size: u8) {
