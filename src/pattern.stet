@@ -56,8 +56,12 @@ fn add_slot(edit slots: List<Slot>, vocabulary: Vocabulary, dice: Dice) {
 }
 
 fn count_texts(slots: [Slot]) -> Int {
+  claim result == texts_in(slots)
+
   var count = 1
-  for slot in slots {
+  for at, slot in reverse slots {
+    invariant count == texts_in(slots[at..])
+
     if slot.is_counted { count *= slot.choices().size }
   }
 
@@ -102,14 +106,22 @@ pub fn Pattern.text_at(self, position: Int) -> Text {
 }
 
 // How many texts `numbered_text` can tell apart.
-pub fn Pattern.size(self) -> Int { count_texts(@slots) }
+pub fn Pattern.size(self) -> Int {
+  claim result == @text_count()
+
+  count_texts(@slots)
+}
 
 // Like `text_at`, but the counted slots spell out `number`.
 pub fn Pattern.numbered_text(self, number: Int, position: Int) -> Text {
   require 0 <= number < @size()
+  claim result.bytes == @spelling(number, position)
 
   var text = "", rest = number
-  for slot in @slots {
+  for at, slot in @slots {
+    invariant rest >= 0
+    invariant text.bytes + spelled(@slots[at..], rest, position) == @spelling(number, position)
+
     if slot.is_counted {
       text.add(slot.choices()[rest % slot.choices().size])
       rest /= slot.choices().size
@@ -134,4 +146,64 @@ pub fn Pattern.number_of(self, text: Str) -> Int? {
   }
 
   if rest.is_empty() { number } else { none }
+}
+
+pub spec fn Pattern.text_count(self) -> Int { texts_in(@slots) }
+
+pub spec fn Pattern.spelling(self, number: Int, position: Int) -> [u8] {
+  spelled(@slots, number, position)
+}
+
+spec fn base_of(slot: Slot) -> Int {
+  if slot.is_counted { slot.choices().size } else { 1 }
+}
+
+spec fn texts_in(slots: [Slot]) -> Int {
+  claim result >= 1
+
+  if slots.is_empty() { 1 } else { base_of(slots[0]) * texts_in(slots[1..]) }
+}
+
+spec fn digit_of(slot: Slot, number: Int, position: Int) -> Int {
+  claim 0 <= result < slot.choices().size
+
+  if slot.is_counted {
+    number.floor_mod(slot.choices().size)
+  } else {
+    slot.dice.roll(position, slot.choices().size)
+  }
+}
+
+spec fn spelled(slots: [Slot], number: Int, position: Int) -> [u8] {
+  if slots.is_empty() { return [] }
+  word = slots[0].choices()[digit_of(slots[0], number, position)]
+  word.bytes + spelled(slots[1..], number / base_of(slots[0]), position)
+}
+
+pub proof fn numbers_are_spelled_apart(pattern: Pattern, a: Int, a_at: Int, b: Int, b_at: Int) {
+  require 0 <= a < pattern.text_count(), 0 <= b < pattern.text_count()
+  claim if pattern.spelling(a, a_at) == pattern.spelling(b, b_at) { a == b }
+
+  if pattern.spelling(a, a_at) == pattern.spelling(b, b_at) {
+    same_spelling(pattern.slots, a, a_at, b, b_at)
+  }
+}
+
+proof fn same_spelling(slots: [Slot], a: Int, a_at: Int, b: Int, b_at: Int) {
+  require 0 <= a < texts_in(slots), 0 <= b < texts_in(slots)
+  require spelled(slots, a, a_at) == spelled(slots, b, b_at)
+  claim a == b
+
+  if not slots.is_empty() {
+    base = base_of(slots[0])
+    words.only_one_word_begins_a_text(
+      slots[0].vocabulary.words(),
+      digit_of(slots[0], a, a_at),
+      spelled(slots[1..], a / base, a_at),
+      digit_of(slots[0], b, b_at),
+      spelled(slots[1..], b / base, b_at),
+    )
+
+    same_spelling(slots[1..], a / base, a_at, b / base, b_at)
+  }
 }

@@ -11,6 +11,8 @@ import ./values { Value }
 pub type Pool = numbers(Span) | texts(Pattern)
 
 fn Pool.size(self) -> Int {
+  claim result == @value_count()
+
   match self {
     :numbers(span) => span.size()
     :texts(pattern) => pattern.size()
@@ -26,9 +28,13 @@ fn Pool.number_of(self, value: Value) -> Int? {
 }
 
 pub type Unique { pub readonly pool: Pool, pub readonly count: Size, shuffle: Shuffle }
+  claim @shuffle.size == @pool.value_count() and @count <= @shuffle.size
 
 // Fails unless the pool has a value for each of `count` records.
 pub fn Unique.new(take pool: Pool, count: Size, dice: Dice) -> Unique {
+  claim fails == ((old pool).value_count() < count)
+  claim if succeeds { result.count == count }
+
   size = pool.size()
   error.check(
     size >= count,
@@ -55,4 +61,27 @@ pub fn Unique.position_of(self, value: Value) -> Int? {
 
   // A text may have the right number, and still differ in a slot that isn't counted.
   if position < @count and @value_at(position) == value { position } else { none }
+}
+
+spec fn Pool.value_count(self) -> Int {
+  match self {
+    :numbers(span) => span.high - span.low + 1
+    :texts(pattern) => pattern.text_count()
+  }
+}
+
+pub proof fn no_value_repeats(unique: Unique, a: Int, b: Int) {
+  require 0 <= a < unique.count, 0 <= b < unique.count, a != b
+  claim unique.value_at(a) != unique.value_at(b)
+
+  shuffle.no_place_is_shared(unique.shuffle, a, b)
+  if unique.pool is :texts(texts) {
+    pattern.numbers_are_spelled_apart(
+      texts,
+      unique.shuffle.forward(a),
+      a,
+      unique.shuffle.forward(b),
+      b,
+    )
+  }
 }

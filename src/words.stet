@@ -19,8 +19,23 @@ fn is_prefix_free(words: [Text]) -> Bool {
   }
 }
 
+pub proof fn only_one_word_begins_a_text(
+  words: Words,
+  a: Int,
+  after_a: [u8],
+  b: Int,
+  after_b: [u8],
+) {
+  require 0 <= a < words.all.size, 0 <= b < words.all.size
+  require words.all[a].bytes + after_a == words.all[b].bytes + after_b
+  claim a == b and after_a == after_b
+
+  prove words.all[a].starts_with(words.all[b]) or words.all[b].starts_with(words.all[a])
+}
+
 // The built-in lists are named by their position, so that a pattern doesn't copy them.
-pub type Vocabulary = literal(Words) | listed(Size) | listed_lower(Size)
+pub type Vocabulary = literal(Words) | listed(ListIndex) | listed_lower(ListIndex)
+pub type ListIndex = Int where 0 <= it < list_count
 
 pub fn Vocabulary.of_literal(text: Str) -> Vocabulary { :literal(Words([text])) }
 
@@ -36,6 +51,8 @@ pub fn Vocabulary.lowered(self) -> Vocabulary {
 }
 
 pub fn Vocabulary.words(self) -> read Words {
+  claim never panics
+
   match self {
     :literal(words) => words
     :listed(index) => lists[index].written
@@ -52,7 +69,9 @@ fn WordList.new(name: Str, with_commas: Str) -> WordList {
   WordList { name, written, lower: written.lowered() }
 }
 
-const lists: List<WordList> = [
+const list_count = 12
+
+const lists: [WordList; list_count] = [
   WordList("digit", "0,1,2,3,4,5,6,7,8,9"),
   WordList("hex", "0,1,2,3,4,5,6,7,8,9,a,b,c,d,e,f"),
   WordList("letter", "A,B,C,D,E,F,G,H,I,J,K,L,M,N,O,P,Q,R,S,T,U,V,W,X,Y,Z"),
