@@ -67,13 +67,16 @@ pub State is saved_state.Stored {
 
     own_datasets = datasets.all_old_rows(before.datasets, row => row.owner == tx.user_id)
       and datasets.all_new_values(before.datasets, row => row.owner, id => id == tx.user_id)
-    tx.guard_rule("a member can add and remove only their own data sets", own_datasets)
+    kept_own_datasets =
+      tx.keeps_rule("a member can add and remove only their own data sets", own_datasets)
+    proved require kept_own_datasets
 
     never_edited = datasets.all_changes(before.datasets, (_, was, now) => {
       was is none or now is none or was == now
     })
 
-    tx.guard_rule("a data set is never edited", never_edited)
+    kept_never_edited = tx.keeps_rule("a data set is never edited", never_edited)
+    proved require kept_never_edited
 
     tx.guard_rule(
       "a member has at most 100 data sets",
@@ -84,7 +87,8 @@ pub State is saved_state.Stored {
     own_overlays = overlays.all_changes(before.overlays, ((owner, _), _, _) => owner == tx.user_id)
       and overlays.all_new_values(before.overlays, row => row.owner, id => id == tx.user_id)
 
-    tx.guard_rule("a member can change only their own overlays", own_overlays)
+    kept_own_overlays = tx.keeps_rule("a member can change only their own overlays", own_overlays)
+    proved require kept_own_overlays
 
     tx.guard_rule(
       "a member has at most 100 overlays",
@@ -97,7 +101,8 @@ pub State is saved_state.Stored {
       ((owner, _, _, _), _, _) => owner == tx.user_id,
     ) and changes.all_new_values(before.changes, row => row.owner, id => id == tx.user_id)
 
-    tx.guard_rule("a member can change only their own records", own_changes)
+    kept_own_changes = tx.keeps_rule("a member can change only their own records", own_changes)
+    proved require kept_own_changes
 
     in_an_overlay = changes.all_changes(before.changes, ((owner, overlay, _, _), _, now) => {
       now is none or overlays.has((owner, overlay))
