@@ -13,8 +13,12 @@ import ./state { database, max_changes, State }
 import ./view { Change }
 
 pub fn add_routes(edit router: http.Router<Text>) {
-  router.write("POST /overlays/:overlay/records/:type_name", add)
-  router.write("PATCH /overlays/:overlay/records/:type_name/:id", update)
+  // There's room for a record whose every field has the longest text, with every byte escaped.
+  router.with(http.Options { max_body: 1 << 20 }, group => {
+    group.write("POST /overlays/:overlay/records/:type_name", add)
+    group.write("PATCH /overlays/:overlay/records/:type_name/:id", update)
+  })
+
   router.write("DELETE /overlays/:overlay/records/:type_name/:id", delete)
 }
 

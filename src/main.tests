@@ -316,14 +316,18 @@ test "a page on another site can read records, and change them with a token" wit
   })
 }
 
+const example: [u8] = embed "../examples/shop.json"
+
 // Creates one member for the tests below, which find each route by themselves.
 fn set_up_customer(name: Str) -> Customer {
   (owner, spare) = (sign_up(name), log_in(name))
-  dataset = create_dataset(owner)
+  _ = create_dataset(owner, example.utf8_lossy().replace("products", "products_of_{name}"))
+  dataset = create_dataset(owner, shop.replace("example.com", name))
   overlay = create_overlay(owner, dataset)
   edit_body = json.object().put("email", name).finish()
   expect owner.patch("{overlay}/records/customers/1", edit_body).status() == 200
   expect add_customer(owner, overlay, 0).status() == 201
+  expect owner.delete("{overlay}/records/customers/2?cascade=true").status() == 204
   for path in ["customers", "customers/1", "customers/1/orders"] {
     for base in [dataset, overlay] { expect owner.get("{base}/records/{path}").status() == 200 }
   }

@@ -59,7 +59,7 @@ fn follow_orders_to_their_customers(api: web.Client, overlay: Str) {
 }
 
 // The most records, with the most fields, each of the longest text.
-fn read_the_largest_page(api: web.Client) {
+fn use_the_largest_records(api: web.Client) {
   pattern = "x".repeat(901) + `{digit*99}`
   fields = List.filled_by(100, i => {
     field = json.object().put("name", "f{i}").put("kind", "text")
@@ -77,6 +77,12 @@ fn read_the_largest_page(api: web.Client) {
   })
 
   ensure(page.body.size > 20_000_000, "the page is whole")
+
+  var record = json.object()
+  for i in 0..100 { record = record.put("f{i}", "\u{1}".repeat(1000)) }
+  added = api.post_json<json.RawJson>("/overlays/{overlay}/records/t", record.finish())
+  ensure(added.text().size > 600_000, "the largest record can be added")
+  _ = api.request("/overlays/{overlay}", web.Request { method: "DELETE" })
 }
 
 // Makes as many changes as a member may have, in one request, and returns the overlay's id.
@@ -111,7 +117,7 @@ fn main() {
   shop = create_overlay(api, example.utf8() else panic("the example is text"))
   read_a_million_customers(api, shop)
   follow_orders_to_their_customers(api, shop)
-  read_the_largest_page(api)
+  use_the_largest_records(api)
 
   changed = make_the_most_changes(api)
   _ = exec.stop(server, :kill, 0s)
