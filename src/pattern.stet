@@ -135,8 +135,15 @@ pub fn Pattern.numbered_text(self, number: Int, position: Int) -> Text {
 
 // Undoes `numbered_text`. Returns none if the text doesn't follow the pattern.
 pub fn Pattern.number_of(self, text: Str) -> Int? {
+  claim result == @reading(text.bytes)
+
   var number = 0, scale = 1, rest = text
-  for slot in @slots {
+  for at, slot in @slots {
+    invariant match read_back(@slots[at..], rest.bytes) {
+      some(later) => @reading(text.bytes) is some(whole) and whole == number + scale * later
+      none => @reading(text.bytes) is none
+    }
+
     digit = try slot.choices().find_where(word => rest.starts_with(word))
     rest = rest[slot.choices()[digit].size..]
     if slot.is_counted {
@@ -146,6 +153,18 @@ pub fn Pattern.number_of(self, text: Str) -> Int? {
   }
 
   if rest.is_empty() { number } else { none }
+}
+
+pub spec fn Pattern.reading(self, text: [u8]) -> Int? { read_back(@slots, text) }
+
+spec fn read_back(slots: [Slot], text: [u8]) -> Int? {
+  if slots.is_empty() {
+    return if text.is_empty() { 0 } else { none }
+  }
+
+  digit = try slots[0].choices().find_where(word => text.starts_with(word))
+  later = try read_back(slots[1..], text[slots[0].choices()[digit].size..])
+  if slots[0].is_counted { digit + slots[0].choices().size * later } else { later }
 }
 
 pub spec fn Pattern.text_count(self) -> Int { texts_in(@slots) }
@@ -180,30 +199,29 @@ spec fn spelled(slots: [Slot], number: Int, position: Int) -> [u8] {
   word.bytes + spelled(slots[1..], number / base_of(slots[0]), position)
 }
 
-pub proof fn numbers_are_spelled_apart(pattern: Pattern, a: Int, a_at: Int, b: Int, b_at: Int) {
-  require 0 <= a < pattern.text_count(), 0 <= b < pattern.text_count()
-  claim if pattern.spelling(a, a_at) == pattern.spelling(b, b_at) { a == b }
+pub proof fn a_spelling_reads_back(pattern: Pattern, number: Int, position: Int) {
+  require 0 <= number < pattern.text_count()
+  claim pattern.reading(pattern.spelling(number, position)) == number
 
-  if pattern.spelling(a, a_at) == pattern.spelling(b, b_at) {
-    same_spelling(pattern.slots, a, a_at, b, b_at)
-  }
+  slots_read_back(pattern.slots, number, position)
 }
 
-proof fn same_spelling(slots: [Slot], a: Int, a_at: Int, b: Int, b_at: Int) {
-  require 0 <= a < texts_in(slots), 0 <= b < texts_in(slots)
-  require spelled(slots, a, a_at) == spelled(slots, b, b_at)
-  claim a == b
+proof fn slots_read_back(slots: [Slot], number: Int, position: Int) {
+  require 0 <= number < texts_in(slots)
+  claim read_back(slots, spelled(slots, number, position)) == number
 
   if not slots.is_empty() {
-    base = base_of(slots[0])
-    words.only_one_word_begins_a_text(
+    rest = number / base_of(slots[0])
+    digit = digit_of(slots[0], number, position)
+    words.only_its_first_word_begins_a_text(
       slots[0].vocabulary.words(),
-      digit_of(slots[0], a, a_at),
-      spelled(slots[1..], a / base, a_at),
-      digit_of(slots[0], b, b_at),
-      spelled(slots[1..], b / base, b_at),
+      digit,
+      spelled(slots[1..], rest, position),
     )
-
-    same_spelling(slots[1..], a / base, a_at, b / base, b_at)
+    prove slots[0].choices().find_where(word => spelled(slots, number, position).starts_with(word))
+      == digit
+    prove spelled(slots, number, position)[slots[0].choices()[digit].size..]
+      == spelled(slots[1..], rest, position)
+    slots_read_back(slots[1..], rest, position)
   }
 }

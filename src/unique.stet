@@ -76,12 +76,19 @@ pub proof fn no_value_repeats(unique: Unique, a: Int, b: Int) {
 
   shuffle.no_place_is_shared(unique.shuffle, a, b)
   if unique.pool is :texts(texts) {
-    pattern.numbers_are_spelled_apart(
-      texts,
-      unique.shuffle.forward(a),
-      a,
-      unique.shuffle.forward(b),
-      b,
-    )
+    pattern.a_spelling_reads_back(texts, unique.shuffle.forward(a), a)
+    pattern.a_spelling_reads_back(texts, unique.shuffle.forward(b), b)
   }
+}
+
+// This is what stops an edit from taking a value that a generated record has.
+pub proof fn a_value_leads_to_its_record(unique: Unique, position: Int) {
+  require 0 <= position < unique.count
+  claim if unique.value_at(position) returns value {
+    if unique.position_of(value) returns found { found == position }
+  }
+
+  number = unique.shuffle.forward(position)
+  shuffle.no_place_is_shared(unique.shuffle, position, unique.shuffle.backward(number))
+  if unique.pool is :texts(texts) { pattern.a_spelling_reads_back(texts, number, position) }
 }

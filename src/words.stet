@@ -19,18 +19,17 @@ fn is_prefix_free(words: [Text]) -> Bool {
   }
 }
 
-pub proof fn only_one_word_begins_a_text(
-  words: Words,
-  a: Int,
-  after_a: [u8],
-  b: Int,
-  after_b: [u8],
-) {
-  require 0 <= a < words.all.size, 0 <= b < words.all.size
-  require words.all[a].bytes + after_a == words.all[b].bytes + after_b
-  claim a == b and after_a == after_b
+pub proof fn only_its_first_word_begins_a_text(words: Words, first: Int, rest: [u8]) {
+  require 0 <= first < words.all.size
+  claim every i in 0..words.all.size {
+    (words.all[first].bytes + rest).starts_with(words.all[i]) == (i == first)
+  }
 
-  prove words.all[a].starts_with(words.all[b]) or words.all[b].starts_with(words.all[a])
+  prove every i in 0..words.all.size {
+    if (words.all[first].bytes + rest).starts_with(words.all[i]) {
+      words.all[first].starts_with(words.all[i]) or words.all[i].starts_with(words.all[first])
+    }
+  }
 }
 
 // The built-in lists are named by their position, so that a pattern doesn't copy them.
