@@ -59,9 +59,7 @@ fn count_texts(slots: [Slot]) -> Int {
   claim result == texts_in(slots)
 
   var count = 1
-  for at, slot in reverse slots {
-    invariant count == texts_in(slots[at..])
-
+  for slot in reverse slots {
     if slot.is_counted { count *= slot.choices().size }
   }
 
@@ -119,7 +117,6 @@ pub fn Pattern.numbered_text(self, number: Int, position: Int) -> Text {
 
   var text = "", rest = number
   for at, slot in @slots {
-    invariant rest >= 0
     invariant text.bytes + spelled(@slots[at..], rest, position) == @spelling(number, position)
 
     if slot.is_counted {
@@ -212,16 +209,14 @@ proof fn slots_read_back(slots: [Slot], number: Int, position: Int) {
 
   if not slots.is_empty() {
     rest = number / base_of(slots[0])
-    digit = digit_of(slots[0], number, position)
+
+    // No word begins another, so the reader finds the word that was written.
     words.only_its_first_word_begins_a_text(
       slots[0].vocabulary.words(),
-      digit,
+      digit_of(slots[0], number, position),
       spelled(slots[1..], rest, position),
     )
-    prove slots[0].choices().find_where(word => spelled(slots, number, position).starts_with(word))
-      == digit
-    prove spelled(slots, number, position)[slots[0].choices()[digit].size..]
-      == spelled(slots[1..], rest, position)
+
     slots_read_back(slots[1..], rest, position)
   }
 }

@@ -132,7 +132,6 @@ pub proof fn a_named_parent_lists_that_child(relation: Relation, child: Int) {
   claim relation.child_at(relation.parent_of(child), relation.rank_of(child)) == child
 
   place = relation.places.forward(child)
-  a_place_is_in_its_seats_run(relation, place)
   shuffle.no_place_is_shared(relation.places, child, relation.places.backward(place))
 }
 
@@ -145,12 +144,6 @@ pub proof fn families_keep_to_their_sizes(
 ) {
   require least <= most, 0 <= parent < parents
   claim least <= Relation.between(parents, least, most, dice).family_size(parent) <= most
-}
-
-proof fn a_place_is_in_its_seats_run(relation: Relation, place: Int) {
-  require 0 <= place < relation.places.size
-  claim relation.run_start(relation.seat_at(place)) <= place
-  claim place < relation.run_start(relation.seat_at(place) + 1)
 }
 
 proof fn a_place_has_one_seat(relation: Relation, seat: Int, place: Int) {

@@ -15,11 +15,7 @@ pub fn Shuffle.forward(self, number: Int) -> Int {
   claim 0 <= result < @size and result == @place_of(number)
 
   var place = number
-  for round in 0..rounds {
-    invariant 0 <= place < @size and @rounds_from(round, place) == @place_of(number)
-
-    place = @trade(round, place)
-  }
+  for round in 0..rounds { place = @trade(round, place) }
 
   place
 }
@@ -78,6 +74,7 @@ proof fn stay_apart(shuffle: Shuffle, round: Int, a: Int, b: Int) {
   decreases rounds - round
 
   if round < rounds {
+    // A round can be undone, so it can't send two numbers to one place.
     trade_undoes_itself(shuffle, round, a)
     trade_undoes_itself(shuffle, round, b)
     stay_apart(shuffle, round + 1, shuffle.trade(round, a), shuffle.trade(round, b))

@@ -76,6 +76,7 @@ pub proof fn no_value_repeats(unique: Unique, a: Int, b: Int) {
 
   shuffle.no_place_is_shared(unique.shuffle, a, b)
   if unique.pool is :texts(texts) {
+    // The two texts read back as different numbers, so they differ.
     pattern.a_spelling_reads_back(texts, unique.shuffle.forward(a), a)
     pattern.a_spelling_reads_back(texts, unique.shuffle.forward(b), b)
   }

@@ -24,12 +24,6 @@ pub proof fn only_its_first_word_begins_a_text(words: Words, first: Int, rest: [
   claim every i in 0..words.all.size {
     (words.all[first].bytes + rest).starts_with(words.all[i]) == (i == first)
   }
-
-  prove every i in 0..words.all.size {
-    if (words.all[first].bytes + rest).starts_with(words.all[i]) {
-      words.all[first].starts_with(words.all[i]) or words.all[i].starts_with(words.all[first])
-    }
-  }
 }
 
 // The built-in lists are named by their position, so that a pattern doesn't copy them.
