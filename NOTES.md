@@ -17,3 +17,39 @@
 5. Nobody else sees or changes my overlay, and my changes never touch the shared records.
 6. A change that I was told is saved stays until I reset it, and a reset brings back exactly the
    generated records.
+
+## Other rules
+Definitions
+- A data set can't be edited. Post the new definition as another data set.
+- Adding or moving a field leaves the other fields' values as they were. Renaming a field or a type
+  changes its values, and changing a count reshuffles its unique fields and relations.
+- "After" means on a later day, so a date's `to` has to be later than that of the date it follows.
+  A date can follow a `parent`'s date, but not a `reference`'s.
+- A pattern can't repeat a unique field.
+- An option whose weight is 0 is never generated, but a tester may set it.
+- No field is ever null or missing.
+
+Lists
+- A type's list is in the order of its ids. A list of children is in an order that the seed fixes,
+  and then come those that were added or moved there, by id.
+
+Overlays
+- A value that's wrong in itself gets 400, and one that clashes with another field or record 409.
+  A date that follows another gets 409 whether it's too early or too late.
+- A text field takes any text, whatever its pattern. Unique texts are compared exactly, so "Ann" and
+  "ann" differ.
+- Editing a field doesn't change a text that repeated it, such as an email made from a name.
+- A parent can't be given more than `max` children, but may have fewer than `min`, since a new one
+  starts with none.
+- A deleted record's id isn't used again until the overlay is reset.
+- An overlay goes on working after its data set is deleted.
+
+Limits
+- A definition has at most 64 KiB and 100 types. A type has at most 100 fields and 10^12 records,
+  and a `parent` field's `max` is at most 10,000.
+- A number has at most 15 digits, 9 of them after the point. A text has at most 1,000 bytes, and a
+  pattern 100 parts.
+- A member has at most 100 data sets, 100 overlays, and 10,000 edited, added or deleted records with
+  20 MB of text between them. Past that, a write gets 409.
+- An edit to a date that about a million children's dates follow can run out of CPU time. It gets
+  422, and nothing is saved.
