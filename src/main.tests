@@ -4,6 +4,9 @@ import tasks
 import server/access_test { Customer }
 import server/request_search
 import server/scenarios { Reply, TestClient, anonymous, as_user, day, kill, start, wait }
+import ./compile { compile }
+import ./definition { Definition }
+import ./schema { RecordKey }
 
 fn with_server(scenario: fn()) { scenarios.run(main, scenario) }
 
@@ -317,6 +320,29 @@ test "a page on another site can read records, and change them with a token" wit
 }
 
 const example: [u8] = embed "../examples/shop.json"
+const school: [u8] = embed "../examples/school.json"
+
+// A definition is written as JSON and read back, once for its data set and again for an overlay.
+test "storing a definition loses none of its settings" with scenarios {
+  with_server(() => {
+    ann = sign_up("ann")
+    dataset = create_dataset(ann, school.utf8_lossy())
+    schema = compile(json.decode_strict<Definition>(school))
+    for base in [copy dataset, create_overlay(ann, dataset)] {
+      for type_index, record_type in schema.types {
+        page = ann.get("{base}/records/{record_type.name}")
+        expect page.int_at("total") == record_type.count
+        for index in 0..min(record_type.count, 50) {
+          key = RecordKey { type_index, id: index + 1 }
+          expect page.json_at("items.{index}")
+            == schema.record_json(key, schema.generate(key)).json()
+        }
+      }
+
+      expect ann.get("{base}/records/courses/316/roll").contains("Zoe Flores")
+    }
+  })
+}
 
 // Creates one member for the tests below, which find each route by themselves.
 fn set_up_customer(name: Str) -> Customer {
