@@ -1,217 +1,214 @@
-// Compares an overlay with a plain model, which stores every record and checks the whole data set
-// after each change. The model's rules are written from the definition below, and share no code.
-import json { Json }
-import random
-import ./compile { compile }
-import ./definition { Definition }
-import ./edits
-import ./schema { FieldKey, RecordKey }
-import ./view { Change, View }
+// A plain model of an overlay, which stores every record as JSON and checks the whole data set
+// after each change. It reads its rules straight from the definition, and shares no code with the
+// Schema, the View or the edits.
+import random { Rng }
+import time
+import ./definition { Definition, FieldDefinition, Kind, TypeDefinition }
 
-const shop = `
-  {"seed": 0, "types": [
-    {"name": "customers", "count": 3, "fields": [
-      {"name": "code", "kind": "text", "pattern": "c{digit}", "unique": true},
-      {"name": "day", "kind": "date", "from": "2024-01-01", "to": "2024-01-03"}
-    ]},
-    {"name": "orders", "fields": [
-      {"name": "customer", "kind": "parent", "type": "customers", "max": 3},
-      {"name": "day", "kind": "date", "after": "customer.day", "to": "2024-01-05"}
-    ]},
-    {"name": "reviews", "count": 4, "fields": [
-      {"name": "customer", "kind": "reference", "type": "customers"},
-      {"name": "liked", "kind": "reference", "type": "customers", "listed_as": "likes"},
-      {"name": "code", "kind": "text", "pattern": "c{digit}", "unique": true}
-    ]},
-    {"name": "notes", "fields": [{"name": "order", "kind": "parent", "type": "orders", "max": 1}]}
-  ]}
-  `
+// Each field's name and JSON, in the order of the definition.
+pub type Cells = Map<Text, Text>
 
-type Kind = customers | orders | reviews | notes
+pub data Row { type_name: Text, id: Int, cells: Cells }
 
-// A record of any of those types. The fields that its type lacks are none.
-data Row is Json { id: Int?, code: Text?, day: Text?, customer: Int?, liked: Int?, order: Int? }
-
-type Model { rows: List<(Kind, Row)>, last_ids: List<Int> }
-
-fn Model.all(self, kind: Kind) -> List<Row> {
-  @rows.filter(it => it.0 == kind).map(it => it.1).sorted_by(row => row.id else 0)
+pub fn json_of(cells: Cells) -> Text {
+  "\{" + cells.map((name, cell) => "\"{name}\":{cell}").join(",") + "}"
 }
 
-fn Model.get(self, kind: Kind, id: Int?) -> Row? { @all(kind).first_where(row => row.id == id) }
+pub fn Row.json(self) -> Text {
+  "\{\"id\":{@id}" + @cells.map((name, cell) => ",\"{name}\":{cell}").join("") + "}"
+}
+
+fn Row.cell(self, name: Str) -> Text { @cells.get(name) else panic("a row has every field") }
+
+fn id_in(cell: Str) -> Int { cell.to_int() else panic("it's an id") }
+
+fn number_in(cell: Str) -> F64 { cell.to_float() else panic("it's a number") }
+
+fn day_in(cell: Str) -> Int {
+  (time.Date.parse(cell.trim_chars(`"`)) else panic("it's a date")).day_number()
+}
+
+// Returns the type that a field links to, and what that calls its list of these children.
+fn link_of(child: TypeDefinition, field: FieldDefinition) -> (Text, Text)? {
+  match field.kind.value {
+    :parent(link) => (link.type_name, link.listed_as else child.name)
+    :reference(link) => (link.type_name, link.listed_as else child.name)
+    else => none
+  }
+}
+
+// `rows` has each type's in the order of their ids. `generated_order` has the ids that each list
+// began with, by its path.
+pub data Model {
+  definition: Definition,
+  rows: List<Row>,
+  last_ids: Map<Text, Int>,
+  generated_order: Map<Text, List<Int>>,
+}
+
+fn Model.type_named(self, name: Str) -> read TypeDefinition {
+  @definition.types.first_where(it => it.name == name) else panic("it has that type")
+}
+
+fn Model.find(self, type_name: Str, id: Int) -> Size? {
+  @rows.find_where(row => row.type_name == type_name and row.id == id)
+}
+
+fn Model.parent(self, row: Row, field_name: Str) -> read Row? {
+  child = @type_named(row.type_name)
+  field = try child.fields.first_where(it => it.name == field_name)
+  (parent_type, _) = try link_of(child, field)
+  @rows[try @find(parent_type, id_in(row.cell(field_name)))]
+}
 
 fn Model.is_orphan(self, row: Row) -> Bool {
-  [(Kind.customers, row.customer), (Kind.customers, row.liked), (Kind.orders, row.order)].any(
-    ((kind, id)) => id is not none and @get(kind, id) is none
-  )
+  child = @type_named(row.type_name)
+  child.fields.any(field => link_of(child, field) is not none and @parent(row, field.name) is none)
 }
 
-fn Model.is_valid(self) -> Bool {
-  @rows.all(((kind, row)) => {
-    peers = @all(kind)
-    day = row.day else ""
-    not @is_orphan(row) and match kind {
-      :customers => peers.count(it => it.code == row.code) == 1 and day <= "2024-01-03"
-      :orders => peers.count(it => it.customer == row.customer) <= 3
-        and (@get(:customers, row.customer)?.day else "") < day <= "2024-01-05"
-      :reviews => peers.count(it => it.code == row.code) == 1
-      :notes => peers.count(it => it.order == row.order) <= 1
-    }
-  })
-}
-
-type Small = Int where 1 <= it <= 6
-data Draft { code: Small, day: Small, parent: Small, liked: Small }
-
-type Step =
-  | add(Kind, Draft)
-  | update(Kind, Small, Draft)
-  | delete(Kind, Small)
-  | delete_with_descendants(Kind, Small)
-
-fn Draft.row(self, kind: Kind) -> Row {
-  (code, day) = ("c{@code}", "2024-01-0{@day}")
-  blank = Row { id: none, code: none, day: none, customer: none, liked: none, order: none }
+fn is_in_range(kind: Kind, cell: Str) -> Bool {
   match kind {
-    :customers => Row { ..blank, code, day }
-    :orders => Row { ..blank, customer: @parent, day }
-    :reviews => Row { ..blank, customer: @parent, liked: @liked, code }
-    :notes => Row { ..blank, order: @parent }
+    :number(it) => number_in(it.min.source) <= number_in(cell) <= number_in(it.max.source)
+    :boolean(_) => cell == "true" or cell == "false"
+    :choice(it) => it.options.any(option => "\"{option.value}\"" == cell)
+    :date(it) =>
+      it.from is not some(from) or from.day_number() <= day_in(cell) <= it.to.day_number()
+    :text(_) | :parent(_) | :reference(_) => true
   }
 }
 
-// Returns the model after the step, or none if the step has to be refused.
-fn Model.after(self, step: Step) -> Model? {
-  var next = copy self
-  if step is :update(kind, id, _) | :delete(kind, id) | :delete_with_descendants(kind, id) {
-    _ = try @get(kind, id)
-    next.rows.retain(it => it.0 != kind or it.1.id != id)
+// Whether the field's value is at odds with another field or record.
+fn Model.clashes(self, row: Row, field: FieldDefinition) -> Bool {
+  cell = row.cell(field.name)
+  sharers = @rows.count(it => it.type_name == row.type_name and it.cell(field.name) == cell)
+  if field.unique and sharers > 1 { return true }
+  if field.kind.value is :parent(link) and sharers > link.max { return true }
+
+  :date(date) = field.kind.value else return false
+  (first, second) = (date.after else return false).cut('.')
+  anchor = match second {
+    some(name) => (@parent(row, first) else return true).cell(name)
+    none => row.cell(first)
   }
 
-  match step {
-    :add(kind, draft) => {
-      next.last_ids[Int(kind)] += 1
-      next.rows.push((kind, Row { ..draft.row(kind), id: next.last_ids[Int(kind)] }))
+  days = day_in(cell) - day_in(anchor)
+  days < 1 or days > (date.within_days else days) or day_in(cell) > date.to.day_number()
+}
+
+// Returns the status for each way in which the records break their definition.
+pub fn Model.faults(self) -> Set<Int> {
+  var statuses = Set<Int>()
+  for row in @rows {
+    if @is_orphan(row) { statuses.add(409) }
+    for field in @type_named(row.type_name).fields {
+      if not is_in_range(field.kind.value, row.cell(field.name)) { statuses.add(400) }
+      if @clashes(row, field) { statuses.add(409) }
     }
-    :update(kind, id, draft) => next.rows.push((kind, Row { ..draft.row(kind), id }))
-    :delete(_, _) => {}
-    :delete_with_descendants(_, _) => while next.rows.find_where(it => next.is_orphan(it.1))
-        is some(at) {
+  }
+
+  statuses
+}
+
+pub type Action = add | update | delete | delete_with_descendants
+
+// An add has no use for `id`, and a delete has none for `cells`.
+pub data Request { action: Action, type_name: Text, id: Int, cells: Cells }
+
+// Makes the change, or else returns the statuses with which it may be refused.
+pub fn Model.apply(edit self, request: Request) -> Set<Int> {
+  var next = copy self
+  if request.action is :add {
+    next.last_ids.increment(request.type_name)
+    id = next.last_ids.get(request.type_name) else panic("it was just set")
+    next.rows.push(Row { type_name: request.type_name, id, cells: request.cells })
+  } else {
+    at = @find(request.type_name, request.id) else return Set.of([404])
+    if request.action is :update {
+      for name, cell in request.cells { next.rows[at].cells[name] = cell }
+    } else {
       _ = next.rows.remove(at)
     }
   }
 
-  if next.is_valid() { next } else { none }
+  while request.action is :delete_with_descendants
+      and next.rows.find_where(row => next.is_orphan(row)) is some(orphan) {
+    _ = next.rows.remove(orphan)
+  }
+
+  faults = next.faults()
+  if faults.is_empty() { self = next }
+  faults
 }
 
-// Returns the changes that the real code makes for the step, or none if it refuses.
-fn changes_for(view: View, step: Step) -> List<(RecordKey, Change)>? {
-  match step {
-    :add(kind, draft) => {
-      body = json.parse(json.encode(draft.row(kind)))
-      (key, values) = edits.add(view, Int(kind), body.root()) catch _ { return none }
-      [(key, Change.saved(values))]
+// Returns what each list has to hold, by its path, such as "customers" or "customers/1/orders".
+pub fn Model.lists(self) -> Map<Text, List<Row>> {
+  var lists = Map<Text, List<Row>>()
+  for child in @definition.types {
+    rows = @rows.filter(row => row.type_name == child.name)
+    lists[child.name] = rows
+    for field in child.fields {
+      (parent_type, list_name) = link_of(child, field) else continue
+      for parent in @rows.filter(row => row.type_name == parent_type) {
+        path = "{parent_type}/{parent.id}/{list_name}"
+        order = copy @generated_order.get(path) else []
+        lists[path] = rows
+          .filter(row => id_in(row.cell(field.name)) == parent.id)
+          .sorted_by(row => order.find(row.id) else order.size)
+      }
     }
-    :update(kind, id, draft) => {
-      key = try view.find(kind.name, id)
-      body = json.parse(json.encode(draft.row(kind)))
-      [(key, Change.saved(edits.update(view, key, body.root()) catch _ { return none }))]
+  }
+
+  lists
+}
+
+// Returns a value that's in the field's range or just outside it.
+fn Model.draw_cell(self, edit rng: Rng, kind: Kind) -> Text {
+  match kind {
+    :number(it) => {
+      unit = 0.1.powi(it.places)
+      (low, high) = (number_in(it.min.source), number_in(it.max.source))
+      steps = ((high - low) / unit).round().to_int() else panic("the range is small")
+      cell = (low + unit * F64(rng.between(-1, steps + 1))).to_fixed(it.places)
+      if number_in(cell) == 0.0 { cell.trim_prefix("-") } else { cell }
     }
-    :delete(kind, id) | :delete_with_descendants(kind, id) => {
-      most = if step is :delete(_, _) { 1 } else { 999 }
-      keys = try edits.with_descendants(view, try view.find(kind.name, id), most)
-      keys.map(key => (key, Change.deleted))
+    :boolean(_) => "{rng.chance(0.5)}"
+    :choice(it) => "\"{it.options.get(rng.below(it.options.size + 1))?.value else "other"}\""
+    :date(it) => {
+      first = it.from?.day_number() else it.to.day_number() - 4
+      "\"{time.Date.from_day_number(rng.between(first - 1, it.to.day_number() + 1))}\""
     }
+    :text(_) => "\"c{rng.below(11)}\""
+    :parent(it) => "{@draw_id(edit rng, it.type_name)}"
+    :reference(it) => "{@draw_id(edit rng, it.type_name)}"
   }
 }
 
-fn rows_of(view: View, keys: [RecordKey]) -> List<Row> {
-  keys.map(key => json.decode<Row>(view.schema.record_json(key, view.values(key)).json()))
+// Now and then, it's 0 or an id that isn't in use.
+fn Model.draw_id(self, edit rng: Rng, type_name: Str) -> Int {
+  ids = @rows.filter(row => row.type_name == type_name).map(row => row.id)
+  any_id = rng.between(0, (@last_ids.get(type_name) else 0) + 1)
+  if rng.chance(0.2) { any_id } else { rng.choice(ids) else any_id }
 }
 
-fn expect_same(view: View, model: Model) {
-  for kind in Kind.all {
-    page = view.page(Int(kind), 0, 999)
-    expect rows_of(view, page.keys) == model.all(kind) and page.total == page.keys.size
-  }
-
-  for (kind, row) in model.rows {
-    if kind is :orders {
-      expect_children(view, kind, row, "notes", model.all(:notes).filter(it => it.order == row.id))
+// An update gives only some of the fields.
+pub fn Model.draw_request(self, edit rng: Rng, action: Action) -> Request {
+  wanted = @definition.types[rng.below(@definition.types.size)]
+  var cells = Cells()
+  for field in wanted.fields {
+    if action is :add or rng.below(wanted.fields.size) == 0 {
+      cells[field.name] = @draw_cell(edit rng, field.kind.value)
     }
-
-    if kind is not :customers { continue }
-    expect_children(
-      view,
-      kind,
-      row,
-      "orders",
-      model.all(:orders).filter(it => it.customer == row.id),
-    )
-    expect_children(
-      view,
-      kind,
-      row,
-      "reviews",
-      model.all(:reviews).filter(it => it.customer == row.id),
-    )
-    expect_children(view, kind, row, "likes", model.all(:reviews).filter(it => it.liked == row.id))
-  }
-}
-
-fn expect_children(view: View, kind: Kind, parent: Row, list_name: Str, expected: [Row]) {
-  field: FieldKey = view.schema.find_list(Int(kind), list_name) else panic("it has that list")
-  page = view.children(field, parent.id else panic("it has an id"), 0, 999)
-  expect rows_of(view, page.keys.sorted_by(key => key.id)) == expected
-  expect page.total == expected.size
-}
-
-// Takes the steps in both, and returns how many were accepted.
-fn compare(seed: Int, steps: [Step]) -> Int {
-  var view = View(compile(Definition { ..json.decode<Definition>(shop), seed }))
-  var model = Model { rows: [], last_ids: [] }, accepted = 0
-  for kind in Kind.all {
-    rows = rows_of(view, view.page(Int(kind), 0, 999).keys)
-    model.rows.append(rows.map(row => (kind, row)))
-    model.last_ids.push(rows.size)
   }
 
-  expect model.is_valid()
-  expect_same(view, model)
-  for step in steps {
-    (next, changes) = (model.after(step), changes_for(view, step))
-    expect (next is none) == (changes is none)
-    model = next else continue
-    for (key, change) in changes else [] { view.apply(key, Frozen.of(change)) }
-    expect_same(view, model)
-    accepted += 1
-  }
-
-  accepted
+  Request { action, type_name: wanted.name, id: @draw_id(edit rng, wanted.name), cells }
 }
 
-test "an overlay agrees with the model" (seed: Int, steps: List<Step>) { _ = compare(seed, steps) }
-
-// Generated lists are short and mostly refused, so these are long and seldom delete.
-test "an overlay agrees with the model over long runs" {
-  seed = each(0..20)
-  var rng = random.new(seed)
-  steps = List.filled_by(150, _ => {
-    (kind, id) = (Kind.all[rng.below(4)], rng.between(1, 6))
-    draft = Draft {
-      code: rng.between(1, 6),
-      day: rng.between(1, 6),
-      parent: rng.between(1, 6),
-      liked: rng.between(1, 6),
-    }
-
-    match rng.below(20) {
-      0 => Step.delete_with_descendants(kind, id)
-      1..=2 => Step.delete(kind, id)
-      3..=8 => Step.add(kind, draft)
-      else => Step.update(kind, id, draft)
-    }
-  })
-
-  expect compare(seed, steps) >= 10
+// Deletes are rare, so that a long run doesn't end up with no records.
+pub fn draw_action(edit rng: Rng) -> Action {
+  match rng.below(20) {
+    0 => :delete_with_descendants
+    1..=2 => :delete
+    3..=8 => :add
+    else => :update
+  }
 }
