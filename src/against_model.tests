@@ -98,7 +98,7 @@ pub fn model_of(definition: Definition) -> Model {
     model.generated_order[path] = read_page(view, path).keys.map(key => key.id)
   }
 
-  expect model.faults().is_empty()
+  expect model.faults().is_empty() and model.has_its_least_children()
   model
 }
 
@@ -139,10 +139,10 @@ fn expect_same(view: View, model: Model) {
 }
 
 // `details` is the seed from which the rest of the request is drawn.
-data Step { action: Action, details: u16 }
+pub data Step { action: Action, details: u16 }
 
 // Takes the steps in both, and returns how many were accepted.
-fn compare(definition: Definition, steps: [Step]) -> Int {
+pub fn compare(definition: Definition, steps: [Step]) -> Int {
   var view = View(compile(definition)), plain = model_of(definition), accepted = 0
   expect_same(view, plain)
   for step in steps {
@@ -161,7 +161,7 @@ fn compare(definition: Definition, steps: [Step]) -> Int {
   accepted
 }
 
-fn long_run(seed: Int, size: Size) -> List<Step> {
+pub fn long_run(seed: Int, size: Size) -> List<Step> {
   var rng = random.new(seed)
   List.filled_by(size, _ => Step {
     action: model.draw_action(edit rng),

@@ -109,6 +109,18 @@ pub fn Model.faults(self) -> Set<Int> {
   statuses
 }
 
+// This holds of the generated records, but a tester's changes needn't keep it.
+pub fn Model.has_its_least_children(self) -> Bool {
+  @definition.types.all(child => child.fields.all(field => {
+    :parent(link) = field.kind.value else return true
+    children = @rows.filter(row => row.type_name == child.name)
+    @rows.all(parent => {
+      parent.type_name != link.type_name
+        or children.count(row => id_in(row.cell(field.name)) == parent.id) >= link.min
+    })
+  }))
+}
+
 pub type Action = add | update | delete | delete_with_descendants
 
 // An add has no use for `id`, and a delete has none for `cells`.
