@@ -8,9 +8,9 @@ import ./compile { compile }
 import ./definition { Definition }
 import ./schema { RecordKey }
 
-fn with_server(scenario: fn()) { scenarios.run(main, scenario) }
+pub fn with_server(scenario: fn()) { scenarios.run(main, scenario) }
 
-fn sign_up(name: Str) -> TestClient {
+pub fn sign_up(name: Str) -> TestClient {
   as_user(name).with_login(anonymous().post("/join", "name={name}&password={name}+password", :form))
 }
 
@@ -47,7 +47,7 @@ test "a malformed definition is refused, and the reply says where" with scenario
 }
 
 // Creates a data set, and returns its path.
-fn create_dataset(designer: TestClient, definition: Str = shop) -> Text {
+pub fn create_dataset(designer: TestClient, definition: Str = shop) -> Text {
   "/datasets/{designer.post("/datasets", definition).text_at("id")}"
 }
 
@@ -113,7 +113,7 @@ test "a record or a type that isn't there gets 404" with scenarios {
 }
 
 // Creates an overlay on the data set at this path, and returns the overlay's path.
-fn create_overlay(tester: TestClient, dataset: Str) -> Text {
+pub fn create_overlay(tester: TestClient, dataset: Str) -> Text {
   body = json.object().put("dataset", dataset.trim_prefix("/datasets/")).put("name", tester.name)
   "/overlays/{tester.post("/overlays", body.finish()).text_at("id")}"
 }
@@ -197,25 +197,6 @@ test "when three requests want the same unique value, only one gets it" with sce
     }))
 
     expect statuses.sorted() == [200, 409, 409]
-  })
-}
-
-test "nobody else can tell that Ann has made an edit" with scenarios {
-  with_server(() => {
-    (ann, bo) = (sign_up("ann"), sign_up("bo"))
-    dataset = create_dataset(bo)
-    (anns, bos) = (create_overlay(ann, dataset), create_overlay(bo, dataset))
-    var paths: List<Text> = ["/datasets", "/overlays", copy dataset]
-    for base in [dataset, anns, bos] {
-      for path in ["customers", "customers/1", "customers/1/orders"] {
-        paths.push("{base}/records/{path}")
-      }
-    }
-
-    before = paths.map(path => (bo.get(path).body, anonymous().get(path).body))
-    expect ann.patch("{anns}/records/customers/1", `{"email":"secret"}`).status() == 200
-    expect paths.map(path => (bo.get(path).body, anonymous().get(path).body)) == before
-    expect bo.patch("{bos}/records/customers/2", `{"email":"secret"}`).status() == 200
   })
 }
 

@@ -1,0 +1,86 @@
+// Compares the whole server with one plain model for each overlay, through resets and crashes.
+import random
+import server/scenarios { Reply, TestClient, kill, power_loss, start }
+import ./against_model { club, model_of, seeded }
+import ./main { create_dataset, create_overlay, sign_up, with_server }
+import ./model { Model, Request }
+
+data Overlay { owner: TestClient, path: Text, model: Model }
+
+fn Overlay.send(self, request: Request) -> Reply {
+  (list, body) = ("{@path}/records/{request.type_name}", model.json_of(request.cells))
+  match request.action {
+    :add => @owner.post(list, body)
+    :update => @owner.patch("{list}/{request.id}", body)
+    :delete => @owner.delete("{list}/{request.id}")
+    :delete_with_descendants => @owner.delete("{list}/{request.id}?cascade=true")
+  }
+}
+
+fn Overlay.expect_same(self) {
+  for path, rows in @model.lists() {
+    items = rows.map(row => row.json()).join(",")
+    expect @owner.get("{@path}/records/{path}").body
+      == "\{\"items\":[{items}],\"total\":{rows.size}}"
+  }
+}
+
+// Sends a few drawn requests.
+fn Overlay.change(edit self, seed: Int) {
+  var rng = random.new(seed)
+  for _ in 0..8 {
+    action = model.draw_action(edit rng)
+    request = @model.draw_request(edit rng, action)
+    (faults, status) = (@model.apply(request), @send(request).status())
+    expect if faults.is_empty() { status is 200 | 201 | 204 } else { faults.has(status) }
+  }
+}
+
+// The first two overlays are Ann's, and the third is Bo's.
+type Which = Int where 0 <= it <= 2
+type Event = change(Which, u8) | reset(Which) | replace(Which) | crash | power_cut
+type Events = List<Event> where it.size <= 8
+
+fn play(events: [Event]) {
+  (ann, bo) = (sign_up("ann"), sign_up("bo"))
+  (dataset, generated) = (create_dataset(bo, club), model_of(seeded(club, 0)))
+  var overlays = [copy ann, ann, copy bo].map(owner => {
+    Overlay { owner, path: create_overlay(owner, dataset), model: generated }
+  })
+
+  for event in events {
+    match event {
+      :change(which, seed) => overlays[which].change(seed)
+      :reset(which) => {
+        edit overlay = overlays[which]
+        expect overlay.owner.post("{overlay.path}/reset", "").status() == 204
+        overlay.model = generated
+      }
+      :replace(which) => {
+        edit overlay = overlays[which]
+        expect overlay.owner.delete(overlay.path).status() == 204
+        (overlay.path, overlay.model) = (create_overlay(overlay.owner, dataset), generated)
+      }
+      :crash | :power_cut => {
+        if event is :crash { kill() } else { power_loss() }
+        start([])
+      }
+    }
+
+    for overlay in overlays { overlay.expect_same() }
+  }
+
+  Overlay { owner: bo, path: dataset, model: generated }.expect_same()
+}
+
+test "each overlay agrees with its own model" (events: Events) with scenarios {
+  set_time_limit(5m)
+  with_server(() => play(events))
+}
+
+test "a reset undoes every kind of change for good, and spares the other overlays" with scenarios {
+  var events = List<Event>()
+  for seed in 0..12 { events.push(:change(seed % 3, u8(seed))) }
+  events.append([:reset(0), :power_cut, :change(0, 0), :replace(1), :crash, :reset(2)])
+  with_server(() => play(events))
+}
