@@ -165,6 +165,19 @@ test "a pattern with more texts than an Int can count serves the largest type" {
   expect values_seen(type_with(token)).size == 1000
 }
 
+test "a pattern is accepted for as many records as it has texts, up to the largest type" {
+  (pattern, texts) = each(
+    (`{digit*7}`, 10_000_000),
+    (`{hex*4}-{letter*3|lower}{{{digit}`, 65_536 * 17_576 * 10),
+    (`{hex*9}{digit}`, 687_194_767_360),
+  )
+
+  field = made_unique(text_field(pattern))
+  expect refusal(type_with(field, texts)) == ""
+  expect refusal(type_with(field, texts + 1)).contains("only {texts} possible values")
+  expect refusal(type_with(made_unique(text_field(pattern + `{hex*5}`)), 1_000_000_000_000)) == ""
+}
+
 test "a unique field can't have weights" {
   expect refusal(type_with(made_unique(plan(`{"value":"a"},{"value":"b","weight":0}`)), 2))
     == "t.plan: a unique field can't favor some values over others"

@@ -24,19 +24,35 @@ pub type Pattern { slots: List<Slot> }
 // `field_named` finds an earlier field's pattern, for a placeholder such as {@first_name}. That
 // takes the field's slots along with their dice, so both fields pick the same words.
 pub fn Pattern.parse(source: Str, dice: Dice, field_named: fn(Str) -> Pattern?) -> Pattern {
+  // It counts every text that the source allows, or else more than any type has records.
+  claim if succeeds {
+    capped(result.text_count()) == capped(possible_texts(source.bytes))
+  }
+
   var slots = List<Slot>(), rest = source
   while not rest.is_empty() {
+    invariant capped(texts_in(slots) * possible_texts(rest.bytes))
+      == capped(possible_texts(source.bytes))
+
+    spec before = texts_in(slots)
     if rest.strip_prefix("\{\{") is some(after) {
       add_slot(edit slots, Vocabulary.of_literal("\{"), dice)
       rest = after
+      proof capping_early_changes_nothing(texts_in(slots), before, possible_texts(rest.bytes))
     } else if rest.strip_prefix("\{") is some(opened) {
       (placeholder, after) = opened.cut('}')
       rest = after else fail error.bad_request("a placeholder isn't closed")
       add_placeholder(edit slots, placeholder, dice, field_named)
+      proof capping_early_changes_nothing(
+        texts_in(slots),
+        before * placeholder_texts(placeholder.bytes),
+        possible_texts(rest.bytes),
+      )
     } else {
       end = rest.find_or_end('{')
       add_slot(edit slots, Vocabulary.of_literal(rest[..end]), dice)
       rest = rest[end..]
+      proof capping_early_changes_nothing(texts_in(slots), before, possible_texts(rest.bytes))
     }
 
     error.check(slots.size <= max_slots, "a pattern may have at most {max_slots} parts")
@@ -50,9 +66,12 @@ pub fn Pattern.parse(source: Str, dice: Dice, field_named: fn(Str) -> Pattern?) 
 }
 
 fn add_slot(edit slots: List<Slot>, vocabulary: Vocabulary, dice: Dice) {
+  claim capped(texts_in(slots)) == capped(texts_in(old slots) * vocabulary.words().all.size)
+
   // Once there are more texts than any type has records, further slots needn't be counted.
   is_counted = count_texts(slots) <= max_records
   slots.push(Slot { vocabulary, dice: dice.numbered(slots.size), is_counted })
+  proof texts_multiply(old slots, slots[slots.size - 1..])
 }
 
 fn count_texts(slots: [Slot]) -> Int {
@@ -73,12 +92,18 @@ fn add_placeholder(
   dice: Dice,
   field_named: fn(Str) -> Pattern?,
 ) {
+  claim if succeeds {
+    capped(texts_in(slots)) == capped(texts_in(old slots) * placeholder_texts(placeholder.bytes))
+  }
+
   first = slots.size
   (subject, modifier) = placeholder.cut('|')
   if subject.strip_prefix("@") is some(name) {
     copied = field_named(name)
       else fail error.bad_request("@ has to name an earlier text field that isn't unique")
     slots.append(copied.slots.map(slot => Slot { ..slot, is_counted: false }))
+    proof texts_multiply(old slots, slots[first..])
+    proof uncounted_slots_add_nothing(slots[first..])
   } else {
     (name, times) = subject.cut('*')
     vocabulary =
@@ -88,12 +113,25 @@ fn add_placeholder(
       fail error.bad_request("* takes a number from 1 to {max_slots}")
     }
 
-    for _ in 0..n { add_slot(edit slots, vocabulary, dice) }
+    spec size = vocabulary.words().all.size
+    for done in 0..n {
+      invariant capped(texts_in(slots)) == capped(texts_in(old slots) * size.power(done))
+
+      proof capping_early_changes_nothing(
+        texts_in(slots),
+        texts_in(old slots) * size.power(done),
+        size,
+      )
+
+      add_slot(edit slots, vocabulary, dice)
+    }
   }
 
   if modifier is some(word) {
     error.check(word == "lower", "only lower may follow a |")
+    spec written = slots
     for edit slot in slots[first..] { slot.vocabulary = slot.vocabulary.lowered() }
+    proof same_bases_same_texts(written, slots)
   }
 }
 
@@ -151,6 +189,33 @@ pub fn Pattern.number_of(self, text: Str) -> Int? {
 
   if rest.is_empty() { number } else { none }
 }
+
+// How many texts a pattern allows, going by its source alone, and not by the slots that it's given.
+pub spec fn possible_texts(source: [u8]) -> Int {
+  decreases source.size
+  claim result >= 1
+
+  if source.is_empty() { return 1 }
+  if source.starts_with("\{\{") { return possible_texts(source[2..]) }
+  if source[0] != '{' { return possible_texts(source[source.find_or_end('{')..]) }
+  (placeholder, after) = source[1..].cut('}')
+  rest = after else return 1
+  placeholder_texts(placeholder) * possible_texts(rest)
+}
+
+// What's repeated from another field adds none, and `|lower` takes none away.
+spec fn placeholder_texts(placeholder: [u8]) -> Int {
+  claim result >= 1
+
+  (subject, _) = placeholder.cut('|')
+  if subject.starts_with("@") { return 1 }
+  (name, times) = subject.cut('*')
+  count = if times is some(digits) { parsed_int(digits) else 0 } else { 1 }
+  words.list_size(name).power(max(count, 0))
+}
+
+// All counts above `max_records` are as good as each other.
+pub spec fn capped(count: Int) -> Int { min(count, max_records + 1) }
 
 pub spec fn Pattern.reading(self, text: [u8]) -> Int? { read_back(@slots, text) }
 
@@ -219,4 +284,27 @@ proof fn slots_read_back(slots: [Slot], number: Int, position: Int) {
 
     slots_read_back(slots[1..], rest, position)
   }
+}
+
+proof fn capping_early_changes_nothing(a: Int, b: Int, factor: Int) {
+  require capped(a) == capped(b), factor >= 1
+  claim capped(a * factor) == capped(b * factor)
+}
+
+proof fn texts_multiply(first: [Slot], second: [Slot]) {
+  claim texts_in(first + second) == texts_in(first) * texts_in(second)
+
+  if not first.is_empty() { texts_multiply(first[1..], second) }
+}
+
+proof fn uncounted_slots_add_nothing(slots: [Slot]) {
+  require every slot in slots { not slot.is_counted }
+  claim texts_in(slots) == 1
+}
+
+proof fn same_bases_same_texts(a: [Slot], b: [Slot]) {
+  require a.size == b.size, every i in 0..a.size { base_of(a[i]) == base_of(b[i]) }
+  claim texts_in(a) == texts_in(b)
+
+  if not a.is_empty() { same_bases_same_texts(a[1..], b[1..]) }
 }

@@ -33,7 +33,7 @@ pub type Unique { pub readonly pool: Pool, pub readonly count: Size, shuffle: Sh
 // Fails unless the pool has a value for each of `count` records.
 pub fn Unique.new(take pool: Pool, count: Size, dice: Dice) -> Unique {
   claim fails == ((old pool).value_count() < count)
-  claim if succeeds { result.count == count }
+  claim if succeeds { result.count == count and result.pool == old pool }
 
   size = pool.size()
   error.check(
@@ -47,6 +47,7 @@ pub fn Unique.new(take pool: Pool, count: Size, dice: Dice) -> Unique {
 
 pub fn Unique.value_at(self, position: Int) -> Value {
   require 0 <= position < @count
+  claim if @pool is :numbers(span) { result is :number(n) and span.low <= n <= span.high }
 
   number = @shuffle.forward(position)
   match @pool {
@@ -57,6 +58,8 @@ pub fn Unique.value_at(self, position: Int) -> Value {
 
 // Returns the position of the one record that was generated with this value, if there is one.
 pub fn Unique.position_of(self, value: Value) -> Int? {
+  claim if result is some(position) { 0 <= position < @count and @value_at(position) == value }
+
   position = @shuffle.backward(try @pool.number_of(value))
 
   // A text may have the right number, and still differ in a slot that isn't counted.

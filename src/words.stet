@@ -30,13 +30,29 @@ pub proof fn only_its_first_word_begins_a_text(words: Words, first: Int, rest: [
 pub type Vocabulary = literal(Words) | listed(ListIndex) | listed_lower(ListIndex)
 pub type ListIndex = Int where 0 <= it < list_count
 
-pub fn Vocabulary.of_literal(text: Str) -> Vocabulary { :literal(Words([text])) }
+pub fn Vocabulary.of_literal(text: Str) -> Vocabulary {
+  claim result.words().all.size == 1
+
+  :literal(Words([text]))
+}
 
 pub fn Vocabulary.named(name: Str) -> Vocabulary? {
+  claim if result is some(found) { found.words().all.size == list_size(name.bytes) }
+
   :listed(try lists.find_where(list => list.name == name))
 }
 
+// How many words the list of this name has.
+pub spec fn list_size(name: [u8]) -> Int {
+  claim result >= 1
+
+  index = lists.find_where(list => list.name.bytes == name) else return 1
+  lists[index].written.all.size
+}
+
 pub fn Vocabulary.lowered(self) -> Vocabulary {
+  claim result.words().all.size == @words().all.size
+
   match self {
     :literal(words) => :literal(words.lowered())
     :listed(index) | :listed_lower(index) => :listed_lower(index)
@@ -55,7 +71,7 @@ pub fn Vocabulary.words(self) -> read Words {
 
 fn Words.lowered(self) -> Words { Words(@all.map(word => word.lower_ascii())) }
 
-data WordList { name: Text, written: Words, lower: Words }
+data WordList { name: Text, written: Words, lower: Words } where lower.all.size == written.all.size
 
 fn WordList.new(name: Str, with_commas: Str) -> WordList {
   written = Words(with_commas.split(',').map(word => copy word.trim()))
