@@ -92,23 +92,35 @@ fn Relation.seat_at(self, place: Int) -> Int {
 }
 
 pub fn Relation.family_size(self, parent: Int) -> Int {
+  require 0 <= parent < @parent_count()
+  claim never panics
+  claim result >= 0
+
   seat = @seats.forward(parent)
   @run_start(seat + 1) - @run_start(seat)
 }
 
 // Returns the child that's at `rank` in this parent's list.
 pub fn Relation.child_at(self, parent: Int, rank: Int) -> Int {
-  require 0 <= rank < @family_size(parent)
+  require 0 <= parent < @parent_count(), 0 <= rank < @family_size(parent)
+  claim never panics
 
   @places.backward(@run_start(@seats.forward(parent)) + rank)
 }
 
 pub fn Relation.parent_of(self, child: Int) -> Int {
+  require 0 <= child < @child_count()
+  claim never panics
+  claim 0 <= result < @parent_count()
+
   @seats.backward(@seat_at(@places.forward(child)))
 }
 
 // Returns where the child is in its parent's list.
 pub fn Relation.rank_of(self, child: Int) -> Int {
+  require 0 <= child < @child_count()
+  claim never panics
+
   place = @places.forward(child)
   place - @run_start(@seat_at(place))
 }

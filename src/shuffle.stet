@@ -12,6 +12,7 @@ pub data Shuffle { size: Int, dice: Dice } where size >= 0
 
 pub fn Shuffle.forward(self, number: Int) -> Int {
   require 0 <= number < @size
+  claim never panics
   claim 0 <= result < @size and result == @place_of(number)
 
   var place = number
@@ -22,6 +23,7 @@ pub fn Shuffle.forward(self, number: Int) -> Int {
 
 pub fn Shuffle.backward(self, place: Int) -> Int {
   require 0 <= place < @size
+  claim never panics
   claim 0 <= result < @size and @place_of(result) == place
 
   var number = place

@@ -14,6 +14,7 @@ pub fn Span.size(self) -> Int { @high - @low + 1 }
 pub fn Span.has(self, number: Int) -> Bool { @low <= number <= @high }
 
 pub fn Span.draw(self, dice: Dice, position: Int) -> Int {
+  claim never panics
   claim @low <= result <= @high
 
   @low + dice.roll(position, @size())

@@ -48,6 +48,7 @@ pub fn Unique.new(take pool: Pool, count: Size, dice: Dice) -> Unique {
 pub fn Unique.value_at(self, position: Int) -> Value {
   require 0 <= position < @count
   claim if @pool is :numbers(span) { result is :number(n) and span.low <= n <= span.high }
+  claim @gives(position, result)
 
   number = @shuffle.forward(position)
   match @pool {
@@ -58,7 +59,12 @@ pub fn Unique.value_at(self, position: Int) -> Value {
 
 // Returns the position of the one record that was generated with this value, if there is one.
 pub fn Unique.position_of(self, value: Value) -> Int? {
-  claim if result is some(position) { 0 <= position < @count and @value_at(position) == value }
+  claim if result is some(position) { 0 <= position < @count and @gives(position, value) }
+  claim every position in 0..@count {
+    if @gives(position, value) { result == position }
+  } by {
+    a_value_has_its_number(self, position, value)
+  }
 
   position = @shuffle.backward(try @pool.number_of(value))
 
@@ -66,7 +72,21 @@ pub fn Unique.position_of(self, value: Value) -> Int? {
   if position < @count and @value_at(position) == value { position } else { none }
 }
 
-spec fn Pool.value_count(self) -> Int {
+// Whether this is the value of the record at this position.
+pub spec fn Unique.gives(self, position: Int, value: Value) -> Bool {
+  match (@pool, value) {
+    (:numbers(_), :number(number)) => number == @number_at(position)
+    (:texts(pattern), :text(text)) =>
+      text.bytes == pattern.spelling(@shuffle.place_of(position), position)
+    else => false
+  }
+}
+
+pub spec fn Unique.number_at(self, position: Int) -> Int {
+  if @pool is :numbers(span) { span.low + @shuffle.place_of(position) } else { 0 }
+}
+
+pub spec fn Pool.value_count(self) -> Int {
   match self {
     :numbers(span) => span.high - span.low + 1
     :texts(pattern) => pattern.text_count()
@@ -95,4 +115,26 @@ pub proof fn a_value_leads_to_its_record(unique: Unique, position: Int) {
   number = unique.shuffle.forward(position)
   shuffle.no_place_is_shared(unique.shuffle, position, unique.shuffle.backward(number))
   if unique.pool is :texts(texts) { pattern.a_spelling_reads_back(texts, number, position) }
+}
+
+proof fn a_value_has_its_number(unique: Unique, position: Int, value: Value) {
+  require 0 <= position < unique.count, unique.gives(position, value)
+  claim 0 <= unique.shuffle.place_of(position) < unique.shuffle.size
+  claim unique.shuffle.backward(unique.shuffle.forward(position)) == position
+  claim if (unique.pool, value) is (:texts(texts), :text(text)) {
+    texts.reading(text.bytes) == unique.shuffle.place_of(position)
+  }
+
+  number = unique.shuffle.forward(position)
+  shuffle.no_place_is_shared(unique.shuffle, position, unique.shuffle.backward(number))
+  if unique.pool is :texts(texts) { pattern.a_spelling_reads_back(texts, number, position) }
+}
+
+pub proof fn no_value_is_given_twice(unique: Unique, a: Int, b: Int, value: Value) {
+  require 0 <= a < unique.count, 0 <= b < unique.count
+  require unique.gives(a, value), unique.gives(b, value)
+  claim a == b
+
+  a_value_has_its_number(unique, a, value)
+  a_value_has_its_number(unique, b, value)
 }
