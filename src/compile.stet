@@ -1,4 +1,6 @@
 // Turns a definition into a Schema, or refuses it with a 400 that names the type or field at fault.
+part proofs/compile
+
 import error
 import ./definition {
   ChoiceKind, DateKind, Definition, FieldDefinition, NumberKind, ParentKind, Percent, RecordCount,
@@ -6,7 +8,7 @@ import ./definition {
 }
 import ./dice { Dice }
 import ./pattern { Pattern }
-import ./relation { Relation }
+import ./relation as relations { Relation }
 import ./schema { Field, FieldKey, Later, Link, RecordType, Schema, Source }
 import ./span { Span }
 import ./unique { Pool, Unique }
@@ -14,24 +16,43 @@ import ./values { Notation }
 import ./weights { Weights }
 
 pub fn compile(definition: Definition) -> Schema uses nothing {
-  var schema = Schema { types: [] }
-  for wanted in definition.types {
+  claim if succeeds { describes(definition, result.types) }
+
+  var compiled = Schema.empty()
+  for at, wanted in definition.types {
+    invariant compiled.types.size == at and every i in 0..at {
+      describes_type(definition.types[i], compiled.types[..i], compiled.types[i])
+    }
+
     dice = Dice(definition.seed).named(wanted.name)
-    schema.types.push(compile_type(schema, wanted, dice))
+    compiled.add(compile_type(compiled, wanted, dice))
   }
 
-  schema
+  compiled
 }
 
 // `earlier` has the types that come before this one.
 fn compile_type(earlier: Schema, wanted: TypeDefinition, dice: Dice) -> RecordType {
+  claim if succeeds { describes_type(wanted, earlier.types, result) }
+  claim if succeeds {
+    schema.has_sound_fields(earlier.types, result.count, result.fields)
+  }
+
   if earlier.find_type(wanted.name) is not none {
     fail error.with_field(error.bad_request("another type has this name"), wanted.name)
   }
 
   count = count_records(earlier, wanted, dice)
   var record_type = RecordType { name: wanted.name, count, fields: [] }
-  for field in wanted.fields {
+  for at, field in wanted.fields {
+    spec fields = record_type.fields
+
+    invariant record_type.name == wanted.name and record_type.count == count and fields.size == at
+    invariant schema.has_sound_fields(earlier.types, count, fields)
+    invariant every i in 0..at {
+      describes_field(wanted.fields[i], earlier.types, wanted.name, fields[..i], fields[i])
+    }
+
     compiled = compile_field(earlier, record_type, field, dice.named(field.name)) catch e {
       fail error.with_field(e, "{wanted.name}.{field.name}")
     }
@@ -43,6 +64,11 @@ fn compile_type(earlier: Schema, wanted: TypeDefinition, dice: Dice) -> RecordTy
 }
 
 fn count_records(earlier: Schema, wanted: TypeDefinition, dice: Dice) -> RecordCount {
+  claim if succeeds and wanted.count is some(count) { result == count }
+  claim if succeeds {
+    every field in wanted.fields { has_room_for(field, earlier, result, dice.named(field.name)) }
+  }
+
   parents = wanted.fields.filter_map(field => {
     :parent(parent) = field.kind.value else return none
     (copy field.name, copy parent)
@@ -66,6 +92,16 @@ fn count_records(earlier: Schema, wanted: TypeDefinition, dice: Dice) -> RecordC
 
 // `own` has the fields that come before this one.
 fn compile_field(earlier: Schema, own: RecordType, wanted: FieldDefinition, dice: Dice) -> Field {
+  proved require has_room_for(wanted, earlier, own.count, dice)
+  proved require schema.has_sound_fields(earlier.types, own.count, own.fields)
+  claim if succeeds {
+    describes_field(wanted, earlier.types, own.name, own.fields, result)
+  }
+
+  claim if succeeds {
+    schema.is_sound(earlier.types, own.count, own.fields, result)
+  }
+
   error.check(wanted.name != "id", "every record has an id already")
   error.check(own.find_field(wanted.name) is none, "another field has this name")
   (notation, source) = match wanted.kind.value {
@@ -94,7 +130,7 @@ fn pool_of(source: Source) -> Pool {
       error.check(weights.are_equal(), "a unique field can't favor some values over others")
       :numbers(Span { low: 0, high: weights.size() - 1 })
     }
-    :pattern(pattern) => :texts(pattern)
+    :pattern(texts) => :texts(texts)
     :unique(unique) => unique.pool
     :later(_) => fail error.bad_request("a date can't be both unique and after another")
     :link(_) => fail error.bad_request("for one child each, use a parent field whose max is 1")
@@ -102,6 +138,10 @@ fn pool_of(source: Source) -> Pool {
 }
 
 fn compile_number(number: NumberKind) -> (Notation, Source) {
+  claim if succeeds {
+    result.1 is :uniform(_) and describes_number(number, result.0, result.1)
+  }
+
   (some(low), some(high)) = (
     values.units_of(number.min, number.places),
     values.units_of(number.max, number.places),
@@ -119,6 +159,10 @@ fn compile_boolean(percent_true: Percent) -> (Notation, Source) {
 }
 
 fn compile_choice(choice: ChoiceKind) -> (Notation, Source) {
+  claim if succeeds {
+    result.1 is :weighted(_) and describes_choice(choice, result.0, result.1)
+  }
+
   options = choice.options.map(it => it.value)
   weights = choice.options.map(it => it.weight)
   error.check(Set.of(options).size == options.size, "an option is listed twice")
@@ -127,6 +171,16 @@ fn compile_choice(choice: ChoiceKind) -> (Notation, Source) {
 }
 
 fn compile_date(earlier: Schema, own: RecordType, date: DateKind) -> (Notation, Source) {
+  claim if succeeds {
+    result.0 is :date and describes_date(date, earlier.types, own.fields, result.1)
+  }
+
+  claim if succeeds { result.1 is :uniform(_) | :later(_) }
+  claim if succeeds and result.1 is :later(later) {
+    schema.anchor_of(earlier.types, own.fields, later)?.days() is some((_, last))
+      and last < later.last_day
+  }
+
   last_day = date.to.day_number()
   match (date.from, date.after) {
     (some(from), none) => {
@@ -175,12 +229,16 @@ fn find_date(record_type: RecordType, name: Str) -> Size? {
 }
 
 fn compile_text(own: RecordType, source: Str, dice: Dice) -> (Notation, Source) {
-  pattern = Pattern.parse(source, dice, name => {
+  claim if succeeds {
+    result is (:text, :pattern(texts)) and counts_all_of(source, texts)
+  }
+
+  texts = Pattern.parse(source, dice, name => {
     :pattern(copied) = own.fields[try own.find_field(name)].source else return none
     copied
   })
 
-  (:text, :pattern(pattern))
+  (:text, :pattern(texts))
 }
 
 fn compile_link(earlier: Schema, own: RecordType, take link: Link) -> (Notation, Source) {
@@ -196,9 +254,26 @@ fn compile_link(earlier: Schema, own: RecordType, take link: Link) -> (Notation,
 }
 
 fn parent_link(earlier: Schema, child_name: Str, parent: ParentKind, dice: Dice) -> Link {
+  claim if succeeds { describes_parent(parent, earlier.types, child_name, result) }
+  claim if succeeds {
+    result.relation.child_count() == children_of(parent, earlier, dice)
+  }
+
   parent_type = earlier_type(earlier, parent.type_name)
   error.check(parent.min <= parent.max, "min is above max")
   relation = Relation.between(earlier.types[parent_type].count, parent.min, parent.max, dice)
+  prove every position in 0..relation.parent_count() {
+    parent.min <= relation.family_size(position) <= parent.max
+  } by {
+    relations.families_keep_to_their_sizes(
+      relation.parent_count(),
+      parent.min,
+      parent.max,
+      dice,
+      position,
+    )
+  }
+
   error.check(relation.child_count() <= max_records, "it would make over {max_records} records")
   Link {
     parent_type,
@@ -209,6 +284,12 @@ fn parent_link(earlier: Schema, child_name: Str, parent: ParentKind, dice: Dice)
 }
 
 fn reference_link(earlier: Schema, own: RecordType, reference: ReferenceKind, dice: Dice) -> Link {
+  claim if succeeds {
+    describes_reference(reference, earlier.types, own.name, result)
+  }
+
+  claim if succeeds { result.relation.child_count() == own.count }
+
   parent_type = earlier_type(earlier, reference.type_name)
   parents = earlier.types[parent_type].count
   error.check(parents > 0 or own.count == 0, "the type that it refers to has no records")

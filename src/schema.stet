@@ -1,5 +1,7 @@
 // A definition that has been checked, and the records that it generates. A record's id is its
 // position among the records of its type, plus 1.
+part proofs/schema
+
 import json { RawJson }
 import time
 import ./definition { DayCount, RecordCount }
@@ -11,7 +13,24 @@ import ./unique { Unique }
 import ./values { Notation, Value }
 import ./weights { Weights }
 
-pub data Schema { types: List<RecordType> }
+pub type Schema { pub readonly types: List<RecordType> }
+  claim every i in 0..@types.size {
+    has_sound_fields(@types[..i], @types[i].count, @types[i].fields)
+  }
+
+pub fn Schema.empty() -> Schema {
+  claim result.types.is_empty()
+
+  Schema { types: [] }
+}
+
+pub fn Schema.add(edit self, take record_type: RecordType) {
+  proved require has_sound_fields(@types, record_type.count, record_type.fields)
+  claim @types == old @types + [old record_type]
+
+  @types.push(record_type)
+}
+
 pub data RecordType { name: Text, count: RecordCount, fields: List<Field> }
 pub data Field { name: Text, notation: Notation, source: Source, dice: Dice }
 
@@ -42,8 +61,10 @@ pub data Later { anchor: FieldKey, via: Size?, last_day: time.DayNumber, within_
 // hold, so there's always one.
 pub fn Later.days_after(self, anchor_day: time.DayNumber) -> Span {
   require anchor_day < @last_day
+  claim never panics
   claim anchor_day < result.low and result.high <= @last_day
   claim if @within_days is some(days) { result.high - anchor_day <= days }
+  claim every day: Int { result.has(day) == @allows(anchor_day, day) }
 
   high = if @within_days is some(days) { min(anchor_day + days, @last_day) } else { @last_day }
   Span { low: anchor_day + 1, high }
@@ -92,12 +113,18 @@ pub fn Schema.generates(self, key: RecordKey) -> Bool {
 
 // Returns the record's values, in the order of its type's fields.
 pub fn Schema.generate(self, key: RecordKey) -> List<Value> uses nothing {
+  claim result.size == @types[key.type_index].fields.size
+  claim every field_index in 0..result.size {
+    @gives(FieldKey { type_index: key.type_index, field_index }, key.id, result[field_index])
+  }
+
   List.filled_by(@types[key.type_index].fields.size, index => @generate_value(key, index))
 }
 
 // allow(may-not-terminate): a date only follows a field that comes earlier in the definition.
 pub fn Schema.generate_value(self, key: RecordKey, field_index: Size) -> Value uses nothing {
   require @generates(key)
+  claim @gives(FieldKey { type_index: key.type_index, field_index }, key.id, result)
 
   field = @types[key.type_index].fields[field_index]
   position = key.id - 1
