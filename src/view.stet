@@ -1,7 +1,9 @@
 // The records as a caller sees them: the generated ones, with an overlay's changes on top. A data
 // set is a view that has no changes.
-import ./listing { Listing }
-import ./relation { Relation }
+part proofs/view
+
+import ./listing as listings { Listing }
+import ./relation as relations { Relation }
 import ./schema { FieldKey, RecordKey, Schema }
 import ./unique { Unique }
 import ./values { Value }
@@ -16,17 +18,38 @@ pub fn Change.text_bytes(self) -> Size {
 
 // `changes` has each type's changes, by id.
 pub type View { pub readonly schema: Schema, changes: List<Map<Int, Frozen<Change>>> }
+  claim @changes.size == @schema.types.size
+  claim every changes in @changes {
+    every id, _ in changes { id >= 1 }
+  }
 
 pub fn View.new(take schema: Schema) -> View {
+  claim identical(result.schema, old schema)
+  claim every type_index: Size {
+    every id: Int { result.change(type_index, id) is none }
+  }
+
   changes = List.filled(schema.types.size, Map<Int, Frozen<Change>>())
   View { schema, changes }
 }
 
 pub fn View.apply(edit self, key: RecordKey, take change: Frozen<Change>) {
+  require key.id >= 1
+  claim identical(@schema, old @schema)
+  claim @change(key.type_index, key.id) == (old change).value
+  claim every type_index: Size {
+    every id: Int {
+      (type_index == key.type_index and id == key.id)
+        or identical(@change(type_index, id), (old self).change(type_index, id))
+    }
+  }
+
   @changes[key.type_index][key.id] = change
 }
 
 pub fn View.has(self, key: RecordKey) -> Bool {
+  claim result == @exists(key.type_index, key.id)
+
   change = @changes[key.type_index].get(key.id) else return @schema.generates(key)
   change.value is :saved(_)
 }
@@ -38,13 +61,26 @@ pub fn View.find(self, type_name: Str, id: Int) -> RecordKey? {
 
 // A deleted record stays among the changes, so its id isn't used again until a reset.
 pub fn View.next_id(self, type_index: Size) -> Int {
+  claim result > @schema.count(type_index) and @change(type_index, result) is none
+
   var highest: Int = @schema.types[type_index].count
-  for id, _ in @changes[type_index] { highest = max(highest, id) }
+  changes = @changes[type_index]
+  for id, _ in changes {
+    invariant highest >= @schema.count(type_index)
+    invariant every seen, _ in changes { _rest.has(seen) or seen <= highest }
+
+    highest = max(highest, id)
+  }
+
   highest + 1
 }
 
 // Returns the values of a record that the view has.
 pub fn View.values(self, key: RecordKey) -> List<Value> {
+  claim every field_index, value in result {
+    @holds(FieldKey { type_index: key.type_index, field_index }, key.id, value)
+  }
+
   change = @changes[key.type_index].get(key.id) else return @schema.generate(key)
   :saved(values) = change.value else panic("the record isn't deleted")
   values
@@ -52,6 +88,8 @@ pub fn View.values(self, key: RecordKey) -> List<Value> {
 
 // Returns one value of a record that the view has.
 pub fn View.value(self, field: FieldKey, id: Int) -> Value {
+  claim @holds(field, id, result)
+
   change = @changes[field.type_index].get(id) else return @schema.generate_value(
     RecordKey { type_index: field.type_index, id },
     field.field_index,
@@ -81,13 +119,33 @@ pub data Page { keys: List<RecordKey>, total: Int }
 
 // Lists a type's records, in the order of their ids.
 pub fn View.page(self, type_index: Size, offset: Size, limit: Size) -> Page {
+  claim result.shows(type_index, @listed(type_index), offset, limit)
+
   count = @schema.types[type_index].count
   var gaps = List<Int>(), added = List<Int>()
-  for id, change in @changes[type_index] {
+  changes = @changes[type_index]
+  for id, change in changes {
+    invariant has_no_repeats(gaps) and has_no_repeats(added)
+    invariant every gap in gaps {
+      0 <= gap < count and not _rest.has(gap + 1) and not @exists(type_index, gap + 1)
+    }
+
+    invariant every it in added { it > count and not _rest.has(it) and @exists(type_index, it) }
+    invariant every seen, _ in changes {
+      _rest.has(seen)
+        or if @exists(type_index, seen) {
+          seen <= count or added.has(seen)
+        } else {
+          seen > count or gaps.has(seen - 1)
+        }
+    }
+
     if id <= count and change.value is :deleted { gaps.push(id - 1) }
     if id > count and change.value is :saved(_) { added.push(id) }
   }
 
+  proof sorting_gives(added, @added_ids(type_index))
+  proof the_gaps_leave(gaps.sorted(), count, rank => @exists(type_index, rank + 1))
   listing = Listing(count, gaps.sorted(), added.sorted())
   page_of(listing, type_index, offset, limit, rank => rank + 1)
 }
@@ -95,14 +153,47 @@ pub fn View.page(self, type_index: Size, offset: Size, limit: Size) -> Page {
 // Lists the records whose `field` holds this parent's id. Those that were generated for it come
 // first, in an order that the seed decides.
 pub fn View.children(self, field: FieldKey, parent_id: Int, offset: Size, limit: Size) -> Page {
+  claim result.shows(field.type_index, @listed_by(field, parent_id), offset, limit)
+
   relation = @schema.link(field).relation
+  proof ids_and_ranks_agree(relation, parent_id)
   var gaps = List<Int>(), added = List<Int>()
-  for id, change in @changes[field.type_index] {
+  changes = @changes[field.type_index]
+  for id, change in changes {
+    invariant has_no_repeats(added)
+    invariant every gap in gaps {
+      @number(field, generated_child(relation, parent_id, gap)) != parent_id
+    }
+
+    invariant every it in added {
+      it >= 1
+        and not _rest.has(it)
+        and changes.has(it)
+        and @number(field, it) == parent_id
+        and not was_child_of(relation, parent_id, it)
+    }
+
+    invariant every seen, _ in changes {
+      _rest.has(seen)
+        or if was_child_of(relation, parent_id, seen) {
+          @number(field, seen) == parent_id or gaps.has(relation.rank_of(seen - 1))
+        } else {
+          @number(field, seen) != parent_id or added.has(seen)
+        }
+    }
+
     was_child = id <= relation.child_count() and relation.parent_of(id - 1) + 1 == parent_id
     is_child = change.value is :saved(values) and values[field.field_index] == :number(parent_id)
     if was_child and not is_child { gaps.push(relation.rank_of(id - 1)) }
     if is_child and not was_child { added.push(id) }
   }
+
+  proof sorting_gives(added, @newcomers(field, relation, parent_id))
+  proof the_gaps_leave(
+    gaps.sorted(),
+    family_size(relation, parent_id),
+    rank => @number(field, generated_child(relation, parent_id, rank)) == parent_id,
+  )
 
   listing = Listing(generated_children(relation, parent_id), gaps.sorted(), added.sorted())
   page_of(
@@ -148,6 +239,18 @@ fn page_of(
   limit: Size,
   id_at: fn(Int) -> Int,
 ) -> Page {
+  spec kept = listings.kept_below(listing.gaps, listing.generated)
+  claim result.total == kept.size + listing.added.size
+  claim result.keys.size == max(min(limit, result.total - offset), 0)
+  claim every i, key in result.keys {
+    key.type_index == type_index
+      and if offset + i < kept.size {
+        key.id == id_at(kept[offset + i])
+      } else {
+        key.id == listing.added[offset + i - kept.size]
+      }
+  }
+
   var keys = List<RecordKey>()
   for index in offset..min(offset + limit, listing.size()) {
     id = match listing.at(index) {
