@@ -4,6 +4,7 @@ import error
 import json
 import ./schema { FieldKey, Later, Link, RecordKey, RecordType }
 import ./span { Span }
+import ./validity
 import ./values { Value }
 import ./view { Change, View }
 

@@ -141,3 +141,26 @@ pub proof fn a_generated_number_fits(schema: Schema, key: FieldKey, id: Int) {
 pub spec fn Schema.anchor_id(self, key: FieldKey, later: Later, id: Int) -> Int {
   if later.via is some(via) { @number_at(FieldKey { ..key, field_index: via }, id) } else { id }
 }
+
+// This restates a Schema's own claim, for one field.
+pub proof fn a_field_refers_to_earlier_ones(schema: Schema, key: FieldKey) {
+  spec count = schema.count(key.type_index)
+  claim if schema.source(key) is some(:unique(unique)) { unique.count == count }
+  claim if schema.source(key) is some(:link(link)) {
+    link.parent_type < key.type_index
+      and link.relation.parent_count() == schema.count(link.parent_type)
+      and link.relation.child_count() == count
+      and if link.max_children is some(most) { has_families(link.relation, 0, most) }
+  }
+
+  claim if schema.source(key) is some(:later(later)) {
+    schema.source(later.anchor) is some(anchor)
+      and (anchor is :later(_) or anchor.span() is not none)
+      and match later.via {
+        none => later.anchor.type_index == key.type_index
+        some(via) => schema.source(FieldKey { ..key, field_index: via }) is some(:link(link))
+          and link.parent_type == later.anchor.type_index
+          and link.max_children is not none
+      }
+  }
+}

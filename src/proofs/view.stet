@@ -132,7 +132,7 @@ spec fn View.newcomers(self, field: FieldKey, relation: Relation, parent_id: Int
     .filter(id => @number(field, id) == parent_id and not was_child_of(relation, parent_id, id))
 }
 
-spec fn family_size(relation: Relation, parent_id: Int) -> Int {
+pub spec fn family_size(relation: Relation, parent_id: Int) -> Int {
   if 1 <= parent_id <= relation.parent_count() { relation.family_size(parent_id - 1) } else { 0 }
 }
 
@@ -212,5 +212,21 @@ proof fn ids_and_ranks_agree(relation: Relation, parent_id: Int) {
     }
   } by {
     relations.a_named_parent_lists_that_child(relation, id - 1)
+  }
+}
+
+pub proof fn a_generated_family_keeps_its_size(view: View, field: FieldKey, parent_id: Int) {
+  require every id: Int { view.change(field.type_index, id) is none }
+  claim if view.schema.source(field) is some(:link(link)) {
+    view.listed_by(field, parent_id).size == family_size(link.relation, parent_id)
+  }
+
+  if view.schema.source(field) is some(:link(link)) {
+    schema.a_field_refers_to_earlier_ones(view.schema, field)
+    ids_and_ranks_agree(link.relation, parent_id)
+    prove view.changed_ids(field.type_index).is_empty()
+    prove every rank in 0..family_size(link.relation, parent_id) {
+      view.number(field, generated_child(link.relation, parent_id, rank)) == parent_id
+    }
   }
 }
