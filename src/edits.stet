@@ -1,15 +1,26 @@
 // A tester's changes to a view. Each is refused unless the records would still fit their
 // definition: with a 400 if the value is wrong in itself, and a 409 if it clashes with another.
+part proofs/edits
+
 import error
 import json
 import ./schema { FieldKey, Later, Link, RecordKey, RecordType }
 import ./span { Span }
 import ./validity
 import ./values { Value }
-import ./view { Change, View }
+import ./view as views { Change, View }
 
 // Returns the key and the values of a new record. `body` has to give every field.
 pub fn add(view: View, type_index: Size, body: json.Node) -> (RecordKey, List<Value>) {
+  claim if succeeds { is_safe_to_save(view, result.0, result.1) }
+
+  // It takes the place of no other record, not even one that was deleted.
+  claim if succeeds {
+    result.0.type_index == type_index
+      and result.0.id > view.schema.count(type_index)
+      and view.change(type_index, result.0.id) is none
+  }
+
   key = RecordKey { type_index, id: view.next_id(type_index) }
   record_type = view.schema.types[type_index]
   given = read_fields(record_type, body, none)
@@ -26,6 +37,8 @@ pub fn add(view: View, type_index: Size, body: json.Node) -> (RecordKey, List<Va
 
 // Returns the record's values, with those that `body` gives in place of the old ones.
 pub fn update(view: View, key: RecordKey, body: json.Node) -> List<Value> {
+  claim if succeeds { is_safe_to_save(view, key, result) }
+
   var values = view.values(key)
   for index, value in read_fields(view.schema.types[key.type_index], body, key.id) {
     values[index] = value
@@ -78,20 +91,51 @@ fn read_fields(record_type: RecordType, body: json.Node, id: Int?) -> Map<Size, 
 
 // Fails unless all would be well once the record had these values.
 fn check_save(view: View, key: RecordKey, values: [Value]) {
+  claim if succeeds { is_safe_to_save(view, key, values) }
+
   var after = copy view
   after.apply(key, Frozen.of(Change.saved(values)))
   check_record(after, key)
   if view.has(key) { check_children(view, after, key) }
+
+  prove if validity.is_valid(view) { validity.is_valid(after) } by {
+    families_stay_small(view, after, key)
+    checks_keep_it_valid(view, after, key)
+  }
+
+  prove every other: View {
+    if validity.is_valid(view) and is_with_saved(other, view, key, values) {
+      validity.is_valid(other)
+    }
+  } by {
+    validity.only_the_changes_matter(after, other)
+  }
 }
 
 fn check_record(view: View, key: RecordKey) {
+  claim if succeeds { is_record_checked(view, key) }
+
   values = view.values(key)
   for field_index, field in view.schema.types[key.type_index].fields {
+    invariant every done: FieldKey {
+      if done.type_index == key.type_index and done.field_index < field_index {
+        is_checked(view, done, key.id)
+      }
+    }
+
     check_field(view, key, values, field_index) catch e { fail error.with_field(e, field.name) }
   }
 }
 
 fn check_field(view: View, key: RecordKey, values: [Value], field_index: Size) {
+  proved require every index, value in values {
+    view.holds(FieldKey { type_index: key.type_index, field_index: index }, key.id, value)
+  }
+
+  claim if succeeds {
+    is_checked(view, FieldKey { type_index: key.type_index, field_index }, key.id)
+  }
+
   field_key = FieldKey { type_index: key.type_index, field_index }
   field = view.schema.field(field_key)
   value = values[field_index]
@@ -117,6 +161,12 @@ fn check_range(span: Span, value: Value) {
 }
 
 fn check_link(view: View, field: FieldKey, link: Link, parent_id: Int) {
+  proved require identical(view.schema.source(field), some(:link(link)))
+  claim if succeeds {
+    view.exists(link.parent_type, parent_id) and validity.has_few_enough(view, field, parent_id)
+  }
+
+  proof validity.siblings_are_all_listed(view, field, parent_id)
   if not view.has(RecordKey { type_index: link.parent_type, id: parent_id }) {
     fail error.conflict("there's no record {parent_id}", code: "no_such_parent")
   }
@@ -130,6 +180,9 @@ fn check_link(view: View, field: FieldKey, link: Link, parent_id: Int) {
 }
 
 fn check_later(later: Later, anchor: Value, value: Value) {
+  claim (anchor, value) is (:number(anchor_day), :number(day))
+    and succeeds == later.allows(anchor_day, day)
+
   days = later.days_after(anchor.as_number())
   if value.as_number() < days.low {
     fail error.conflict("it has to be later than the date that it follows", code: "date_too_early")
@@ -142,19 +195,60 @@ fn check_later(later: Later, anchor: Value, value: Value) {
 
 // Checks each child's date that comes after one of the parent's that has changed.
 fn check_children(before: View, after: View, parent: RecordKey) {
-  for link_key in after.schema.links_to(parent.type_index) {
+  proved require identical(after.schema, before.schema)
+  claim if succeeds and validity.no_family_is_too_large(after) {
+    every field: FieldKey { are_children_checked(before, after, parent, field) }
+  }
+
+  links = after.schema.links_to(parent.type_index)
+  for at, link_key in links {
+    invariant if validity.no_family_is_too_large(after) {
+      every date: FieldKey {
+        if via_of(after, date) is some(via) and links[..at].has(via) {
+          are_children_checked(before, after, parent, date)
+        }
+      }
+    }
+
     most = after.schema.link(link_key).max_children else continue
     child_type = after.schema.types[link_key.type_index]
     for field_index, field in child_type.fields {
+      invariant if validity.no_family_is_too_large(after) {
+        every date: FieldKey {
+          if via_of(after, date) == link_key and date.field_index < field_index {
+            are_children_checked(before, after, parent, date)
+          }
+        }
+      }
+
       :later(later) = field.source else continue
       if later.via != link_key.field_index { continue }
+      proof schema.a_field_refers_to_earlier_ones(after.schema, FieldKey {
+        ..link_key,
+        field_index,
+      })
+
+      proof schema.a_field_refers_to_earlier_ones(after.schema, later.anchor)
+      proof views.a_parent_lists_exactly_the_children_that_name_it(after, link_key, parent.id)
       anchor = after.value(later.anchor, parent.id)
       if anchor == before.value(later.anchor, parent.id) { continue }
 
-      for child in after.children(link_key, parent.id, 0, most).keys {
-        date = after.value(FieldKey { type_index: child.type_index, field_index }, child.id)
-        check_later(later, anchor, date) catch e {
+      date_key = FieldKey { type_index: link_key.type_index, field_index }
+      children = after.children(link_key, parent.id, 0, most).keys
+      for done, child in children {
+        invariant every i in 0..done { validity.fits(after, date_key, children[i].id) }
+
+        check_later(later, anchor, after.value(date_key, child.id)) catch e {
           fail error.with_field(e, "{child_type.name}/{child.id}.{field.name}")
+        }
+      }
+
+      prove if validity.no_family_is_too_large(after) {
+        are_children_checked(before, after, parent, date_key)
+      } by {
+        validity.a_small_family_has_a_short_list(after, link_key, parent.id, most)
+        prove every id in after.listed_by(link_key, parent.id) {
+          validity.fits(after, date_key, id)
         }
       }
     }

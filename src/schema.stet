@@ -4,7 +4,7 @@ part proofs/schema
 
 import json { RawJson }
 import time
-import ./definition { DayCount, RecordCount }
+import ./definition { DayCount, FamilySize, RecordCount }
 import ./dice { Dice }
 import ./pattern { Pattern }
 import ./relation { Relation }
@@ -71,7 +71,7 @@ pub fn Later.days_after(self, anchor_day: time.DayNumber) -> Span {
 }
 
 // The field holds the id of a record of an earlier type. A reference has no `max_children`.
-pub data Link { parent_type: Size, list_name: Text, relation: Relation, max_children: Int? }
+pub data Link { parent_type: Size, list_name: Text, relation: Relation, max_children: FamilySize? }
 
 pub data FieldKey { type_index: Size, field_index: Size }
 pub data RecordKey { type_index: Size, id: Int }
@@ -91,6 +91,14 @@ pub fn Schema.link(self, key: FieldKey) -> read Link {
 
 // Returns the fields that hold an id of this type, in the order of the definition.
 pub fn Schema.links_to(self, parent_type: Size) -> List<FieldKey> {
+  claim every key in result {
+    @source(key) is some(:link(link)) and link.parent_type == parent_type
+  }
+
+  claim every key: FieldKey {
+    if @source(key) is some(:link(link)) and link.parent_type == parent_type { result.has(key) }
+  }
+
   var keys = List<FieldKey>()
   for type_index, record_type in @types {
     for field_index, field in record_type.fields {

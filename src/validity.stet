@@ -155,3 +155,68 @@ pub proof fn siblings_are_all_listed(view: View, field: FieldKey, parent: Int) {
     }
   }
 }
+
+pub proof fn a_family_that_gains_nobody_stays_small(
+  before: View,
+  after: View,
+  field: FieldKey,
+  parent: Int,
+) {
+  require identical(after.schema, before.schema), has_few_enough(before, field, parent)
+  require every id: Int {
+    if after.number(field, id) == parent { before.number(field, id) == parent }
+  }
+
+  claim has_few_enough(after, field, parent)
+
+  prove every ids: List<Int> {
+    if are_siblings(after, field, parent, ids) { are_siblings(before, field, parent, ids) }
+  }
+}
+
+// The order in which a view was given its changes doesn't matter.
+pub proof fn only_the_changes_matter(one: View, other: View) {
+  require identical(one.schema, other.schema), is_valid(one)
+  require every type_index: Size {
+    every id: Int {
+      identical(one.change(type_index, id), other.change(type_index, id))
+    }
+  }
+
+  claim is_valid(other)
+
+  prove every field: FieldKey {
+    every id: Int {
+      if other.exists(field.type_index, id) { fits(other, field, id) }
+    }
+  } by {
+    prove fits(one, field, id)
+  }
+
+  prove every field: FieldKey {
+    every id: Int { is_unshared(other, field, id) }
+  } by {
+    prove is_unshared(one, field, id)
+    prove every any_id: Int {
+      every value: Value {
+        other.holds(field, any_id, value) == one.holds(field, any_id, value)
+      }
+    }
+  }
+
+  prove every field: FieldKey {
+    every parent: Int { has_few_enough(other, field, parent) }
+  } by {
+    a_family_that_gains_nobody_stays_small(one, other, field, parent)
+  }
+}
+
+pub proof fn a_small_family_has_a_short_list(view: View, field: FieldKey, parent: Int, most: Size) {
+  require view.schema.source(field) is some(:link(link)) and link.max_children == most
+  require has_few_enough(view, field, parent)
+  claim view.listed_by(field, parent).size <= most
+
+  listed = view.listed_by(field, parent)
+  views.a_parent_lists_exactly_the_children_that_name_it(view, field, parent)
+  if listed.size > most { prove are_siblings(view, field, parent, listed[..most + 1]) }
+}

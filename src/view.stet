@@ -77,6 +77,7 @@ pub fn View.next_id(self, type_index: Size) -> Int {
 
 // Returns the values of a record that the view has.
 pub fn View.values(self, key: RecordKey) -> List<Value> {
+  claim @exists(key.type_index, key.id) or result.is_empty()
   claim every field_index, value in result {
     @holds(FieldKey { type_index: key.type_index, field_index }, key.id, value)
   }
@@ -101,6 +102,10 @@ pub fn View.value(self, field: FieldKey, id: Int) -> Value {
 
 // Returns the ids of the records that have this value in a unique field.
 pub fn View.holders(self, field: FieldKey, unique: Unique, value: Value) -> List<Int> {
+  proved require identical(@schema.source(field), some(:unique(unique)))
+  claim every id: Int { result.has(id) == @holds(field, id, value) }
+
+  proof schema.a_field_refers_to_earlier_ones(@schema, field)
   changes = @changes[field.type_index]
   var ids = List<Int>()
   if unique.position_of(value) is some(position) and not changes.has(position + 1) {

@@ -1,0 +1,144 @@
+// Why a change that passes its checks keeps every record valid.
+part of edits
+
+// Any view that's this one with the record saved is valid, if this one is.
+pub spec fn is_safe_to_save(view: View, key: RecordKey, values: [Value]) -> Bool {
+  every after: View {
+    if validity.is_valid(view) and is_with_saved(after, view, key, values) {
+      validity.is_valid(after)
+    }
+  }
+}
+
+pub spec fn is_with_saved(after: View, before: View, key: RecordKey, values: [Value]) -> Bool {
+  after.change(key.type_index, key.id) is some(:saved(saved))
+    and saved == values
+    and differs_only_at(after, before, key)
+}
+
+spec fn differs_only_at(after: View, before: View, key: RecordKey) -> Bool {
+  identical(after.schema, before.schema) and every type_index: Size {
+    every id: Int {
+      (type_index == key.type_index and id == key.id)
+        or identical(after.change(type_index, id), before.change(type_index, id))
+    }
+  }
+}
+
+// What `check_field` finds out.
+spec fn is_checked(view: View, field: FieldKey, id: Int) -> Bool {
+  validity.fits(view, field, id)
+    and validity.is_unshared(view, field, id)
+    and if view.number(field, id) is some(parent) { validity.has_few_enough(view, field, parent) }
+}
+
+spec fn is_record_checked(view: View, key: RecordKey) -> Bool {
+  every field: FieldKey {
+    if field.type_index == key.type_index { is_checked(view, field, key.id) }
+  }
+}
+
+// What `check_children` finds out about one field: in each child of this parent, it still fits if
+// it's a date whose anchor has changed.
+spec fn are_children_checked(
+  before: View,
+  after: View,
+  parent: RecordKey,
+  field: FieldKey,
+) -> Bool {
+  if after.schema.source(field) is some(:later(later))
+      and later.via is some(via)
+      and later.anchor.type_index == parent.type_index
+      and after.number(later.anchor, parent.id) != before.number(later.anchor, parent.id) {
+    every id: Int {
+      if after.number(FieldKey { ..field, field_index: via }, id) == parent.id {
+        validity.fits(after, field, id)
+      }
+    }
+  }
+}
+
+proof fn families_stay_small(before: View, after: View, key: RecordKey) {
+  require differs_only_at(after, before, key), is_record_checked(after, key)
+  require validity.no_family_is_too_large(before)
+  claim validity.no_family_is_too_large(after)
+
+  prove every field: FieldKey {
+    every parent: Int { validity.has_few_enough(after, field, parent) }
+  } by {
+    if field.type_index != key.type_index or after.number(field, key.id) != parent {
+      prove validity.has_few_enough(before, field, parent)
+      prove every id: Int {
+        if after.number(field, id) == parent { before.number(field, id) == parent }
+      }
+
+      validity.a_family_that_gains_nobody_stays_small(before, after, field, parent)
+    } else {
+      prove is_checked(after, field, key.id)
+    }
+  }
+}
+
+proof fn values_stay_unique(before: View, after: View, key: RecordKey) {
+  require differs_only_at(after, before, key), is_record_checked(after, key)
+  require validity.no_unique_value_repeats(before)
+  claim validity.no_unique_value_repeats(after)
+
+  prove every field: FieldKey {
+    every id: Int { validity.is_unshared(after, field, id) }
+  } by {
+    prove validity.is_unshared(before, field, id)
+    prove if field.type_index == key.type_index { is_checked(after, field, key.id) }
+    prove every other: Int {
+      every value: Value {
+        if field.type_index != key.type_index or other != key.id {
+          after.holds(field, other, value) == before.holds(field, other, value)
+        }
+      }
+    }
+  }
+}
+
+proof fn a_value_still_fits(before: View, after: View, key: RecordKey, field: FieldKey, id: Int) {
+  require differs_only_at(after, before, key), after.exists(key.type_index, key.id)
+  require field.type_index != key.type_index or id != key.id
+  require after.exists(field.type_index, id), validity.all_values_fit(before)
+  require if before.exists(key.type_index, key.id) {
+    are_children_checked(before, after, key, field)
+  }
+
+  claim validity.fits(after, field, id)
+
+  schema.a_field_refers_to_earlier_ones(after.schema, field)
+  prove validity.fits(before, field, id)
+}
+
+proof fn checks_keep_it_valid(before: View, after: View, key: RecordKey) {
+  require differs_only_at(after, before, key), after.exists(key.type_index, key.id)
+  require validity.is_valid(before), is_record_checked(after, key)
+  require if before.exists(key.type_index, key.id) {
+    every field: FieldKey { are_children_checked(before, after, key, field) }
+  }
+
+  claim validity.is_valid(after)
+
+  families_stay_small(before, after, key)
+  values_stay_unique(before, after, key)
+  prove every field: FieldKey {
+    every id: Int {
+      if after.exists(field.type_index, id) { validity.fits(after, field, id) }
+    }
+  } by {
+    if field.type_index != key.type_index or id != key.id {
+      a_value_still_fits(before, after, key, field, id)
+    } else {
+      prove is_checked(after, field, id)
+    }
+  }
+}
+
+// The parent field through which a date finds its anchor.
+spec fn via_of(view: View, date: FieldKey) -> FieldKey? {
+  some(:later(later)) = view.schema.source(date) else return none
+  FieldKey { ..date, field_index: try later.via }
+}
