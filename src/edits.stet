@@ -51,19 +51,67 @@ pub fn update(view: View, key: RecordKey, body: json.Node) -> List<Value> {
 // Returns what has to go if this record does: itself, the records that name it, those that name
 // them, and so on. Returns none if that's more than `most` records.
 pub fn with_descendants(view: View, key: RecordKey, most: Int) -> List<RecordKey>? {
+  require most >= 1
+  claim if result is some(doomed) { doomed.first() == key and doomed.size <= most }
+  claim if result is some(doomed) { is_safe_to_delete(view, doomed) }
+
+  // Nothing else goes: each of the others names one that's before it.
+  claim if result is some(doomed) { are_descendants(view, doomed) }
+
   var ids = List.filled(view.schema.types.size, Set<Int>()), keys: List<RecordKey> = [key]
   ids[key.type_index].add(key.id)
 
   // A type only links to earlier ones, so each type's set is complete by the time it's reached.
   for parent_type in key.type_index..ids.size {
-    for field in view.schema.links_to(parent_type) {
-      for id in view.children_of_any(field, ids[parent_type], most) {
+    invariant is_gathering(view, key, most, keys, ids)
+    invariant every link: FieldKey {
+      if parent_type_of(view, link) is some(done) and done < parent_type {
+        leaves_no_orphan(view, link, keys)
+      }
+    }
+
+    links = view.schema.links_to(parent_type)
+    for at, field in links {
+      invariant is_gathering(view, key, most, keys, ids)
+      invariant every link: FieldKey {
+        if parent_type_of(view, link) is some(done)
+            and (done < parent_type or links[..at].has(link)) {
+          leaves_no_orphan(view, link, keys)
+        }
+      }
+
+      proof schema.a_field_refers_to_earlier_ones(view.schema, field)
+      spec earlier = keys
+      spec parents = ids[parent_type]
+      children = view.children_of_any(field, ids[parent_type], most)
+      for seen, id in children {
+        invariant is_gathering(view, key, most, keys, ids) and identical(ids[parent_type], parents)
+        invariant every i in 0..seen {
+          keys.has(RecordKey { type_index: field.type_index, id: children[i] })
+        }
+
+        invariant every it: RecordKey {
+          if earlier.has(it) { keys.has(it) }
+        }
+
+        invariant every it in keys { it.type_index == field.type_index or earlier.has(it) }
+
         if ids[field.type_index].has(id) { continue }
         ids[field.type_index].add(id)
         keys.push(RecordKey { type_index: field.type_index, id })
         if keys.size > most { return none }
       }
+
+      // They're all among the keys, so there weren't so many that the search stopped early.
+      proof pigeonhole(children, id => RecordKey { type_index: field.type_index, id }, keys)
+      prove leaves_no_orphan(view, field, keys)
     }
+  }
+
+  prove every after: View {
+    if validity.is_valid(view) and is_without(after, view, keys) { validity.is_valid(after) }
+  } by {
+    deleting_keeps_it_valid(view, after, keys)
   }
 
   keys

@@ -213,16 +213,49 @@ pub fn View.children(self, field: FieldKey, parent_id: Int, offset: Size, limit:
 // Returns the ids of the records whose `field` names any of these parents. A parent may have
 // billions, so this stops looking once it has found more than `enough`.
 pub fn View.children_of_any(self, field: FieldKey, parent_ids: Set<Int>, enough: Int) -> List<Int> {
+  claim has_no_repeats(result) and every id in result { @names_any(field, id, parent_ids) }
+  claim result.size > enough or every id: Int {
+    if @names_any(field, id, parent_ids) { result.has(id) }
+  }
+
   changes = @changes[field.type_index]
   var ids = List<Int>()
   for id, change in changes {
+    invariant has_no_repeats(ids)
+    invariant every it in ids {
+      changes.has(it) and not _rest.has(it) and @names_any(field, it, parent_ids)
+    }
+
+    invariant every seen, _ in changes {
+      _rest.has(seen) or not @names_any(field, seen, parent_ids) or ids.has(seen)
+    }
+
     :saved(values) = change.value else continue
     if parent_ids.has(values[field.field_index].as_number()) { ids.push(id) }
   }
 
   relation = @schema.link(field).relation
+  proof schema.a_field_refers_to_earlier_ones(@schema, field)
   for parent_id in parent_ids {
+    invariant has_no_repeats(ids) and every it in ids { @names_any(field, it, parent_ids) }
+    invariant every it: Int {
+      if @names_any(field, it, parent_ids) {
+        ids.has(it) == (changes.has(it) or not _rest.has(@schema.number_at(field, it)))
+      }
+    }
+
+    proof ids_and_ranks_agree(relation, parent_id)
+    spec earlier = ids
     for rank in 0..generated_children(relation, parent_id) {
+      invariant has_no_repeats(ids) and every it in ids { @names_any(field, it, parent_ids) }
+      invariant every it: Int {
+        ids.has(it)
+          == (earlier.has(it)
+            or (not changes.has(it)
+              and was_child_of(relation, parent_id, it)
+              and relation.rank_of(it - 1) < rank))
+      }
+
       if ids.size > enough { return ids }
       id = relation.child_at(parent_id - 1, rank) + 1
       if not changes.has(id) { ids.push(id) }

@@ -142,3 +142,126 @@ spec fn via_of(view: View, date: FieldKey) -> FieldKey? {
   some(:later(later)) = view.schema.source(date) else return none
   FieldKey { ..date, field_index: try later.via }
 }
+
+// Any view that's this one with the records deleted is valid, if this one is.
+pub spec fn is_safe_to_delete(view: View, keys: [RecordKey]) -> Bool {
+  every after: View {
+    if validity.is_valid(view) and is_without(after, view, keys) { validity.is_valid(after) }
+  }
+}
+
+pub spec fn is_without(after: View, before: View, keys: [RecordKey]) -> Bool {
+  identical(after.schema, before.schema) and every type_index: Size {
+    every id: Int {
+      if keys.has(RecordKey { type_index, id }) {
+        after.change(type_index, id) is some(:deleted)
+      } else {
+        identical(after.change(type_index, id), before.change(type_index, id))
+      }
+    }
+  }
+}
+
+spec fn parent_type_of(view: View, field: FieldKey) -> Size? {
+  if view.schema.source(field) is some(:link(link)) { link.parent_type } else { none }
+}
+
+// The record that this one's field names, if that's a link.
+spec fn parent_of(view: View, field: FieldKey, id: Int) -> RecordKey? {
+  type_index = try parent_type_of(view, field)
+  parent_id = try view.number(field, id)
+  if Int.min_value() <= parent_id <= Int.max_value() {
+    RecordKey { type_index, id: parent_id }
+  } else {
+    none
+  }
+}
+
+// Each record whose field names one of these is among them too.
+spec fn leaves_no_orphan(view: View, field: FieldKey, keys: [RecordKey]) -> Bool {
+  every id: Int {
+    if parent_of(view, field, id) is some(parent) and keys.has(parent) {
+      keys.has(RecordKey { type_index: field.type_index, id })
+    }
+  }
+}
+
+pub spec fn are_descendants(view: View, keys: [RecordKey]) -> Bool {
+  every i in 1..keys.size { names_one_of(view, keys[i], keys[..i]) }
+}
+
+spec fn names_one_of(view: View, child: RecordKey, parents: [RecordKey]) -> Bool {
+  any field: FieldKey {
+    field.type_index == child.type_index
+      and parent_of(view, field, child.id) is some(parent)
+      and parents.has(parent)
+  }
+}
+
+// What `with_descendants` keeps true as it goes. `ids` has the same records as `keys`, by type.
+spec fn is_gathering(
+  view: View,
+  first: RecordKey,
+  most: Int,
+  keys: [RecordKey],
+  ids: [Set<Int>],
+) -> Bool {
+  keys.first() == first
+    and keys.size <= most
+    and are_descendants(view, keys)
+    and ids.size == view.schema.types.size
+    and (every key in keys { key.type_index >= first.type_index })
+    and every key: RecordKey {
+      keys.has(key) == (ids.get(key.type_index) is some(set) and set.has(key.id))
+    }
+}
+
+proof fn deleting_keeps_it_valid(before: View, after: View, keys: [RecordKey]) {
+  require validity.is_valid(before), is_without(after, before, keys)
+  require every field: FieldKey { leaves_no_orphan(before, field, keys) }
+  claim validity.is_valid(after)
+
+  prove every field: FieldKey {
+    every id: Int {
+      if after.exists(field.type_index, id) { validity.fits(after, field, id) }
+    }
+  } by {
+    a_survivor_still_fits(before, after, keys, field, id)
+  }
+
+  prove every field: FieldKey {
+    every id: Int { validity.is_unshared(after, field, id) }
+  } by {
+    prove validity.is_unshared(before, field, id)
+    prove every other: Int {
+      every value: Value {
+        if after.holds(field, other, value) { before.holds(field, other, value) }
+      }
+    }
+  }
+
+  prove every field: FieldKey {
+    every parent: Int { validity.has_few_enough(after, field, parent) }
+  } by {
+    validity.a_family_that_gains_nobody_stays_small(before, after, field, parent)
+  }
+}
+
+proof fn a_survivor_still_fits(
+  before: View,
+  after: View,
+  keys: [RecordKey],
+  field: FieldKey,
+  id: Int,
+) {
+  require validity.all_values_fit(before), is_without(after, before, keys)
+  require every link: FieldKey { leaves_no_orphan(before, link, keys) }
+  require after.exists(field.type_index, id)
+  claim validity.fits(after, field, id)
+
+  schema.a_field_refers_to_earlier_ones(after.schema, field)
+  prove validity.fits(before, field, id) and leaves_no_orphan(before, field, keys)
+  if via_of(before, field) is some(via) {
+    prove validity.fits(before, via, id) and leaves_no_orphan(before, via, keys)
+  }
+}

@@ -26,6 +26,10 @@ pub spec fn View.number(self, field: FieldKey, id: Int) -> Int? {
   if values.get(field.field_index) is some(:number(number)) { number } else { none }
 }
 
+pub spec fn View.names_any(self, field: FieldKey, id: Int, parent_ids: Set<Int>) -> Bool {
+  @number(field, id) is some(parent_id) and parent_ids.has(parent_id)
+}
+
 // Whether this page is the part of the list that was asked for.
 pub spec fn Page.shows(self, type_index: Int, ids: [Int], offset: Int, limit: Int) -> Bool {
   @total == ids.size
