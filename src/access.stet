@@ -6,8 +6,9 @@ import server/private_rows { Reader }
 import server/saved_state { Tx }
 import ./compile { compile }
 import ./definition { Definition }
-import ./schema { RecordKey }
+import ./schema { RecordKey, Schema }
 import ./state { Overlay, State }
+import ./validity
 import ./view { View }
 
 // A data set is shared by its id, which can't be guessed, so this doesn't ask who is calling.
@@ -17,7 +18,15 @@ pub fn shared_definition(state: State, id: Str) -> Definition {
   decode_definition(dataset.definition)
 }
 
-pub fn shared_view(state: State, id: Str) -> View { unchanged_view(shared_definition(state, id)) }
+pub fn shared_view(state: State, id: Str) -> View {
+  claim if succeeds {
+    validity.has_no_changes(result) and validity.is_valid(result)
+  }
+
+  view = unchanged_view(shared_definition(state, id))
+  proof validity.generated_records_are_valid(view)
+  view
+}
 
 // Fails unless the change is being made for the member who created this data set.
 pub fn require_designer(state: State, tx: Tx, id: Str) {
@@ -28,6 +37,8 @@ pub fn require_designer(state: State, tx: Tx, id: Str) {
 
 // Who is asking. The field is private, so that handlers can't read a row themselves.
 pub check Viewer { reader: Reader }
+
+pub spec fn Viewer.member(self) -> Text { @reader.owner }
 
 pub fn viewer_for(caller: http.SignedIn<Text>) -> Viewer {
   claim result.reader.owner == caller.id
@@ -44,13 +55,34 @@ pub fn writer_for(tx: Tx) -> Viewer {
 
 // Someone else's overlay gets 404, as if it didn't exist.
 pub fn overlay(state: State, viewer: Viewer, id: Str) -> Overlay {
+  claim succeeds == (state.overlays.row((viewer.member(), id)) is not none)
+
   stored = error.found(state.overlays.get((viewer.reader.owner, id)))
   stored.read(viewer.reader) else panic("a row is kept under its owner")
 }
 
 pub fn overlay_view(state: State, viewer: Viewer, id: Str) -> View {
-  var view = unchanged_view(decode_definition(overlay(state, viewer, id).definition))
+  // Nobody else's rows have any part in the view, or in whether there is one.
+  claim succeeds == (state.overlays.row((viewer.member(), id)) is not none)
+  claim if succeeds { state.shows(viewer.member(), id, result) }
+
+  definition = overlay(state, viewer, id).definition
+  var view = View(schema_of(definition) else panic("a stored definition was accepted"))
   for row in state.changes.all().under((viewer.reader.owner, id)) {
+    invariant identical(schema_of(definition), some(view.schema))
+    invariant every type_index: Size {
+      every record_id: Int {
+        if _rest.rows_left().has((viewer.member(), id, type_index, record_id)) {
+          true
+        } else {
+          identical(
+            view.change(type_index, record_id),
+            state.change(viewer.member(), id, type_index, record_id),
+          )
+        }
+      }
+    }
+
     (_, _, type_index, record_id) = row.key()
     stored = row.value()
     change = stored.read(viewer.reader) else panic("a row is kept under its owner")
@@ -58,6 +90,11 @@ pub fn overlay_view(state: State, viewer: Viewer, id: Str) -> View {
   }
 
   view
+}
+
+// A claim can name what this returns, since it doesn't panic.
+pub fn schema_of(stored: Str) -> Schema? {
+  compile(json.decode<Definition>(stored)) catch _ { return none }
 }
 
 fn decode_definition(stored: Str) -> Definition {

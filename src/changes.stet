@@ -79,12 +79,26 @@ fn delete(
       )
     }
 
-    for doomed in keys { save(edit state, tx, overlay, doomed, :deleted) }
+    save_deletions(edit state, tx, overlay, keys)
     http.empty(204)
   })
 }
 
+fn save_deletions(edit state: State, tx: Tx, overlay: Str, keys: [RecordKey]) {
+  claim identical(state, State { ..old state, changes: state.changes })
+  claim state.has_deleted(old state, tx.user_id, overlay, keys)
+
+  for done, key in keys {
+    invariant identical(state, State { ..old state, changes: state.changes })
+    invariant state.has_deleted(old state, tx.user_id, overlay, keys[..done])
+
+    save(edit state, tx, overlay, key, :deleted)
+  }
+}
+
 fn save(edit state: State, tx: Tx, overlay: Str, key: RecordKey, take change: Change) {
+  claim state.change(tx.user_id, overlay, key.type_index, key.id) == old change
+
   row = Private(tx.user_id, Frozen.of(change))
   state.changes.put((tx.user_id, overlay, key.type_index, key.id), row)
 }

@@ -2,9 +2,12 @@
 import json { Json }
 import server/http { Created, Reply, Request, Response, SignedIn }
 import server/private_rows { Private }
+import server/saved_state { Tx }
 import server/verbs { Verbs }
 import ./access
-import ./state { database, Overlay, OverlayName }
+import ./state { database, Overlay, OverlayName, State }
+import ./validity
+import ./view { View }
 
 pub fn add_routes(edit router: http.Router<Text>) {
   router.write("POST /overlays", create)
@@ -43,17 +46,33 @@ fn list(caller: SignedIn<Text>, request: Request) -> OverlaysResponse {
 
 fn reset(caller: SignedIn<Text>, request: Request, overlay: Str) -> Response {
   database.write(request, caller, (state, tx) => {
-    _ = access.overlay(state, access.writer_for(tx), overlay)
-    _ = state.changes.remove_range(:under((tx.user_id, overlay)))
+    undo_changes(edit state, tx, overlay)
     http.empty(204)
   })
 }
 
 fn delete(caller: SignedIn<Text>, request: Request, overlay: Str) -> Response {
   database.write(request, caller, (state, tx) => {
-    _ = access.overlay(state, access.writer_for(tx), overlay)
-    _ = state.changes.remove_range(:under((tx.user_id, overlay)))
+    undo_changes(edit state, tx, overlay)
     state.overlays.remove((tx.user_id, overlay))
     http.empty(204)
   })
+}
+
+fn undo_changes(edit state: State, tx: Tx, overlay: Str) {
+  // Its owner always may, and nobody else can.
+  claim succeeds == ((old state).overlays.row((tx.user_id, overlay)) is not none)
+
+  // No change is left, so a request sees just the generated records.
+  claim if succeeds { state.has_no_changes_in(tx.user_id, overlay) }
+  claim every view: View {
+    if succeeds and state.shows(tx.user_id, overlay, view) { validity.has_no_changes(view) }
+  }
+
+  // The overlay stays, and every other keeps its changes, even if it's the same member's.
+  claim identical(state, State { ..old state, changes: state.changes })
+  claim state.differs_only_in(old state, tx.user_id, overlay)
+
+  _ = access.overlay(state, access.writer_for(tx), overlay)
+  _ = state.changes.remove_range(:under((tx.user_id, overlay)))
 }

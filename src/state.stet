@@ -1,8 +1,12 @@
 // The stored data, and the rules that it follows. No generated record is ever stored.
+part proofs/state
+
 import server/private_rows { Private }
 import server/saved_state { Tx }
 import server/store
-import ./view { Change }
+import ./access
+import ./schema { RecordKey }
+import ./view { Change, View }
 
 // `definition` is the JSON of a Definition that was accepted.
 pub data Dataset { definition: Text }
@@ -112,7 +116,8 @@ pub State is saved_state.Stored {
       now is not none or changes.count_under((owner, overlay)) == 0
     })
 
-    tx.guard_rule("every change is in an overlay", in_an_overlay and none_left)
+    kept_in_an_overlay = tx.keeps_rule("every change is in an overlay", in_an_overlay and none_left)
+    proved require kept_in_an_overlay
 
     tx.guard_rule(
       "a member has at most 10,000 changed records, with 20 MB of text",
@@ -120,5 +125,11 @@ pub State is saved_state.Stored {
         and changes.sum_by(it => it.text_bytes, tx.user_id) <= max_text_changed,
       message: "You have too many changes. Reset an overlay first.",
     )
+
+    // These are proved and never run, since a reset of 10,000 changes would take too long.
+    if not tx.skips_proof {
+      proved require after.drops_changes_only_by_reset(before)
+      proved require after.alters_one_overlay_at_most(before, tx.user_id)
+    }
   }
 }
