@@ -65,6 +65,7 @@ pub fn overlay_view(state: State, viewer: Viewer, id: Str) -> View {
   // Nobody else's rows have any part in the view, or in whether there is one.
   claim succeeds == (state.overlays.row((viewer.member(), id)) is not none)
   claim if succeeds { state.shows(viewer.member(), id, result) }
+  claim if succeeds and state.is_valid() { validity.is_valid(result) }
 
   definition = overlay(state, viewer, id).definition
   var view = View(schema_of(definition) else panic("a stored definition was accepted"))

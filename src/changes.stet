@@ -9,8 +9,9 @@ import server/verbs { Verbs }
 import ./access
 import ./edits
 import ./schema { RecordKey }
-import ./state { database, max_changes, State }
-import ./view { Change }
+import ./state as states { database, max_changes, State }
+import ./values { Value }
+import ./view { Change, View }
 
 pub fn add_routes(edit router: http.Router<Text>) {
   // There's room for a record whose every field has the longest text, with every byte escaped.
@@ -32,7 +33,7 @@ fn add(
   database.write(request, caller, (state, tx) => {
     view = access.overlay_view(state, access.writer_for(tx), overlay)
     (key, values) = edits.add(view, error.found(view.schema.find_type(type_name)), body.root())
-    save(edit state, tx, overlay, key, :saved(values))
+    save_record(edit state, tx, overlay, view, key, values)
     Created(view.schema.record_json(key, values)).respond()
   })
 }
@@ -49,7 +50,7 @@ fn update(
     view = access.overlay_view(state, access.writer_for(tx), overlay)
     key = error.found(view.find(type_name, id))
     values = edits.update(view, key, body.root())
-    save(edit state, tx, overlay, key, :saved(values))
+    save_record(edit state, tx, overlay, view, key, values)
     http.json_of(200, view.schema.record_json(key, values))
   })
 }
@@ -79,14 +80,34 @@ fn delete(
       )
     }
 
-    save_deletions(edit state, tx, overlay, keys)
+    save_deletions(edit state, tx, overlay, view, keys)
     http.empty(204)
   })
 }
 
-fn save_deletions(edit state: State, tx: Tx, overlay: Str, keys: [RecordKey]) {
+// `view` is the overlay as it was when the record was checked.
+fn save_record(
+  edit state: State,
+  tx: Tx,
+  overlay: Str,
+  view: View,
+  key: RecordKey,
+  values: [Value],
+) {
+  proved require state.shows(tx.user_id, overlay, view) and edits.is_safe_to_save(view, key, values)
+  claim state.change(tx.user_id, overlay, key.type_index, key.id) is some(:saved(saved))
+    and saved == values
+  claim if (old state).is_valid() { state.is_valid() }
+
+  save(edit state, tx, overlay, key, :saved(values))
+  proof states.saving_keeps_it_valid(old state, state, tx.user_id, overlay, view, key, values)
+}
+
+fn save_deletions(edit state: State, tx: Tx, overlay: Str, view: View, keys: [RecordKey]) {
+  proved require state.shows(tx.user_id, overlay, view) and edits.is_safe_to_delete(view, keys)
   claim identical(state, State { ..old state, changes: state.changes })
   claim state.has_deleted(old state, tx.user_id, overlay, keys)
+  claim if (old state).is_valid() { state.is_valid() }
 
   for done, key in keys {
     invariant identical(state, State { ..old state, changes: state.changes })
@@ -94,6 +115,8 @@ fn save_deletions(edit state: State, tx: Tx, overlay: Str, keys: [RecordKey]) {
 
     save(edit state, tx, overlay, key, :deleted)
   }
+
+  proof states.deleting_keeps_it_valid(old state, state, tx.user_id, overlay, view, keys)
 }
 
 fn save(edit state: State, tx: Tx, overlay: Str, key: RecordKey, take change: Change) {

@@ -5,7 +5,7 @@ import server/private_rows { Private }
 import server/saved_state { Tx }
 import server/verbs { Verbs }
 import ./access
-import ./state { database, Overlay, OverlayName, State }
+import ./state as states { database, Overlay, OverlayName, State }
 import ./validity
 import ./view { View }
 
@@ -29,9 +29,16 @@ fn create(caller: SignedIn<Text>, request: Request, new: NewOverlay) -> Response
     definition = json.encode(access.shared_definition(state, new.dataset))
     overlay = Overlay { dataset: new.dataset, name: new.name, definition }
     id = tx.new_id()
-    state.overlays.insert((tx.user_id, id), Private(tx.user_id, overlay))
+    insert(edit state, tx, id, overlay)
     Created(describe(id, overlay)).respond()
   })
+}
+
+fn insert(edit state: State, tx: Tx, id: Str, overlay: Overlay) {
+  claim if (old state).is_valid() { state.is_valid() and state.has_no_changes_in(tx.user_id, id) }
+
+  state.overlays.insert((tx.user_id, id), Private(tx.user_id, overlay))
+  proof states.creating_keeps_it_valid(old state, state, tx.user_id, id)
 }
 
 fn list(caller: SignedIn<Text>, request: Request) -> OverlaysResponse {
@@ -72,7 +79,9 @@ fn undo_changes(edit state: State, tx: Tx, overlay: Str) {
   // The overlay stays, and every other keeps its changes, even if it's the same member's.
   claim identical(state, State { ..old state, changes: state.changes })
   claim state.differs_only_in(old state, tx.user_id, overlay)
+  claim if (old state).is_valid() { state.is_valid() }
 
   _ = access.overlay(state, access.writer_for(tx), overlay)
   _ = state.changes.remove_range(:under((tx.user_id, overlay)))
+  proof states.emptying_keeps_it_valid(old state, state)
 }

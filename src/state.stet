@@ -5,7 +5,10 @@ import server/private_rows { Private }
 import server/saved_state { Tx }
 import server/store
 import ./access
+import ./edits
 import ./schema { RecordKey }
+import ./validity
+import ./values { Value }
 import ./view { Change, View }
 
 // `definition` is the JSON of a Definition that was accepted.
@@ -54,11 +57,14 @@ pub const database = saved_state.Database<State>.new()
 
 // Deletes all that a removed member stored. The library calls it as that member.
 pub fn State.remove_member(edit self, edit tx: Tx, _member_id: Str) {
+  claim if (old self).is_valid() { @is_valid() }
+
   // A new table won't compile until it's listed here.
   State { datasets: _, overlays: _, changes: _ } = self
   for id in @datasets.all_with_key(it => it.owner, tx.user_id).keys() { @datasets.remove(id) }
   _ = @changes.remove_range(:under(tx.user_id))
   _ = @overlays.remove_range(:under(tx.user_id))
+  proof emptying_keeps_it_valid(old self, self)
 }
 
 pub State is saved_state.Stored {
@@ -130,6 +136,7 @@ pub State is saved_state.Stored {
     if not tx.skips_proof {
       proved require after.drops_changes_only_by_reset(before)
       proved require after.alters_one_overlay_at_most(before, tx.user_id)
+      proved require if before.is_valid() { after.is_valid() }
     }
   }
 }

@@ -11,7 +11,10 @@ pub spec fn State.change(self, owner: Text, overlay: Text, type_index: Int, id: 
 pub spec fn State.shows(self, owner: Text, overlay: Text, view: View) -> Bool {
   @overlays.row((owner, overlay)) is some(row)
     and row.read(private_rows.read_as(owner)) is some(stored)
-    and identical(access.schema_of(stored.definition), some(view.schema))
+    and access.schema_of(stored.definition) returns _
+    and if access.schema_of(stored.definition) returns schema {
+      identical(schema, some(view.schema))
+    }
     and every type_index: Size {
       every id: Int {
         identical(view.change(type_index, id), @change(owner, overlay, type_index, id))
@@ -72,5 +75,157 @@ spec fn State.alters_one_overlay_at_most(self, before: State, member: Text) -> B
         or identical(@changes.row(other), before.changes.row(other))
         or (one.0 == other.0 and one.1 == other.1)
     }
+  }
+}
+
+// Every overlay's records fit its definition, and no change is left over from one that's gone.
+pub spec fn State.is_valid(self) -> Bool {
+  opaque
+  every owner: Text {
+    every overlay: Text { @has_valid(owner, overlay) }
+  }
+}
+
+pub spec fn State.has_valid(self, owner: Text, overlay: Text) -> Bool {
+  (if @overlays.row((owner, overlay)) is none { @has_no_changes_in(owner, overlay) })
+    and every view: View {
+      if @shows(owner, overlay, view) { validity.is_valid(view) }
+    }
+}
+
+pub proof fn a_new_server_is_valid() { claim State {}.is_valid() }
+
+proof fn other_overlays_stay_valid(before: State, after: State, owner: Text, overlay: Text) {
+  require before.is_valid(), after.differs_only_in(before, owner, overlay)
+  require after.has_valid(owner, overlay)
+  claim after.is_valid()
+
+  prove every member: Text {
+    every id: Text { after.has_valid(member, id) }
+  } by {
+    if member != owner or id != overlay {
+      an_untouched_overlay_stays_valid(before, after, member, id)
+    }
+  }
+}
+
+proof fn an_untouched_overlay_stays_valid(before: State, after: State, owner: Text, overlay: Text) {
+  require before.is_valid()
+  require identical(after.overlays.row((owner, overlay)), before.overlays.row((owner, overlay)))
+  require every key: ChangeKey {
+    if key.0 == owner and key.1 == overlay {
+      identical(after.changes.row(key), before.changes.row(key))
+    }
+  }
+
+  claim after.has_valid(owner, overlay)
+
+  prove before.has_valid(owner, overlay)
+  prove every view: View {
+    if after.shows(owner, overlay, view) { before.shows(owner, overlay, view) }
+  }
+}
+
+proof fn an_empty_overlay_is_valid(state: State, owner: Text, overlay: Text) {
+  require state.has_no_changes_in(owner, overlay)
+  claim state.has_valid(owner, overlay)
+
+  prove every view: View {
+    if state.shows(owner, overlay, view) { validity.is_valid(view) }
+  } by {
+    validity.generated_records_are_valid(view)
+  }
+}
+
+// This covers a reset, and the removal of a member.
+pub proof fn emptying_keeps_it_valid(before: State, after: State) {
+  require every owner: Text {
+    every overlay: Text {
+      after.has_no_changes_in(owner, overlay) or after.agrees_on(before, owner, overlay)
+    }
+  }
+
+  claim if before.is_valid() { after.is_valid() }
+
+  if before.is_valid() {
+    prove every owner: Text {
+      every overlay: Text { after.has_valid(owner, overlay) }
+    } by {
+      if after.has_no_changes_in(owner, overlay) {
+        an_empty_overlay_is_valid(after, owner, overlay)
+      } else {
+        an_untouched_overlay_stays_valid(before, after, owner, overlay)
+      }
+    }
+  }
+}
+
+pub spec fn State.agrees_on(self, other: State, owner: Text, overlay: Text) -> Bool {
+  identical(@overlays.row((owner, overlay)), other.overlays.row((owner, overlay)))
+    and every key: ChangeKey {
+      if key.0 == owner and key.1 == overlay {
+        identical(@changes.row(key), other.changes.row(key))
+      }
+    }
+}
+
+pub proof fn creating_keeps_it_valid(before: State, after: State, owner: Text, overlay: Text) {
+  require before.overlays.row((owner, overlay)) is none,
+    after.differs_only_in(before, owner, overlay)
+  require identical(after.changes, before.changes)
+  claim if before.is_valid() { after.is_valid() and after.has_no_changes_in(owner, overlay) }
+
+  if before.is_valid() {
+    prove before.has_valid(owner, overlay)
+    emptying_keeps_it_valid(before, after)
+  }
+}
+
+pub proof fn saving_keeps_it_valid(
+  before: State,
+  after: State,
+  owner: Text,
+  overlay: Text,
+  view: View,
+  key: RecordKey,
+  values: [Value],
+) {
+  require before.shows(owner, overlay, view), edits.is_safe_to_save(view, key, values)
+  require identical(after.overlays, before.overlays)
+  require after.changes.differs_only_at(before.changes, (owner, overlay, key.type_index, key.id))
+  require after.change(owner, overlay, key.type_index, key.id) is some(:saved(saved))
+    and saved == values
+  claim if before.is_valid() { after.is_valid() }
+
+  if before.is_valid() {
+    prove before.has_valid(owner, overlay)
+    prove every next: View {
+      if after.shows(owner, overlay, next) { edits.is_with_saved(next, view, key, values) }
+    }
+
+    other_overlays_stay_valid(before, after, owner, overlay)
+  }
+}
+
+pub proof fn deleting_keeps_it_valid(
+  before: State,
+  after: State,
+  owner: Text,
+  overlay: Text,
+  view: View,
+  keys: [RecordKey],
+) {
+  require before.shows(owner, overlay, view), edits.is_safe_to_delete(view, keys)
+  require identical(after.overlays, before.overlays),
+    after.has_deleted(before, owner, overlay, keys)
+  claim if before.is_valid() { after.is_valid() }
+
+  if before.is_valid() {
+    prove before.has_valid(owner, overlay)
+    prove every next: View {
+      if after.shows(owner, overlay, next) { edits.is_without(next, view, keys) }
+    }
+
+    other_overlays_stay_valid(before, after, owner, overlay)
   }
 }
