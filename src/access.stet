@@ -2,20 +2,24 @@
 import error
 import json
 import server/http
-import server/private_rows { Reader }
+import server/private_rows { Private, Reader }
 import server/saved_state { Tx }
 import ./compile { compile }
 import ./definition { Definition }
 import ./schema { RecordKey, Schema }
-import ./state { Overlay, State }
+import ./state { Dataset, Overlay, State }
 import ./validity
 import ./view { View }
 
 // A data set is shared by its id, which can't be guessed, so this doesn't ask who is calling.
 pub fn shared_definition(state: State, id: Str) -> Definition {
-  stored = error.found(state.datasets.get(id))
+  decode_definition(open_dataset(error.found(state.datasets.get(id))))
+}
+
+// This reads as someone other than the caller, so it's given one data set's row and nothing else.
+pub fn open_dataset(stored: Private<Dataset>) -> Text {
   dataset = stored.read(private_rows.read_as(stored.owner)) else panic("its owner can read a row")
-  decode_definition(dataset.definition)
+  dataset.definition
 }
 
 pub fn shared_view(state: State, id: Str) -> View {

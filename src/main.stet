@@ -18,11 +18,11 @@ import ./records
 import ./state { database }
 
 // An overlay can only be read for its owner. The first two of these claim whom they read for, and
-// the third returns only a data set's definition.
+// the third is only given a data set's row.
 claim never uses private_rows.read_as except [
   access.viewer_for,
   access.writer_for,
-  access.shared_definition,
+  access.open_dataset,
 ]
 
 fn add_routes(edit router: http.Router<Text>) {

@@ -112,6 +112,10 @@ pub fn Schema.links_to(self, parent_type: Size) -> List<FieldKey> {
 }
 
 pub fn Schema.find_list(self, parent_type: Size, name: Str) -> FieldKey? {
+  claim if result is some(key) {
+    @source(key) is some(:link(link)) and link.parent_type == parent_type and link.list_name == name
+  }
+
   @links_to(parent_type).first_where(key => @link(key).list_name == name)
 }
 

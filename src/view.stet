@@ -55,6 +55,11 @@ pub fn View.has(self, key: RecordKey) -> Bool {
 }
 
 pub fn View.find(self, type_name: Str, id: Int) -> RecordKey? {
+  claim match @schema.find_type(type_name) {
+    some(type_index) if @exists(type_index, id) => result == RecordKey { type_index, id }
+    else => result is none
+  }
+
   key = RecordKey { type_index: try @schema.find_type(type_name), id }
   if @has(key) { key } else { none }
 }
