@@ -60,14 +60,16 @@ pub fn writer_for(tx: Tx) -> Viewer {
 // Someone else's overlay gets 404, as if it didn't exist.
 pub fn overlay(state: State, viewer: Viewer, id: Str) -> Overlay {
   claim succeeds == (state.overlays.row((viewer.member(), id)) is not none)
+  claim if fails refusal { identical(refusal, error.not_found()) }
 
   stored = error.found(state.overlays.get((viewer.reader.owner, id)))
   stored.read(viewer.reader) else panic("a row is kept under its owner")
 }
 
 pub fn overlay_view(state: State, viewer: Viewer, id: Str) -> View {
-  // Nobody else's rows have any part in the view, or in whether there is one.
+  // Nobody else's rows have any part in the view, or in a refusal.
   claim succeeds == (state.overlays.row((viewer.member(), id)) is not none)
+  claim if fails refusal { identical(refusal, error.not_found()) }
   claim if succeeds { state.shows(viewer.member(), id, result) }
   claim if succeeds and state.is_valid() { validity.is_valid(result) }
 
