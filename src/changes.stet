@@ -110,7 +110,6 @@ fn save_deletions(edit state: State, tx: Tx, overlay: Str, view: View, keys: [Re
   claim if (old state).is_valid() { state.is_valid() }
 
   for done, key in keys {
-    invariant identical(state, State { ..old state, changes: state.changes })
     invariant state.has_deleted(old state, tx.user_id, overlay, keys[..done])
 
     save(edit state, tx, overlay, key, :deleted)

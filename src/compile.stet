@@ -48,10 +48,6 @@ fn compile_type(earlier: Schema, wanted: TypeDefinition, dice: Dice) -> RecordTy
     spec fields = record_type.fields
 
     invariant record_type.name == wanted.name and record_type.count == count and fields.size == at
-    invariant schema.has_sound_fields(earlier.types, count, fields)
-    invariant every i in 0..at {
-      describes_field(wanted.fields[i], earlier.types, wanted.name, fields[..i], fields[i])
-    }
 
     compiled = compile_field(earlier, record_type, field, dice.named(field.name)) catch e {
       fail error.with_field(e, "{wanted.name}.{field.name}")

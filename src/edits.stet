@@ -72,7 +72,6 @@ pub fn with_descendants(view: View, key: RecordKey, most: Int) -> List<RecordKey
 
     links = view.schema.links_to(parent_type)
     for at, field in links {
-      invariant is_gathering(view, key, most, keys, ids)
       invariant every link: FieldKey {
         if parent_type_of(view, link) is some(done)
             and (done < parent_type or links[..at].has(link)) {
@@ -81,20 +80,10 @@ pub fn with_descendants(view: View, key: RecordKey, most: Int) -> List<RecordKey
       }
 
       proof schema.a_field_refers_to_earlier_ones(view.schema, field)
-      spec earlier = keys
       spec parents = ids[parent_type]
       children = view.children_of_any(field, ids[parent_type], most)
-      for seen, id in children {
+      for id in children {
         invariant is_gathering(view, key, most, keys, ids) and identical(ids[parent_type], parents)
-        invariant every i in 0..seen {
-          keys.has(RecordKey { type_index: field.type_index, id: children[i] })
-        }
-
-        invariant every it: RecordKey {
-          if earlier.has(it) { keys.has(it) }
-        }
-
-        invariant every it in keys { it.type_index == field.type_index or earlier.has(it) }
 
         if ids[field.type_index].has(id) { continue }
         ids[field.type_index].add(id)
@@ -104,7 +93,6 @@ pub fn with_descendants(view: View, key: RecordKey, most: Int) -> List<RecordKey
 
       // They're all among the keys, so there weren't so many that the search stopped early.
       proof pigeonhole(children, id => RecordKey { type_index: field.type_index, id }, keys)
-      prove leaves_no_orphan(view, field, keys)
     }
   }
 
@@ -165,12 +153,6 @@ fn check_record(view: View, key: RecordKey) {
 
   values = view.values(key)
   for field_index, field in view.schema.types[key.type_index].fields {
-    invariant every done: FieldKey {
-      if done.type_index == key.type_index and done.field_index < field_index {
-        is_checked(view, done, key.id)
-      }
-    }
-
     check_field(view, key, values, field_index) catch e { fail error.with_field(e, field.name) }
   }
 }

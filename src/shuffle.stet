@@ -78,7 +78,7 @@ proof fn stay_apart(shuffle: Shuffle, round: Int, a: Int, b: Int) {
   if round < rounds {
     // A round can be undone, so it can't send two numbers to one place.
     trade_undoes_itself(shuffle, round, a)
-    trade_undoes_itself(shuffle, round, b)
+    trade_undoes_itself(shuffle, round, b)  // The same goes for the other number.
     stay_apart(shuffle, round + 1, shuffle.trade(round, a), shuffle.trade(round, b))
   }
 }

@@ -111,10 +111,6 @@ pub proof fn a_value_leads_to_its_record(unique: Unique, position: Int) {
   claim if unique.value_at(position) returns value {
     if unique.position_of(value) returns found { found == position }
   }
-
-  number = unique.shuffle.forward(position)
-  shuffle.no_place_is_shared(unique.shuffle, position, unique.shuffle.backward(number))
-  if unique.pool is :texts(texts) { pattern.a_spelling_reads_back(texts, number, position) }
 }
 
 proof fn a_value_has_its_number(unique: Unique, position: Int, value: Value) {

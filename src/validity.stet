@@ -103,7 +103,6 @@ pub proof fn generated_records_are_valid(view: View) {
   prove every field: FieldKey {
     every parent: Int { has_few_enough(view, field, parent) }
   } by {
-    views.a_generated_family_keeps_its_size(view, field, parent)
     siblings_are_all_listed(view, field, parent)
   }
 }
@@ -112,13 +111,7 @@ proof fn a_generated_value_fits(view: View, field: FieldKey, id: Int) {
   require has_no_changes(view), view.exists(field.type_index, id)
   claim fits(view, field, id)
 
-  if view.schema.has_field(field) {
-    schema.a_generated_number_fits(view.schema, field, id)
-    schema.a_field_refers_to_earlier_ones(view.schema, field)
-    if view.schema.source(field) is some(:later(later)) and later.via is some(via) {
-      schema.a_generated_number_fits(view.schema, FieldKey { ..field, field_index: via }, id)
-    }
-  }
+  if view.schema.has_field(field) { schema.a_generated_number_fits(view.schema, field, id) }
 }
 
 proof fn a_generated_value_is_unshared(view: View, field: FieldKey, id: Int) {
@@ -126,7 +119,6 @@ proof fn a_generated_value_is_unshared(view: View, field: FieldKey, id: Int) {
   claim is_unshared(view, field, id)
 
   if view.schema.source(field) is some(:unique(values)) {
-    schema.a_field_refers_to_earlier_ones(view.schema, field)
     prove every value: Value {
       every other: Int {
         if view.holds(field, id, value) and view.holds(field, other, value) { other == id }
@@ -156,24 +148,6 @@ pub proof fn siblings_are_all_listed(view: View, field: FieldKey, parent: Int) {
   }
 }
 
-pub proof fn a_family_that_gains_nobody_stays_small(
-  before: View,
-  after: View,
-  field: FieldKey,
-  parent: Int,
-) {
-  require identical(after.schema, before.schema), has_few_enough(before, field, parent)
-  require every id: Int {
-    if after.number(field, id) == parent { before.number(field, id) == parent }
-  }
-
-  claim has_few_enough(after, field, parent)
-
-  prove every ids: List<Int> {
-    if are_siblings(after, field, parent, ids) { are_siblings(before, field, parent, ids) }
-  }
-}
-
 // The order in which a view was given its changes doesn't matter.
 pub proof fn only_the_changes_matter(one: View, other: View) {
   require identical(one.schema, other.schema), is_valid(one)
@@ -189,25 +163,10 @@ pub proof fn only_the_changes_matter(one: View, other: View) {
     every id: Int {
       if other.exists(field.type_index, id) { fits(other, field, id) }
     }
-  } by {
-    prove fits(one, field, id)
-  }
-
-  prove every field: FieldKey {
-    every id: Int { is_unshared(other, field, id) }
-  } by {
-    prove is_unshared(one, field, id)
-    prove every any_id: Int {
-      every value: Value {
-        other.holds(field, any_id, value) == one.holds(field, any_id, value)
-      }
-    }
   }
 
   prove every field: FieldKey {
     every parent: Int { has_few_enough(other, field, parent) }
-  } by {
-    a_family_that_gains_nobody_stays_small(one, other, field, parent)
   }
 }
 
@@ -216,7 +175,5 @@ pub proof fn a_small_family_has_a_short_list(view: View, field: FieldKey, parent
   require has_few_enough(view, field, parent)
   claim view.listed_by(field, parent).size <= most
 
-  listed = view.listed_by(field, parent)
   views.a_parent_lists_exactly_the_children_that_name_it(view, field, parent)
-  if listed.size > most { prove are_siblings(view, field, parent, listed[..most + 1]) }
 }

@@ -71,7 +71,6 @@ pub fn View.next_id(self, type_index: Size) -> Int {
   var highest: Int = @schema.types[type_index].count
   changes = @changes[type_index]
   for id, _ in changes {
-    invariant highest >= @schema.count(type_index)
     invariant every seen, _ in changes { _rest.has(seen) or seen <= highest }
 
     highest = max(highest, id)

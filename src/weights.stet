@@ -14,9 +14,7 @@ pub fn Weights.new(weights: [Weight]) -> Weights {
 
   var ends = List<Int>(), total = 0
   for at, weight in weights {
-    invariant ends.size == at and total == (ends.last() else 0)
     invariant total >= 0 and every i in 0..at { weights[i] <= total }
-    invariant every i in 0..at { ends[i] - (ends.get(i - 1) else 0) == weights[i] }
 
     total += weight
     ends.push(total)

@@ -62,41 +62,6 @@ proof fn families_stay_small(before: View, after: View, key: RecordKey) {
   require differs_only_at(after, before, key), is_record_checked(after, key)
   require validity.no_family_is_too_large(before)
   claim validity.no_family_is_too_large(after)
-
-  prove every field: FieldKey {
-    every parent: Int { validity.has_few_enough(after, field, parent) }
-  } by {
-    if field.type_index != key.type_index or after.number(field, key.id) != parent {
-      prove validity.has_few_enough(before, field, parent)
-      prove every id: Int {
-        if after.number(field, id) == parent { before.number(field, id) == parent }
-      }
-
-      validity.a_family_that_gains_nobody_stays_small(before, after, field, parent)
-    } else {
-      prove is_checked(after, field, key.id)
-    }
-  }
-}
-
-proof fn values_stay_unique(before: View, after: View, key: RecordKey) {
-  require differs_only_at(after, before, key), is_record_checked(after, key)
-  require validity.no_unique_value_repeats(before)
-  claim validity.no_unique_value_repeats(after)
-
-  prove every field: FieldKey {
-    every id: Int { validity.is_unshared(after, field, id) }
-  } by {
-    prove validity.is_unshared(before, field, id)
-    prove if field.type_index == key.type_index { is_checked(after, field, key.id) }
-    prove every other: Int {
-      every value: Value {
-        if field.type_index != key.type_index or other != key.id {
-          after.holds(field, other, value) == before.holds(field, other, value)
-        }
-      }
-    }
-  }
 }
 
 proof fn a_value_still_fits(before: View, after: View, key: RecordKey, field: FieldKey, id: Int) {
@@ -110,7 +75,6 @@ proof fn a_value_still_fits(before: View, after: View, key: RecordKey, field: Fi
   claim validity.fits(after, field, id)
 
   schema.a_field_refers_to_earlier_ones(after.schema, field)
-  prove validity.fits(before, field, id)
 }
 
 proof fn checks_keep_it_valid(before: View, after: View, key: RecordKey) {
@@ -123,7 +87,6 @@ proof fn checks_keep_it_valid(before: View, after: View, key: RecordKey) {
   claim validity.is_valid(after)
 
   families_stay_small(before, after, key)
-  values_stay_unique(before, after, key)
   prove every field: FieldKey {
     every id: Int {
       if after.exists(field.type_index, id) { validity.fits(after, field, id) }
@@ -131,8 +94,6 @@ proof fn checks_keep_it_valid(before: View, after: View, key: RecordKey) {
   } by {
     if field.type_index != key.type_index or id != key.id {
       a_value_still_fits(before, after, key, field, id)
-    } else {
-      prove is_checked(after, field, id)
     }
   }
 }
@@ -230,20 +191,7 @@ proof fn deleting_keeps_it_valid(before: View, after: View, keys: [RecordKey]) {
   }
 
   prove every field: FieldKey {
-    every id: Int { validity.is_unshared(after, field, id) }
-  } by {
-    prove validity.is_unshared(before, field, id)
-    prove every other: Int {
-      every value: Value {
-        if after.holds(field, other, value) { before.holds(field, other, value) }
-      }
-    }
-  }
-
-  prove every field: FieldKey {
     every parent: Int { validity.has_few_enough(after, field, parent) }
-  } by {
-    validity.a_family_that_gains_nobody_stays_small(before, after, field, parent)
   }
 }
 

@@ -121,9 +121,6 @@ proof fn an_untouched_overlay_stays_valid(before: State, after: State, owner: Te
   claim after.has_valid(owner, overlay)
 
   prove before.has_valid(owner, overlay)
-  prove every view: View {
-    if after.shows(owner, overlay, view) { before.shows(owner, overlay, view) }
-  }
 }
 
 proof fn an_empty_overlay_is_valid(state: State, owner: Text, overlay: Text) {
@@ -175,10 +172,7 @@ pub proof fn creating_keeps_it_valid(before: State, after: State, owner: Text, o
   require identical(after.changes, before.changes)
   claim if before.is_valid() { after.is_valid() and after.has_no_changes_in(owner, overlay) }
 
-  if before.is_valid() {
-    prove before.has_valid(owner, overlay)
-    emptying_keeps_it_valid(before, after)
-  }
+  if before.is_valid() { emptying_keeps_it_valid(before, after) }
 }
 
 pub proof fn saving_keeps_it_valid(
@@ -198,7 +192,6 @@ pub proof fn saving_keeps_it_valid(
   claim if before.is_valid() { after.is_valid() }
 
   if before.is_valid() {
-    prove before.has_valid(owner, overlay)
     prove every next: View {
       if after.shows(owner, overlay, next) { edits.is_with_saved(next, view, key, values) }
     }
@@ -221,7 +214,6 @@ pub proof fn deleting_keeps_it_valid(
   claim if before.is_valid() { after.is_valid() }
 
   if before.is_valid() {
-    prove before.has_valid(owner, overlay)
     prove every next: View {
       if after.shows(owner, overlay, next) { edits.is_without(next, view, keys) }
     }

@@ -87,17 +87,13 @@ pub proof fn a_list_has_each_record_once_in_order(view: View, type_index: Size) 
   claim ascends(ids)
 
   ranks = view.kept_ranks(type_index)
-  prove ascends(ranks)
   prove ascends(view.added_ids(type_index))
   prove every id: Int {
     if view.exists(type_index, id) { ids.has(id) }
   } by {
     if id <= view.schema.count(type_index) {
       prove range_list(0, view.schema.count(type_index))[id - 1] == id - 1
-      prove ranks.has(id - 1)
       prove ranks.map(rank => rank + 1).has(id)
-    } else {
-      prove view.added_ids(type_index).has(id)
     }
   }
 }
@@ -219,6 +215,7 @@ proof fn ids_and_ranks_agree(relation: Relation, parent_id: Int) {
   }
 }
 
+// So the `min` and `max` that a relation keeps to are those of the lists that are served.
 pub proof fn a_generated_family_keeps_its_size(view: View, field: FieldKey, parent_id: Int) {
   require every id: Int { view.change(field.type_index, id) is none }
   claim if view.schema.source(field) is some(:link(link)) {
@@ -228,7 +225,6 @@ pub proof fn a_generated_family_keeps_its_size(view: View, field: FieldKey, pare
   if view.schema.source(field) is some(:link(link)) {
     schema.a_field_refers_to_earlier_ones(view.schema, field)
     ids_and_ranks_agree(link.relation, parent_id)
-    prove view.changed_ids(field.type_index).is_empty()
     prove every rank in 0..family_size(link.relation, parent_id) {
       view.number(field, generated_child(link.relation, parent_id, rank)) == parent_id
     }
