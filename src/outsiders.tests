@@ -1,5 +1,6 @@
 // Nobody else can tell what's in an overlay, whether by reading or by how a write is answered.
 import server/scenarios { Reply, TestClient, anonymous }
+import server/two_worlds
 import ./main { create_dataset, create_overlay, sign_up, with_server }
 
 // Deleting a customer changes 4 records, and deleting a shop changes 9,998.
@@ -121,5 +122,22 @@ test "repeating Ann's request with her idempotency key doesn't get her reply" wi
       keyed = member.with_header("idempotency-key", "same")
       expect keyed.patch("{base}/records/customers/1", "\{}").status() == status
     }
+  })
+}
+
+// This finds the routes by itself, so it covers those that are added later. It tries each id and
+// word of the scene in each part of every path, so a larger definition takes gigabytes.
+test "no route answers an outsider differently for Ann's changes" with scenarios {
+  set_time_limit(5m)
+  two_worlds.run(with_server, worlds => {
+    (ann, bo) = (sign_up("ann"), sign_up("bo"))
+    dataset = create_dataset(bo, `{"seed":1,"types":[{"name":"t","count":2,"fields":[]}]}`)
+    records = create_overlay(ann, dataset) + "/records/t"
+    _ = worlds.secretly(owner: ann, outsiders: [bo, anonymous()], () => {
+      expect ann.post(records, "\{}").status() == 201
+      ann.delete("{records}/1")
+    })
+
+    worlds.also_get([records, "{dataset}/records/t"])
   })
 }
