@@ -81,7 +81,11 @@ pub fn View.next_id(self, type_index: Size) -> Int {
 
 // Returns the values of a record that the view has.
 pub fn View.values(self, key: RecordKey) -> List<Value> {
-  claim @exists(key.type_index, key.id) or result.is_empty()
+  claim match @change(key.type_index, key.id) {
+    some(change) => change is :saved(saved) and result == saved
+    none => result.size == @schema.types[key.type_index].fields.size
+  }
+
   claim every field_index, value in result {
     @holds(FieldKey { type_index: key.type_index, field_index }, key.id, value)
   }
