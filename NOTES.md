@@ -47,8 +47,8 @@ Overlays
 Limits
 - A definition has at most 64 KiB and 100 types. A type has at most 100 fields and 10^12 records,
   and a `parent` field's `max` is at most 10,000.
-- A number has at most 15 digits, 9 of them after the point. A text has at most 1,000 bytes, and a
-  pattern 100 parts.
+- A number has at most 15 digits, 9 of them after the point. A text field has at most 1,000 bytes,
+  and a pattern 100 parts. A choice's options are only limited by the definition's size.
 - A member has at most 100 data sets, 100 overlays, and 10,000 edited, added or deleted records with
   20 MB of text between them. Past that, a write gets 409.
 - An edit to a date that about a million children's dates follow can run out of CPU time. It gets

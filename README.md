@@ -32,6 +32,7 @@ Then change it in an overlay that only you can see:
 A definition is a `seed` and a list of `types`, as in [examples/shop.json](examples/shop.json). A
 type has a `name`, `fields`, and either a `count` or one `parent` field. Its records get an `id`,
 from 1 up. A field has a `name` and a `kind`, and can only refer to types and fields above it.
+[examples/school.json](examples/school.json) shows the settings that the shop doesn't use.
 
 | Kind | Settings | Value |
 |-|-|-|
@@ -79,28 +80,55 @@ an `error` code, a `message`, and the `field` if one is at fault.
 
 ## What's proved, and what isn't
 
-Proved, for calls that return:
-- The generator for a unique field never gives two records the same value, and setting it up fails
-  exactly when it has fewer values than there are records. Looking up a value that it gave finds
-  the record that has it.
-- In a generated relation, a child names a parent exactly when that parent lists the child, and it's
-  listed once. A `parent` field gives each parent from `min` to `max` children.
-- A number is drawn from within its range. A date that follows another is drawn from the days after
-  that one, up to `to` and `within_days`.
+The proofs are about calls that return, and take the store's library on trust. They end at the
+values and ids that a route is handed, so writing those as JSON is only tested.
+
+Proved of a definition that's accepted:
+- Each field is generated from the range, options, weights, parent type and `after` date that the
+  definition gives it. This trusts the code that reads a decimal or a date.
+- A generated number or date is in its range, whether or not it's unique, and an option of weight 0
+  never comes up. A `parent` field gives each parent from `min` to `max` children.
+- Setting up a unique field fails exactly when it has fewer possible values than there are records.
+  A pattern's are counted from its text: its word lists' sizes multiplied, leaving out the fields
+  that it repeats.
+
+Proved of every data set, and of every overlay after any series of requests:
+- A unique field never repeats, and each number and date is in its range.
+- Each `parent` or `reference` names a record that exists, and no parent has over `max` children.
+- A date that follows another is after that of the same record, or of the parent that it names now,
+  and is within `to` and `within_days`.
+- A type's list has each of its records once, by id. A parent's list has each record that names it
+  once, and no other. A page is the part of that list that was asked for, with the right `total`.
+
+The first three are stated in src/validity.stet. They're proved of an empty store, and to be kept by
+every write. Nothing checks them again as stored changes are loaded, so they rely on later releases
+generating the same records.
+
+Proved of changes:
 - No route changes another member's data sets, overlays or changed records, or edits a data set.
-  This takes the store's library on trust.
+- The records that a request sees in an overlay are the generated ones, with the caller's own
+  changes to that overlay and no others. Looking up anyone else's overlay gives the same 404 as one
+  that doesn't exist. Stored rows can only be opened as the caller, apart from a data set's own.
+- A delete takes a record and its descendants, and nothing else. An add never takes an id that's
+  generated, or that one of the overlay's changes has.
+- Undoing an overlay's changes, as a reset does, leaves none behind and touches no other overlay.
+- No route drops a saved change unless it drops all of that overlay's, or leaves a change without
+  its overlay. None alters two overlays' changes at once, unless it leaves the member no overlays.
 
 The compiler checks that compiling a definition and generating a record use no clock, random source,
 file or other state, so the order of requests can't matter.
 
-Checked on every write: the quotas, and that each change belongs to an overlay.
+Checked on every write: the quotas.
 
 Only tested:
-- That a definition is wired to those generators as it says, such as which date another follows, and
-  that values reach the JSON intact. One test reads a million emails from the built server.
-- The rules in an overlay: unique values, relations, dates, paging and cascades. They're compared
-  with a plain model that stores every record, and tried with requests that race.
-- That nobody else can read an overlay. Rows can only be opened through src/access.stet, where it's
-  proved that a viewer reads as the caller, but its lookup of shared definitions is only tested.
-- That weights are followed, that changes survive crashes and disk faults, and that the example's
-  records stay the same from one release to the next.
+- That a good definition or change is accepted, that a bad one gets the right status, that an edit
+  sets just the fields that it gives, and that each route calls the right code. These are compared
+  with a plain model that stores every record, on two fixed definitions and many random ones. One of
+  them is also run through the server, with resets, crashes and power cuts.
+- That a text follows its pattern, that a tester's boolean or choice is one of its options, and that
+  weights are followed. One test reads a million emails from the built server.
+- That no whole reply tells an outsider anything about an overlay. That's tried with edits, adds,
+  deletes, resets and full quotas, and on every route in two worlds. Timing isn't compared.
+- That requests which race are kept apart, and that changes survive crashes and disk faults.
+- That records stay the same from one release to the next. Samples of both examples are pinned, and
+  between them they have every kind of field and every setting.
