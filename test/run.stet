@@ -2,6 +2,7 @@
 import exec
 import json { Json }
 import settings
+import time
 import unix
 import web
 
@@ -85,6 +86,45 @@ fn use_the_largest_records(api: web.Client) {
   _ = api.request("/overlays/{overlay}", web.Request { method: "DELETE" })
 }
 
+fn day(number: Int) -> Text { "{time.Date.from_day_number(number)}" }
+
+fn parent_field(type_name: Str, children: Int) -> Text {
+  field = json.object().put("name", "up").put("kind", "parent").put("type", type_name)
+  field.put("min", children).put("max", children).finish()
+}
+
+fn date_after(name: Str, anchor: Str, last_day: Int) -> Text {
+  field = json.object().put("name", name).put("kind", "date")
+  field.put("after", anchor).put("to", day(last_day)).finish()
+}
+
+fn type_json(name: Str, fields: [Text]) -> Text {
+  json.object().put("name", name).raw_list("fields", fields).finish()
+}
+
+fn definition_json(types: [Text]) -> Text {
+  json.object().put("seed", 1).raw_list("types", types).finish()
+}
+
+const first_type = `
+  {"name": "t0", "count": 1, "fields": [
+    {"name": "d0", "kind": "date", "from": "1970-01-01", "to": "1970-04-11"}
+  ]}
+  `
+
+// Moving a date earlier can't break a child's, so this has to be accepted.
+fn edit_a_date_that_two_million_follow(api: web.Client) {
+  fields = [parent_field("t0", 10_000)] + List.filled_by(99, i => date_after("d{i}", "up.d0", 200))
+  types = [copy first_type, type_json("a", fields), type_json("b", fields)]
+  overlay = create_overlay(api, definition_json(types))
+  _ = api.request("/overlays/{overlay}/records/t0/1", web.Request {
+    method: "PATCH",
+    body: :json(`{"d0":"1970-01-01"}`),
+  })
+
+  _ = api.request("/overlays/{overlay}", web.Request { method: "DELETE" })
+}
+
 // Makes as many changes as a member may have, in one request, and returns the overlay's id.
 fn make_the_most_changes(api: web.Client) -> Text {
   overlay = create_overlay(api, `
@@ -118,6 +158,7 @@ fn main() {
   read_a_million_customers(api, shop)
   follow_orders_to_their_customers(api, shop)
   use_the_largest_records(api)
+  edit_a_date_that_two_million_follow(api)
 
   changed = make_the_most_changes(api)
   _ = exec.stop(server, :kill, 0s)
