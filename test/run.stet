@@ -112,16 +112,50 @@ const first_type = `
   ]}
   `
 
-// Moving a date earlier can't break a child's, so this has to be accepted.
-fn edit_a_date_that_two_million_follow(api: web.Client) {
-  fields = [parent_field("t0", 10_000)] + List.filled_by(99, i => date_after("d{i}", "up.d0", 200))
-  types = [copy first_type, type_json("a", fields), type_json("b", fields)]
-  overlay = create_overlay(api, definition_json(types))
-  _ = api.request("/overlays/{overlay}/records/t0/1", web.Request {
-    method: "PATCH",
-    body: :json(`{"d0":"1970-01-01"}`),
-  })
+// The parent whose date is edited has this many ancestors, and each of their dates follows the one
+// above. It has 10,000 children of each type, and each child has dates that follow the parent's.
+data Family { ancestors: Int, child_types: Size, dates_each: Size }
 
+const large_families: List<Family> = [
+  Family { ancestors: 1, child_types: 2, dates_each: 99 },
+  Family { ancestors: 1, child_types: 20, dates_each: 10 },
+  Family { ancestors: 30, child_types: 5, dates_each: 30 },
+  Family { ancestors: 98, child_types: 1, dates_each: 99 },
+]
+
+// The parent's date may be as late as this.
+fn Family.last_day(self) -> Int { 1000 * @ancestors }
+
+fn Family.definition(self) -> Text {
+  var types: List<Text> = [first_type]
+  for level in 1..=@ancestors {
+    fields = [parent_field("t{level - 1}", 1), date_after("d0", "up.d0", 1000 * level)]
+    types.push(type_json("t{level}", fields))
+  }
+
+  dates = List.filled_by(@dates_each, i => date_after("d{i}", "up.d0", @last_day() + 100))
+  fields = [parent_field("t{@ancestors}", 10_000)] + dates
+  definition_json(types + List.filled_by(@child_types, i => type_json("c{i}", fields)))
+}
+
+data Dated is Json { d0: time.Date }
+
+fn set_date(api: web.Client, record: Url, number: Int) -> web.SendResult {
+  api.send(record, web.Request {
+    method: "PATCH",
+    body: :json(json.object().put("d0", day(number)).finish()),
+  })
+}
+
+// However a family is shaped, an edit to the parent's date is judged by the dates alone.
+fn edit_the_parents_date(api: web.Client, family: Family) {
+  overlay = create_overlay(api, family.definition())
+  above = api.get_json<Dated>("/overlays/{overlay}/records/t{family.ancestors - 1}/1")
+  parent: Url = "/overlays/{overlay}/records/t{family.ancestors}/1"
+  earliest = above.d0.day_number() + 1
+  ensure(api.get_json<Dated>(parent).d0.day_number() > earliest, "the date can be moved earlier")
+  ensure(set_date(api, parent, earliest).status() == 200, "that suits every child of {family}")
+  ensure(set_date(api, parent, family.last_day()).status() == 409, "the last day doesn't")
   _ = api.request("/overlays/{overlay}", web.Request { method: "DELETE" })
 }
 
@@ -158,7 +192,7 @@ fn main() {
   read_a_million_customers(api, shop)
   follow_orders_to_their_customers(api, shop)
   use_the_largest_records(api)
-  edit_a_date_that_two_million_follow(api)
+  for family in large_families { edit_the_parents_date(api, family) }
 
   changed = make_the_most_changes(api)
   _ = exec.stop(server, :kill, 0s)
