@@ -51,5 +51,6 @@ Limits
   and a pattern 100 parts. A choice's options are only limited by the definition's size.
 - A member has at most 100 data sets, 100 overlays, and 10,000 edited, added or deleted records with
   20 MB of text between them. Past that, a write gets 409.
-- An edit to a date that about a million children's dates follow can run out of CPU time. It gets
-  422, and nothing is saved.
+- A write that needs over a second of CPU time gets 422, and nothing is saved. The slowest edit to a
+  date takes about half that. A delete reaches it at about two million pairs of a record that goes
+  and a field that could name it, and then has to be made in parts.

@@ -241,46 +241,82 @@ fn check_children(before: View, after: View, parent: RecordKey) {
     }
 
     most = after.schema.link(link_key).max_children else continue
-    child_type = after.schema.types[link_key.type_index]
-    for field_index, field in child_type.fields {
-      invariant if validity.no_family_is_too_large(after) {
-        every date: FieldKey {
-          if via_of(after, date) == link_key and date.field_index < field_index {
-            are_children_checked(before, after, parent, date)
-          }
-        }
+    dates = dates_to_check(before, after, parent.id, link_key)
+    if dates.is_empty() { continue }
+
+    proof views.a_parent_lists_exactly_the_children_that_name_it(after, link_key, parent.id)
+    children = after.children(link_key, parent.id, 0, most).keys
+    for done, date in dates {
+      invariant every checked in dates[..done] {
+        every child in children { validity.fits(after, checked, child.id) }
       }
 
-      :later(later) = field.source else continue
-      if later.via != link_key.field_index { continue }
-      proof schema.a_field_refers_to_earlier_ones(after.schema, FieldKey {
-        ..link_key,
-        field_index,
-      })
+      check_dates(after, date, parent.id, children)
+    }
 
-      proof schema.a_field_refers_to_earlier_ones(after.schema, later.anchor)
-      proof views.a_parent_lists_exactly_the_children_that_name_it(after, link_key, parent.id)
-      anchor = after.value(later.anchor, parent.id)
-      if anchor == before.value(later.anchor, parent.id) { continue }
-
-      date_key = FieldKey { type_index: link_key.type_index, field_index }
-      children = after.children(link_key, parent.id, 0, most).keys
-      for done, child in children {
-        invariant every i in 0..done { validity.fits(after, date_key, children[i].id) }
-
-        check_later(later, anchor, after.value(date_key, child.id)) catch e {
-          fail error.with_field(e, "{child_type.name}/{child.id}.{field.name}")
-        }
+    prove if validity.no_family_is_too_large(after) {
+      every date in dates { are_children_checked(before, after, parent, date) }
+    } by {
+      validity.a_small_family_has_a_short_list(after, link_key, parent.id, most)
+      prove every date in dates {
+        every id in after.listed_by(link_key, parent.id) { validity.fits(after, date, id) }
       }
+    }
+  }
+}
 
-      prove if validity.no_family_is_too_large(after) {
-        are_children_checked(before, after, parent, date_key)
-      } by {
-        validity.a_small_family_has_a_short_list(after, link_key, parent.id, most)
-        prove every id in after.listed_by(link_key, parent.id) {
-          validity.fits(after, date_key, id)
-        }
+// Returns the dates that follow, by way of this link, one of the parent's that has changed.
+fn dates_to_check(before: View, after: View, parent_id: Int, link: FieldKey) -> List<FieldKey> {
+  proved require identical(after.schema, before.schema)
+  claim every date in result { via_of(after, date) == link }
+  claim every date: FieldKey {
+    if via_of(after, date) == link and has_anchor_moved(before, after, parent_id, date) {
+      result.has(date)
+    }
+  }
+
+  var dates = List<FieldKey>()
+  for field_index, field in after.schema.types[link.type_index].fields {
+    invariant every date: FieldKey {
+      if via_of(after, date) == link
+          and date.field_index < field_index
+          and has_anchor_moved(before, after, parent_id, date) {
+        dates.has(date)
       }
+    }
+
+    :later(later) = field.source else continue
+    if later.via != link.field_index { continue }
+    date = FieldKey { ..link, field_index }
+    proof schema.a_field_refers_to_earlier_ones(after.schema, date)
+    proof schema.a_field_refers_to_earlier_ones(after.schema, later.anchor)
+    if after.value(later.anchor, parent_id) != before.value(later.anchor, parent_id) {
+      dates.push(date)
+    }
+  }
+
+  dates
+}
+
+// Checks one date, in each of these children, against their parent's.
+fn check_dates(view: View, date: FieldKey, parent_id: Int, children: [RecordKey]) {
+  proved require via_of(view, date) is some(via)
+    and every child in children { view.number(via, child.id) == parent_id }
+  claim if succeeds {
+    every child in children { validity.fits(view, date, child.id) }
+  }
+
+  field = view.schema.field(date)
+  :later(later) = field.source else panic("the date follows another")
+  proof schema.a_field_refers_to_earlier_ones(view.schema, date)
+  proof schema.a_field_refers_to_earlier_ones(view.schema, later.anchor)
+  anchor = view.value(later.anchor, parent_id)
+  for done, value in view.dates_of_children(date, later, parent_id, children) {
+    invariant every i in 0..done { validity.fits(view, date, children[i].id) }
+
+    check_later(later, anchor, value) catch e {
+      type_name = view.schema.types[date.type_index].name
+      fail error.with_field(e, "{type_name}/{children[done].id}.{field.name}")
     }
   }
 }

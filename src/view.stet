@@ -4,7 +4,7 @@ part proofs/view
 
 import ./listing as listings { Listing }
 import ./relation as relations { Relation }
-import ./schema { FieldKey, RecordKey, Schema }
+import ./schema { FieldKey, Later, RecordKey, Schema }
 import ./unique { Unique }
 import ./values { Value }
 
@@ -106,6 +106,34 @@ pub fn View.value(self, field: FieldKey, id: Int) -> Value {
 
   :saved(values) = change.value else panic("the record isn't deleted")
   values[field.field_index]
+}
+
+// Returns each child's `value` in a date that follows their parent's. The parent's generated date
+// is worked out once for all of them, since it may take a walk through every ancestor.
+pub fn View.dates_of_children(
+  self,
+  date: FieldKey,
+  later: Later,
+  parent_id: Int,
+  children: [RecordKey],
+) -> List<Value> {
+  proved require identical(@schema.source(date), some(:later(later)))
+  proved require later.via is some(via) and every child in children {
+    @number(FieldKey { ..date, field_index: via }, child.id) == parent_id
+  }
+
+  claim result.size == children.size
+  claim every i, child in children { @holds(date, child.id, result[i]) }
+
+  parent = RecordKey { type_index: later.anchor.type_index, id: parent_id }
+  if not @schema.generates(parent) { return children.map(child => @value(date, child.id)) }
+
+  days = later.days_after(@schema.generate_value(parent, later.anchor.field_index).as_number())
+  dice = @schema.field(date).dice
+  children.map(child => {
+    if @changes[date.type_index].has(child.id) { return @value(date, child.id) }
+    :number(days.draw(dice, child.id - 1))
+  })
 }
 
 // Returns the ids of the records that have this value in a unique field.

@@ -58,6 +58,11 @@ spec fn are_children_checked(
   }
 }
 
+spec fn has_anchor_moved(before: View, after: View, parent_id: Int, date: FieldKey) -> Bool {
+  after.schema.source(date) is some(:later(later))
+    and after.number(later.anchor, parent_id) != before.number(later.anchor, parent_id)
+}
+
 proof fn families_stay_small(before: View, after: View, key: RecordKey) {
   require differs_only_at(after, before, key), is_record_checked(after, key)
   require validity.no_family_is_too_large(before)
