@@ -59,9 +59,10 @@ fn follow_orders_to_their_customers(api: web.Client, overlay: Str) {
   }
 }
 
-// The most records, with the most fields, each of the longest text.
-fn use_the_largest_records(api: web.Client) {
-  pattern = "x".repeat(901) + `{digit*99}`
+// The most records, with the most fields, each of the longest text. JSON may take up to six bytes
+// to write the character that fills it.
+fn use_the_largest_records(api: web.Client, filler: Str) {
+  pattern = filler.repeat(901) + `{digit*99}`
   fields = List.filled_by(100, i => {
     field = json.object().put("name", "f{i}").put("kind", "text")
     field.put("pattern", if i == 0 { pattern[..] } else { `{@f0}` }).finish()
@@ -74,7 +75,7 @@ fn use_the_largest_records(api: web.Client) {
     json.object().put("seed", 1).raw_list("types", [record_type.finish()]).finish(),
   )
   page = api.request("/overlays/{overlay}/records/t?offset=999999999800&limit=200", web.Request {
-    max_body: 30_000_000,
+    max_body: 130_000_000,
   })
 
   ensure(page.body.size > 20_000_000, "the page is whole")
@@ -191,7 +192,7 @@ fn main() {
   shop = create_overlay(api, example.utf8() else panic("the example is text"))
   read_a_million_customers(api, shop)
   follow_orders_to_their_customers(api, shop)
-  use_the_largest_records(api)
+  for filler in ["x", "\u{1}"] { use_the_largest_records(api, filler) }
   for family in large_families { edit_the_parents_date(api, family) }
 
   changed = make_the_most_changes(api)
