@@ -30,7 +30,10 @@ fn start() -> exec.Child {
 }
 
 fn create_overlay(api: web.Client, definition: Str) -> Text {
-  dataset = api.post_json<Made>("/datasets", definition).id
+  create_overlay_on(api, api.post_json<Made>("/datasets", definition).id)
+}
+
+fn create_overlay_on(api: web.Client, dataset: Str) -> Text {
   api.post_json<Made>(
     "/overlays",
     json.object().put("dataset", dataset).put("name", "a").finish(),
@@ -85,6 +88,31 @@ fn use_the_largest_records(api: web.Client, filler: Str) {
   added = api.post_json<json.RawJson>("/overlays/{overlay}/records/t", record.finish())
   ensure(added.text().size > 600_000, "the largest record can be added")
   _ = api.request("/overlays/{overlay}", web.Request { method: "DELETE" })
+}
+
+// A page of these is 120 MB, since JSON takes six bytes to write each character.
+fn read_the_largest_page_by_each_route(api: web.Client) {
+  texts = List.filled_by(99, i => {
+    field = json.object().put("name", "f{i}").put("kind", "text")
+    field.put("pattern", if i == 0 { "\u{1}".repeat(1000) } else { `{@f0}` }).finish()
+  })
+
+  types = [copy first_type, type_json("t", [parent_field("t0", 200)] + texts)]
+  dataset = api.post_json<Made>("/datasets", definition_json(types)).id
+  overlay = create_overlay_on(api, dataset)
+  lists: List<Url> = [
+    "/datasets/{dataset}/records/t?limit=200",
+    "/datasets/{dataset}/records/t0/1/t?limit=200",
+    "/overlays/{overlay}/records/t?limit=200",
+    "/overlays/{overlay}/records/t0/1/t?limit=200",
+  ]
+
+  for list in lists {
+    body = api.request(list, web.Request { max_body: 130_000_000 }).body
+    page = json.decode<Page<json.RawJson>>(body)
+    ensure(page.total == 200 and page.items.size == 200, "the page has every record")
+    ensure(page.items.all(item => item.text().size > 99 * 6000), "each record is whole")
+  }
 }
 
 fn day(number: Int) -> Text { "{time.Date.from_day_number(number)}" }
@@ -193,6 +221,7 @@ fn main() {
   read_a_million_customers(api, shop)
   follow_orders_to_their_customers(api, shop)
   for filler in ["x", "\u{1}"] { use_the_largest_records(api, filler) }
+  read_the_largest_page_by_each_route(api)
   for family in large_families { edit_the_parents_date(api, family) }
 
   changed = make_the_most_changes(api)
