@@ -28,12 +28,13 @@ fn create(caller: SignedIn<Text>, request: Request, definition: Definition) -> R
 
 data DatasetsResponse is Json { datasets: List<DatasetResponse> }
 
-fn list(caller: SignedIn<Text>, request: Request) -> DatasetsResponse {
+// The list may be 10 MB, so it's written as JSON inside the read, which may take longer.
+fn list(caller: SignedIn<Text>, request: Request) -> Response {
   database.read(request, state => {
     ids = state.datasets.all_with_key(it => it.owner, caller.id).keys()
     datasets =
       ids.map(id => DatasetResponse { id, definition: access.shared_definition(state, id) })
-    DatasetsResponse { datasets }
+    http.json_of(200, DatasetsResponse { datasets })
   })
 }
 

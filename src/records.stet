@@ -1,7 +1,7 @@
 // The list and detail routes of each type. A data set and an overlay have the same ones.
 import error
-import json { Json, RawJson }
-import server/http { Anyone, Request, SignedIn }
+import json { RawJson }
+import server/http { Anyone, Request, Response, SignedIn }
 import server/verbs { Verbs }
 import ./access
 import ./state { database }
@@ -18,7 +18,6 @@ pub fn add_routes(edit router: http.Router<Text>) {
 
 type PageSize = Int where 1 <= it <= 200
 data Paging is http.Query { offset: Size = 0, limit: PageSize = 50 }
-data PageResponse is Json { items: List<RawJson>, total: Int }
 
 fn list_shared(
   _: Anyone,
@@ -26,7 +25,7 @@ fn list_shared(
   dataset: Str,
   type_name: Str,
   paging: Paging,
-) -> PageResponse {
+) -> Response {
   database.read(request, state => list(access.shared_view(state, dataset), type_name, paging))
 }
 
@@ -42,7 +41,7 @@ fn children_shared(
   id: Int,
   list_name: Str,
   paging: Paging,
-) -> PageResponse {
+) -> Response {
   database.read(request, state => {
     children(access.shared_view(state, dataset), type_name, id, list_name, paging)
   })
@@ -54,7 +53,7 @@ fn list_own(
   overlay: Str,
   type_name: Str,
   paging: Paging,
-) -> PageResponse {
+) -> Response {
   database.read(request, state => {
     list(access.overlay_view(state, access.viewer_for(caller), overlay), type_name, paging)
   })
@@ -80,14 +79,14 @@ fn children_own(
   id: Int,
   list_name: Str,
   paging: Paging,
-) -> PageResponse {
+) -> Response {
   database.read(request, state => {
     view = access.overlay_view(state, access.viewer_for(caller), overlay)
     children(view, type_name, id, list_name, paging)
   })
 }
 
-fn list(view: View, type_name: Str, paging: Paging) -> PageResponse {
+fn list(view: View, type_name: Str, paging: Paging) -> Response {
   type_index = error.found(view.schema.find_type(type_name))
   page_response(view, view.page(type_index, paging.offset, paging.limit))
 }
@@ -97,13 +96,21 @@ fn show(view: View, type_name: Str, id: Int) -> RawJson {
   view.schema.record_json(key, view.values(key))
 }
 
-fn children(view: View, type_name: Str, id: Int, list_name: Str, paging: Paging) -> PageResponse {
+fn children(view: View, type_name: Str, id: Int, list_name: Str, paging: Paging) -> Response {
   parent = error.found(view.find(type_name, id))
   field = error.found(view.schema.find_list(parent.type_index, list_name))
   page_response(view, view.children(field, parent.id, paging.offset, paging.limit))
 }
 
-fn page_response(view: View, page: Page) -> PageResponse {
-  items = page.keys.map(key => view.schema.record_json(key, view.values(key)))
-  PageResponse { items, total: page.total }
+// A page may be 120 MB. So it's written here, inside `database.read`, which may take longer than
+// the rest of a request, and a record at a time, so that it's only in memory once.
+fn page_response(view: View, page: Page) -> Response {
+  var body = `{"items":[`
+  for index, key in page.keys {
+    if index > 0 { body.push(',') }
+    body.add(view.schema.record_json(key, view.values(key)).text())
+  }
+
+  body.add("],\"total\":{page.total}}")
+  http.json(200, body)
 }
