@@ -367,3 +367,32 @@ test "an old session needs the password to delete the account" with scenarios {
     expect ann.call("DELETE", "/me", `{"password":"ann password"}`).status() == 204
   })
 }
+
+fn stored_bytes() -> Int { scenarios.stored_rows().sum(row => row.value.size) }
+
+// Each record has this many fields of 1,000 bytes.
+fn long_records(field_count: Size) -> Text {
+  fields = List.filled_by(field_count, i => {
+    field = json.object().put("name", "f{i}").put("kind", "text")
+    field.put("pattern", if i == 0 { "x".repeat(1000) } else { `{@f0}` }).finish()
+  })
+
+  record_type = json.object().put("name", "t").put("count", 1).raw_list("fields", fields)
+  json.object().put("seed", 1).raw_list("types", [record_type.finish()]).finish()
+}
+
+// No quota counts the replies that are kept for repeated requests.
+test "a request with an idempotency key can't leave a large reply in the store" with scenarios {
+  with_server(() => {
+    ann = sign_up("ann")
+    overlay = create_overlay(ann, create_dataset(ann, long_records(100)))
+    before = stored_bytes()
+    for i in 0..10 {
+      reply = ann.with_header("idempotency-key", "key-{i}").patch("{overlay}/records/t/1", "\{}")
+      expect reply.status() == 200 and reply.body.size > 100_000
+    }
+
+    expect ann.post("{overlay}/reset", "").status() == 204
+    expect stored_bytes() - before < 10 * 4096
+  })
+}
