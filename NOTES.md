@@ -51,6 +51,8 @@ Limits
   and a pattern 100 parts. A choice's options are only limited by the definition's size.
 - A member has at most 100 data sets, 100 overlays, and 10,000 edited, added or deleted records with
   20 MB of text between them. Past that, a write gets 409.
+- A write that's repeated under its `Idempotency-Key` within a day isn't done again. It gets the
+  first reply if that had at most 4 KiB, and otherwise 409 `already_done`.
 - A write that needs over a second of CPU time gets 422, and nothing is saved. The slowest edit to a
   date takes about half that. A delete reaches it at about two million pairs of a record that goes
   and a field that could name it, and then has to be made in parts.

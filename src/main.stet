@@ -50,7 +50,9 @@ fn main() {
   host = settings.host("HOST") else "127.0.0.1"
   port = settings.port("PORT") else 8080
 
-  http_config = http.Config { max_body: 65_536 }
+  // No quota counts the reply that's kept for a day for each idempotency key, so it has to be
+  // small.
+  http_config = http.Config { max_body: 65_536, max_kept_response: 4096 }
 
   // Check the settings first, since opening the data may upgrade it, and that can't be undone.
   http_config.validate(host)

@@ -396,3 +396,25 @@ test "a request with an idempotency key can't leave a large reply in the store" 
     expect stored_bytes() - before < 10 * 4096
   })
 }
+
+test "a repeated add is made once, and gets its first reply unless that was large" with scenarios {
+  with_server(() => {
+    ann = sign_up("ann")
+    for (field_count, is_kept) in [(4, true), (5, false), (100, false)] {
+      records = create_overlay(ann, create_dataset(ann, long_records(field_count))) + "/records/t"
+      body = ann.get("{records}/1").body.replace(`"id":1,`, "")
+      keyed = ann.with_header("idempotency-key", "key-{field_count}")
+      first = keyed.post(records, body)
+      expect first.status() == 201
+
+      repeat = keyed.post(records, body)
+      if is_kept {
+        expect repeat.status() == 201 and repeat.body == first.body
+      } else {
+        expect repeat.status() == 409 and repeat.text_at("error") == "already_done"
+      }
+
+      expect ann.get(records).int_at("total") == 2
+    }
+  })
+}
