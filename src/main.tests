@@ -418,3 +418,21 @@ test "a repeated add is made once, and gets its first reply unless that was larg
     }
   })
 }
+
+// The access test lets a data set outlive its designer's session, so it wouldn't notice this.
+test "deleting an account removes all that it stored, and spares others' overlays" with scenarios {
+  with_server(() => {
+    (ann, bo) = (sign_up("ann"), sign_up("bo"))
+    dataset = create_dataset(ann)
+    (anns, bos) = (create_overlay(ann, dataset), create_overlay(bo, dataset))
+    expect add_customer(ann, anns, 0).status() == 201
+    added = add_customer(bo, bos, 0)
+    expect ann.delete("/me").status() == 204
+
+    // The rows are deleted just after the reply.
+    expect scenarios.becomes_true(10s, () => anonymous().get(dataset).status() == 404)
+    expect ["datasets", "overlays", "changes"].map(name => scenarios.stored_rows(name).size)
+      == [0, 1, 1]
+    expect bo.get("{bos}/records/customers/{added.int_at("id")}").body == added.body
+  })
+}
