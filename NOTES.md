@@ -6,6 +6,9 @@
   that a tester can't plant an out-of-range number to see how a screen copes.
 - **Who may read a data set?** The spec calls only overlays private. Here anyone who has a data
   set's id, which can't be guessed, may read its records and make an overlay on it.
+- **Should `|lower` change letters such as É?** It changes only A to Z. That's enough for the word
+  lists, but not for a designer's own text that a pattern repeats. Changing it would alter records
+  that exist, against rule 1, so it would take a new modifier.
 
 ## Rules that must always hold
 1. The same definition and seed give me identical records, in whatever order I ask for them.

@@ -48,9 +48,9 @@ from 1 up. A field has a `name` and a `kind`, and can only refer to types and fi
 `listed_as` names the parent's list of these children, and is the child type's name by default.
 
 In a pattern, `{city}` is a word from a list, `{digit*6}` is six of them, `{@first_name}` repeats a
-text field of the same record, `{city|lower}` is in lower case, and `{{` is a brace. The lists are
-digit, hex, letter, first_name, last_name, city, country, street, company, adjective, product and
-color.
+text field of the same record, `{city|lower}` has A to Z in lower case, and `{{` is a brace. The
+lists are digit, hex, letter, first_name, last_name, city, country, street, company, adjective,
+product and color.
 
 `"unique": true` suits a number, a text, a date with `from`, or a choice with equal weights. If it
 has fewer possible values than its type has records, the definition gets 400 `too_few_values`. What

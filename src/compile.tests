@@ -114,6 +114,12 @@ test "a pattern can repeat an earlier field, in lower case" {
   expect handles == column(type_with(name)).map(it => "\"@" + it[1..].lower_ascii())
 }
 
+// Lowering other letters would change the records of data sets that exist.
+test "lower changes only the letters A to Z" {
+  name = text_field("École ÉTÉ Ж", "name")
+  expect values_seen(type_with(name + "," + text_field(`{@name|lower}`))) == [`"École ÉtÉ Ж"`]
+}
+
 test "a malformed pattern is refused" {
   (pattern, reason) = each(
     (`{city`, "a placeholder isn't closed"),
