@@ -3,12 +3,18 @@
 ## Open questions
 - **Must a tester's changes obey the definition?** The spec doesn't say. Here they must, since its
   promises about relations and unique fields would otherwise end at the first edit. The price is
-  that a tester can't plant an out-of-range number to see how a screen copes.
+  that a tester can't plant an out-of-range number to see how a screen copes. Also, an edit changes
+  one record, so a date whose children must follow `within_days` moves only in small steps, and
+  with `within_days` of 1 it can't move while it has children.
 - **Who may read a data set?** The spec calls only overlays private. Here anyone who has a data
   set's id, which can't be guessed, may read its records and make an overlay on it.
 - **Should `|lower` change letters such as É?** It changes only A to Z. That's enough for the word
   lists, but not for a designer's own text that a pattern repeats. Changing it would alter records
   that exist, against rule 1, so it would take a new modifier.
+- **How much of the server may one caller use?** The spec sets no limit, and reads have no rate
+  limit. Anyone who has a data set's id may ask for a page that takes 2 s of CPU time or has 120 MB,
+  if the definition is extreme. A member's slowest write holds up other writes for a second. Outside
+  the quotas, a member may have 100,000 replies kept for repeated writes, or about 400 MB.
 
 ## Rules that must always hold
 1. The same definition and seed give me identical records, in whatever order I ask for them.
@@ -52,6 +58,7 @@ Limits
   and a `parent` field's `max` is at most 10,000.
 - A number has at most 15 digits, 9 of them after the point. A text field has at most 1,000 bytes,
   and a pattern 100 parts. A choice's options are only limited by the definition's size.
+- A definition is shown with its defaults filled in, so a large one may be too long to post again.
 - A member has at most 100 data sets, 100 overlays, and 10,000 edited, added or deleted records with
   20 MB of text between them. Past that, a write gets 409.
 - A write that's repeated under its `Idempotency-Key` within a day isn't done again. It gets the

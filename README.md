@@ -81,7 +81,8 @@ an `error` code, a `message`, and the `field` if one is at fault.
 ## What's proved, and what isn't
 
 The proofs are about calls that return, and take the store's library on trust. They end at the
-values and ids that a route is handed, so writing those as JSON is only tested.
+values and ids that a route is handed, so writing those as JSON is only tested. So is storing a
+definition: that it reads back as it was sent, and that an overlay's copy is its data set's.
 
 Proved of a definition that's accepted:
 - Each field is generated from the range, options, weights, parent type and `after` date that the
@@ -112,13 +113,14 @@ Proved of changes:
 - A delete takes a record and its descendants, and nothing else. An add never takes an id that's
   generated, or that one of the overlay's changes has.
 - Undoing an overlay's changes, as a reset does, leaves none behind and touches no other overlay.
-- No route drops a saved change unless it drops all of that overlay's, or leaves a change without
-  its overlay. None alters two overlays' changes at once, unless it leaves the member no overlays.
+- A route that drops a saved change drops all of that overlay's, though it may replace one with
+  another. No route leaves a change without its overlay. None alters two overlays' changes at once,
+  unless it leaves the member no overlays.
 
 The compiler checks that compiling a definition and generating a record use no clock, random source,
 file or other state, so the order of requests can't matter.
 
-Checked on every write: the quotas.
+Checked on every write: the quotas. They don't count the replies that are kept for repeated writes.
 
 Only tested:
 - That a good definition or change is accepted, that a bad one gets the right status, that an edit
@@ -130,5 +132,7 @@ Only tested:
 - That no whole reply tells an outsider anything about an overlay. That's tried with edits, adds,
   deletes, resets and full quotas, and on every route in two worlds. Timing isn't compared.
 - That requests which race are kept apart, and that changes survive crashes and disk faults.
+- That the largest pages, and edits to dates in large families, finish within a request's limits.
+- That deleting an account deletes all that it stored.
 - That records stay the same from one release to the next. Samples of both examples are pinned, and
   between them they have every kind of field and every setting.
