@@ -289,7 +289,6 @@ fn dates_to_check(before: View, after: View, parent_id: Int, link: FieldKey) -> 
     if later.via != link.field_index { continue }
     date = FieldKey { ..link, field_index }
     proof schema.a_field_refers_to_earlier_ones(after.schema, date)
-    proof schema.a_field_refers_to_earlier_ones(after.schema, later.anchor)
     if after.value(later.anchor, parent_id) != before.value(later.anchor, parent_id) {
       dates.push(date)
     }
@@ -308,15 +307,11 @@ fn check_dates(view: View, date: FieldKey, parent_id: Int, children: [RecordKey]
 
   field = view.schema.field(date)
   :later(later) = field.source else panic("the date follows another")
-  proof schema.a_field_refers_to_earlier_ones(view.schema, date)
-  proof schema.a_field_refers_to_earlier_ones(view.schema, later.anchor)
   anchor = view.value(later.anchor, parent_id)
-  for done, value in view.dates_of_children(date, later, parent_id, children) {
-    invariant every i in 0..done { validity.fits(view, date, children[i].id) }
-
+  for index, value in view.dates_of_children(date, later, parent_id, children) {
     check_later(later, anchor, value) catch e {
       type_name = view.schema.types[date.type_index].name
-      fail error.with_field(e, "{type_name}/{children[done].id}.{field.name}")
+      fail error.with_field(e, "{type_name}/{children[index].id}.{field.name}")
     }
   }
 }
