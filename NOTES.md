@@ -1,20 +1,10 @@
 # Notes
 
 ## Open questions
-- **Must a tester's changes obey the definition?** The spec doesn't say. Here they must, since its
-  promises about relations and unique fields would otherwise end at the first edit. The price is
-  that a tester can't plant an out-of-range number to see how a screen copes. Also, an edit changes
-  one record, so a date whose children must follow `within_days` moves only in small steps, and
-  with `within_days` of 1 it can't move while it has children.
-- **Who may read a data set?** The spec calls only overlays private. Here anyone who has a data
-  set's id, which can't be guessed, may read its records and make an overlay on it.
-- **Should `|lower` change letters such as É?** It changes only A to Z. That's enough for the word
-  lists, but not for a designer's own text that a pattern repeats. Changing it would alter records
-  that exist, against rule 1, so it would take a new modifier.
-- **How much of the server may one caller use?** The spec sets no limit, and reads have no rate
-  limit. Anyone who has a data set's id may ask for a page that takes 2 s of CPU time or has 120 MB,
-  if the definition is extreme. A member's slowest write holds up other writes for a second. Outside
-  the quotas, a member may have 100,000 replies kept for repeated writes, or about 400 MB.
+- **What does a filter "leave" of a parent's list that has over 5,000,000 records?** Here a filter
+  on another parent or reference field is counted over the whole type, since the overlap of two
+  families can't be counted without visiting one of them. So `shops/1/sales?clerk=2` gets 422 if
+  the shop and the clerk each have over 5,000,000 sales, however few they share.
 
 ## Rules that must always hold
 1. The same definition and seed give me identical records, in whatever order I ask for them.
@@ -26,6 +16,9 @@
 5. Nobody else sees or changes my overlay, and my changes never touch the shared records.
 6. A change that I was told is saved stays until I reset it, and a reset brings back exactly the
    generated records.
+7. Paging through a query gives me exactly the plain list's records that match, each once, in the
+   order I asked for, with the right `total`, even after my changes.
+8. A query's answer never depends on what was asked before it, or on any other overlay.
 
 ## Other rules
 Definitions
@@ -42,7 +35,19 @@ Lists
 - A type's list is in the order of its ids. A list of children is in an order that the seed fixes,
   and then come those that were added or moved there, by id.
 
+Queries
+- A number is written as in JSON, so `2.5e1` is 25, but `+5`, `.5` and `05` get 400. Zeros that end
+  its fraction don't count toward the limits on digits.
+- A `+` is a space, a `%` that begins no escape is itself, and a value that isn't UTF-8 gets 400.
+- A field whose name begins with `_` is filtered like any other, and a wrong ending on it gets 400.
+  One whose name begins with `-` can only be sorted descending, as in `sort=--x`.
+- A list that isn't there gets 404 whatever its filters, and a mistake gets 400 however large the
+  list is.
+
 Overlays
+- A tester's changes have to obey the definition. An edit changes one record, so a date whose
+  children must follow `within_days` moves only in small steps, and with `within_days` of 1 it can't
+  move while it has children.
 - A value that's wrong in itself gets 400, and one that clashes with another field or record 409.
   A date that follows another gets 409 whether it's too early or too late.
 - A text field takes any text, whatever its pattern. Unique texts are compared exactly, so "Ann" and
@@ -66,3 +71,5 @@ Limits
 - A write that needs over a second of CPU time gets 422, and nothing is saved. The slowest edit to a
   date takes about half that. A delete reaches it at about two million pairs of a record that goes
   and a field that could name it, and then has to be made in parts.
+- Reads have no rate limit. Outside the quotas, a member may have 100,000 replies kept for repeated
+  writes.
