@@ -12,6 +12,11 @@ pub fn Value.as_number(self) -> Int {
   number
 }
 
+pub fn Value.as_text(self) -> Str {
+  :text(text) = self else panic("the field is text")
+  text
+}
+
 pub const max_text_bytes = 1000
 
 pub type Places = Int where 0 <= it <= 9
