@@ -155,6 +155,15 @@ pub fn View.holders(self, field: FieldKey, unique: Unique, value: Value) -> List
   ids
 }
 
+// Returns the ids of all of a type's records, in no particular order.
+pub fn View.ids(self, type_index: Size) -> List<Int> {
+  count = @schema.types[type_index].count
+  added = @changes[type_index].keys().filter(id => id > count)
+  var ids = List.filled_by(count, position => position + 1) + added
+  ids.retain(id => @has(RecordKey { type_index, id }))
+  ids
+}
+
 // Part of a list, and the length of the whole.
 pub data Page { keys: List<RecordKey>, total: Int }
 
@@ -301,9 +310,9 @@ pub fn View.children_of_any(self, field: FieldKey, parent_ids: Set<Int>, enough:
   ids
 }
 
-// A parent that was added has none.
-fn generated_children(relation: Relation, parent_id: Int) -> Int {
-  if parent_id <= relation.parent_count() { relation.family_size(parent_id - 1) } else { 0 }
+// An id that wasn't generated has none.
+pub fn generated_children(relation: Relation, parent_id: Int) -> Int {
+  if 1 <= parent_id <= relation.parent_count() { relation.family_size(parent_id - 1) } else { 0 }
 }
 
 fn page_of(

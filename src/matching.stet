@@ -1,0 +1,87 @@
+// Finds the records that pass a query's filters. Nothing is indexed or cached. A filter on an id, a
+// unique value or a parent leads straight to its records, and any other has to try them all.
+import error
+import ./query { Column, Filter }
+import ./schema { FieldKey, RecordKey, Schema }
+import ./values { Value }
+import ./view as views { View }
+
+// A query may visit this many generated records, and any number of a tester's.
+const max_visited = 5_000_000
+
+// Returns the ids of the records that pass every filter, in no particular order.
+pub fn matches(view: View, type_index: Size, filters: [Filter]) -> List<Int> {
+  var ids = choose_lookup(view.schema, type_index, filters).ids(view)
+  ids.retain(id => filters.all(it => it.condition.allows(cell(view, type_index, it.column, id))))
+  ids
+}
+
+// Returns what one of the view's records has in this column.
+pub fn cell(view: View, type_index: Size, column: Column, id: Int) -> Value {
+  match column {
+    :id => :number(id)
+    :field(field_index) => view.value(FieldKey { type_index, field_index }, id)
+  }
+}
+
+// The records that are worth trying.
+type Lookup =
+  | whole_type(type_index: Size)
+  | by_id(type_index: Size, ids: Set<Int>)
+  | by_unique(FieldKey, Set<Value>)
+  | by_parent(FieldKey, Set<Int>)
+
+// Returns the lookup that visits the fewest records, and fails if even that's too many.
+fn choose_lookup(schema: Schema, type_index: Size, filters: [Filter]) -> Lookup {
+  var best = Lookup.whole_type(type_index)
+  for filter in filters {
+    lookup = lookup_for(schema, type_index, filter) else continue
+    if lookup.size(schema) < best.size(schema) { best = lookup }
+  }
+
+  if best.size(schema) > max_visited {
+    fail error.new(
+      422,
+      "filter by an id, or a unique, parent or reference field, to at most {max_visited} records",
+      code: "list_too_large",
+    )
+  }
+
+  best
+}
+
+fn lookup_for(schema: Schema, type_index: Size, filter: Filter) -> Lookup? {
+  :one_of(wanted) = filter.condition else return none
+  :field(field_index) = filter.column else return :by_id(type_index, numbers_in(wanted))
+  field = FieldKey { type_index, field_index }
+  match schema.field(field).source {
+    :unique(_) => :by_unique(field, wanted)
+    :link(_) => :by_parent(field, numbers_in(wanted))
+    :uniform(_) | :weighted(_) | :pattern(_) | :later(_) => none
+  }
+}
+
+fn numbers_in(wanted: Set<Value>) -> Set<Int> { Set.of(wanted.map(value => value.as_number())) }
+
+// Returns the most generated records that it can find.
+fn Lookup.size(self, schema: Schema) -> Int {
+  match self {
+    :whole_type(type_index) => schema.types[type_index].count
+    :by_id(_, ids) => ids.size
+    :by_unique(_, wanted) => wanted.size
+    :by_parent(field, parent_ids) =>
+      parent_ids.keys().sum(id => views.generated_children(schema.link(field).relation, id))
+  }
+}
+
+fn Lookup.ids(self, view: View) -> List<Int> {
+  match self {
+    :whole_type(type_index) => view.ids(type_index)
+    :by_id(type_index, ids) => ids.keys().filter(id => view.has(RecordKey { type_index, id }))
+    :by_unique(field, wanted) => {
+      :unique(unique) = view.schema.field(field).source else panic("the field is unique")
+      wanted.keys().flat_map(value => view.holders(field, unique, value))
+    }
+    :by_parent(field, parent_ids) => view.children_of_any(field, parent_ids, Int.max_value())
+  }
+}
