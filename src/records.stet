@@ -4,6 +4,8 @@ import json { RawJson }
 import server/http { Anyone, Request, Response, SignedIn }
 import server/verbs { Verbs }
 import ./access
+import ./query { Query }
+import ./search { ListKey }
 import ./state { database }
 import ./view { Page, View }
 
@@ -26,7 +28,11 @@ fn list_shared(
   type_name: Str,
   paging: Paging,
 ) -> Response {
-  database.read(request, state => list(access.shared_view(state, dataset), type_name, paging))
+  query = query_string(request)
+  database.read(
+    request,
+    state => list(access.shared_view(state, dataset), type_name, query, paging),
+  )
 }
 
 fn show_shared(_: Anyone, request: Request, dataset: Str, type_name: Str, id: Int) -> RawJson {
@@ -42,8 +48,9 @@ fn children_shared(
   list_name: Str,
   paging: Paging,
 ) -> Response {
+  query = query_string(request)
   database.read(request, state => {
-    children(access.shared_view(state, dataset), type_name, id, list_name, paging)
+    children(access.shared_view(state, dataset), type_name, id, list_name, query, paging)
   })
 }
 
@@ -54,8 +61,9 @@ fn list_own(
   type_name: Str,
   paging: Paging,
 ) -> Response {
+  query = query_string(request)
   database.read(request, state => {
-    list(access.overlay_view(state, access.viewer_for(caller), overlay), type_name, paging)
+    list(access.overlay_view(state, access.viewer_for(caller), overlay), type_name, query, paging)
   })
 }
 
@@ -80,15 +88,19 @@ fn children_own(
   list_name: Str,
   paging: Paging,
 ) -> Response {
+  query = query_string(request)
   database.read(request, state => {
     view = access.overlay_view(state, access.viewer_for(caller), overlay)
-    children(view, type_name, id, list_name, paging)
+    children(view, type_name, id, list_name, query, paging)
   })
 }
 
-fn list(view: View, type_name: Str, paging: Paging) -> Response {
+// The names in it depend on the definition, so no record can declare them.
+fn query_string(request: Request) -> Text { request.target().cut('?').1 else "" }
+
+fn list(view: View, type_name: Str, query: Str, paging: Paging) -> Response {
   type_index = error.found(view.schema.find_type(type_name))
-  page_response(view, view.page(type_index, paging.offset, paging.limit))
+  answer(view, :of_type(type_index), query, paging)
 }
 
 fn show(view: View, type_name: Str, id: Int) -> RawJson {
@@ -96,10 +108,22 @@ fn show(view: View, type_name: Str, id: Int) -> RawJson {
   view.schema.record_json(key, view.values(key))
 }
 
-fn children(view: View, type_name: Str, id: Int, list_name: Str, paging: Paging) -> Response {
+fn children(
+  view: View,
+  type_name: Str,
+  id: Int,
+  list_name: Str,
+  query: Str,
+  paging: Paging,
+) -> Response {
   parent = error.found(view.find(type_name, id))
   field = error.found(view.schema.find_list(parent.type_index, list_name))
-  page_response(view, view.children(field, parent.id, paging.offset, paging.limit))
+  answer(view, :of_parent(field, parent.id), query, paging)
+}
+
+fn answer(view: View, key: ListKey, source: Str, paging: Paging) -> Response {
+  query = Query.parse(view.schema.types[key.type_index()], source)
+  page_response(view, search.page(view, key, query, paging.offset, paging.limit))
 }
 
 // A page may be 120 MB. So it's written here, inside `database.read`, which may take longer than

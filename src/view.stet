@@ -255,6 +255,13 @@ pub fn View.children(self, field: FieldKey, parent_id: Int, offset: Size, limit:
   )
 }
 
+// Returns a number that puts one of this parent's children in the order that `children` lists them.
+pub fn View.place_among_children(self, field: FieldKey, parent_id: Int, id: Int) -> Int {
+  relation = @schema.link(field).relation
+  was_child = id <= relation.child_count() and relation.parent_of(id - 1) + 1 == parent_id
+  if was_child { relation.rank_of(id - 1) - relation.child_count() } else { id }
+}
+
 // Returns the ids of the records whose `field` names any of these parents. A parent may have
 // billions, so this stops looking once it has found more than `enough`.
 pub fn View.children_of_any(self, field: FieldKey, parent_ids: Set<Int>, enough: Int) -> List<Int> {

@@ -1,0 +1,106 @@
+// Answers a query on a list. It's worked out from the view each time, and nothing is kept.
+import ./matching { cell }
+import ./query { Column, Filter, Query, SortField }
+import ./schema { FieldKey, RecordKey, RecordType }
+import ./selection
+import ./values { Value }
+import ./view { Page, View }
+
+// A sort key has at most 3 KB of text, so this many take at most 12 MB.
+const sample_size = 4096
+
+// A type's list, or that of the records whose field names one parent.
+pub type ListKey = of_type(Size) | of_parent(field: FieldKey, parent_id: Int)
+
+pub fn ListKey.type_index(self) -> Size {
+  match self {
+    :of_type(type_index) => type_index
+    :of_parent(field, _) => field.type_index
+  }
+}
+
+pub fn page(view: View, list: ListKey, query: Query, offset: Size, limit: Size) -> Page
+    uses nothing {
+  if query.filters.is_empty() and query.order.is_empty() {
+    return match list {
+      :of_type(type_index) => view.page(type_index, offset, limit)
+      :of_parent(field, parent_id) => view.children(field, parent_id, offset, limit)
+    }
+  }
+
+  type_index = list.type_index()
+  ids = matching.matches(view, type_index, filters_within(list, query.filters))
+  total = ids.size
+  orderings = query.order.map(by => Ordering(view.schema.types[type_index], by))
+  (leading, others) = (orderings.first_items(1), orderings[min(1, orderings.size)..])
+  shown = selection.sorted_part(
+    ids,
+    offset,
+    offset + limit,
+    sample_size,
+    id => terms_of(view, type_index, leading, id),
+    id => (terms_of(view, type_index, others, id), usual_place(view, list, id)),
+  )
+
+  Page { keys: shown.map(id => RecordKey { type_index, id }), total }
+}
+
+// A parent's list is its children's type with one more `is` filter. If the query's own `is` on that
+// field leaves out the parent, the new one allows nothing, so that a huge list needn't be visited.
+fn filters_within(list: ListKey, filters: [Filter]) -> List<Filter> {
+  :of_parent(field, parent_id) = list else return filters
+  (column, parent) = (Column.field(field.field_index), Value.number(parent_id))
+  is_left_out = filters.any(it => {
+    it.column == column and it.condition is :one_of(wanted) and not wanted.has(parent)
+  })
+
+  parents = if is_left_out { Set<Value>() } else { Set.of([parent]) }
+  filters + [Filter { column, condition: :one_of(parents) }]
+}
+
+// Returns a number that puts the list's records in their usual order.
+fn usual_place(view: View, list: ListKey, id: Int) -> Int {
+  match list {
+    :of_type(_) => id
+    :of_parent(field, parent_id) => view.place_among_children(field, parent_id, id)
+  }
+}
+
+fn terms_of(view: View, type_index: Size, orderings: [Ordering], id: Int) -> List<Term> {
+  orderings.map(it => it.term(cell(view, type_index, it.by.column, id)))
+}
+
+// A number or a text, in a form that `<` puts in the order that was asked for.
+data Term { number: Int = 0, bytes: List<u8> = [] }
+Term is Ordered
+
+// A choice has `option_ranks`, which says where each option comes in the order of their texts.
+data Ordering { by: SortField, option_ranks: List<Int>? }
+
+fn Ordering.new(record_type: RecordType, by: SortField) -> Ordering {
+  :choice(options) = by.column.notation(record_type) else return Ordering { by, option_ranks: none }
+  sorted = options.sorted()
+  Ordering { by, option_ranks: options.map(option => sorted.partition_point(it => it < option)) }
+}
+
+fn Ordering.term(self, take value: Value) -> Term {
+  match take value {
+    :number(number) => {
+      rank = if @option_ranks is some(ranks) { ranks[number] } else { number }
+      Term { number: if @by.is_descending { -rank } else { rank } }
+    }
+    // UTF-8's bytes are in the order of its code points.
+    :text(text) => Term {
+      bytes: if @by.is_descending { mirrored(text) } else { text.into_bytes() },
+    }
+  }
+}
+
+// Returns bytes that sort in the opposite order. UTF-8 has no byte above 0xf4, which leaves 0xff to
+// mark the end, so that "an" comes after "ann".
+fn mirrored(take text: Text) -> List<u8> {
+  var bytes = text.into_bytes()
+  for edit byte in bytes { byte = 0xfe - byte }
+  bytes.push(0xff)
+  bytes
+}
