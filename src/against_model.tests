@@ -1,12 +1,14 @@
 // Compares a View and its edits with the plain model in model.tests.
 import error
 import json
-import random
+import random { Rng }
 import ./compile { compile }
 import ./definition { Definition }
 import ./edits
 import ./model { Action, Cells, Model, Request, Row }
+import ./query { Query }
 import ./schema { RecordKey }
+import ./search { ListKey }
 import ./view { Change, Page, View }
 
 const shop = `
@@ -62,13 +64,20 @@ pub fn seeded(source: Str, seed: Int) -> Definition {
   Definition { ..json.decode_strict<Definition>(source), seed }
 }
 
-// Reads a list by its path, such as "customers" or "customers/1/orders".
-fn read_page(view: View, path: Str, offset: Size = 0, limit: Size = 999) -> Page {
+fn find_list(view: View, path: Str) -> ListKey {
   parts = path.split('/').list()
   type_index = view.schema.find_type(parts[0]) else panic("it has that type")
-  [_, id, list_name] = parts else return view.page(type_index, offset, limit)
+  [_, id, list_name] = parts else return :of_type(type_index)
   field = view.schema.find_list(type_index, list_name) else panic("it has that list")
-  view.children(field, id.to_int() else panic("it's an id"), offset, limit)
+  :of_parent(field, id.to_int() else panic("it's an id"))
+}
+
+// Reads a list by its path and any query, such as "customers" or "customers/1/orders?sort=day".
+fn read_page(view: View, target: Str, offset: Size = 0, limit: Size = 999) -> Page {
+  (path, source) = target.cut('?')
+  list = find_list(view, path)
+  query = Query.parse(view.schema.types[list.type_index()], source else "")
+  search.page(view, list, query, offset, limit)
 }
 
 fn rows_of(view: View, keys: [RecordKey]) -> List<Row> {
@@ -127,14 +136,21 @@ fn apply(edit view: View, request: Request) -> Int? {
   none
 }
 
-fn expect_same(view: View, model: Model) {
+fn expect_pages(view: View, target: Str, rows: [Row]) {
+  whole = read_page(view, target)
+  expect rows_of(view, whole.keys) == rows and whole.total == rows.size
+  for offset in 0..=rows.size {
+    expect read_page(view, target, offset, 2)
+      == Page { keys: whole.keys[offset..].first_items(2), total: rows.size }
+  }
+}
+
+// Compares each list, both plain and with a drawn query.
+fn expect_same(view: View, model: Model, edit rng: Rng) {
   for path, rows in model.lists() {
-    whole = read_page(view, path)
-    expect rows_of(view, whole.keys) == rows and whole.total == rows.size
-    for offset in 0..=rows.size {
-      expect read_page(view, path, offset, 2)
-        == Page { keys: whole.keys[offset..].first_items(2), total: rows.size }
-    }
+    expect_pages(view, path, rows)
+    query = model.draw_query(edit rng, rng.choice(rows) else continue)
+    expect_pages(view, "{path}?{query.source()}", query.answer(rows))
   }
 }
 
@@ -144,7 +160,8 @@ pub data Step { action: Action, details: u16 }
 // Takes the steps in both, and returns how many were accepted.
 pub fn compare(definition: Definition, steps: [Step]) -> Int {
   var view = View(compile(definition)), plain = model_of(definition), accepted = 0
-  expect_same(view, plain)
+  var queries = random.new(definition.seed)
+  expect_same(view, plain, edit queries)
   for step in steps {
     var rng = random.new(step.details)
     request = plain.draw_request(edit rng, step.action)
@@ -153,7 +170,7 @@ pub fn compare(definition: Definition, steps: [Step]) -> Int {
       expect faults.has(status)
     } else {
       expect faults.is_empty()
-      expect_same(view, plain)
+      expect_same(view, plain, edit queries)
       accepted += 1
     }
   }

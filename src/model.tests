@@ -1,9 +1,9 @@
 // A plain model of an overlay, which stores every record as JSON and checks the whole data set
 // after each change. It reads its rules straight from the definition, and shares no code with the
-// Schema, the View or the edits.
+// Schema, the View, the edits or the queries.
 import random { Rng }
 import time
-import ./definition { Definition, FieldDefinition, Kind, TypeDefinition }
+import ./definition { Definition, FieldDefinition, Kind, ReferenceKind, TypeDefinition }
 
 // Each field's name and JSON, in the order of the definition.
 pub type Cells = Map<Text, Text>
@@ -223,4 +223,89 @@ pub fn draw_action(edit rng: Rng) -> Action {
     3..=8 => :add
     else => :update
   }
+}
+
+// `ending` is is, min, max or has, and each of `sort` is a field's name and whether it descends.
+pub data PlainFilter { field: Text, ending: Text, values: List<Text> }
+pub data PlainQuery { filters: List<PlainFilter>, sort: List<(Text, Bool)> }
+
+pub fn PlainQuery.source(self) -> Text {
+  var pairs = List<Text>()
+  for filter in @filters {
+    for index, value in filter.values {
+      ending = if filter.ending == "is" and index % 2 == 0 { "" } else { ".{filter.ending}" }
+      pairs.push("{filter.field}{ending}={value.percent_encode()}")
+    }
+  }
+
+  names = @sort.map(((name, descends)) => if descends { "-{name}" } else { "{name}" })
+  if not names.is_empty() { pairs.push("sort={names.join(",")}") }
+  pairs.join("&")
+}
+
+fn Row.unquoted(self, name: Str) -> Text {
+  if name == "id" { "{@id}" } else { @cell(name).trim_chars(`"`) }
+}
+
+// Only numbers read as floats here. Dates and booleans are in the order of their texts.
+fn is_less(a: Str, b: Str) -> Bool {
+  if (a.to_float(), b.to_float()) is (some(x), some(y)) { x < y } else { a < b }
+}
+
+fn Row.passes(self, filter: PlainFilter) -> Bool {
+  own = @unquoted(filter.field)
+  filter.values.any(value => match filter.ending {
+    "is" => not is_less(own, value) and not is_less(value, own)
+    "min" => not is_less(own, value)
+    "max" => not is_less(value, own)
+    else => own.upper_ascii().contains(value.upper_ascii())
+  })
+}
+
+// Returns the whole answer, given the plain list.
+pub fn PlainQuery.answer(self, rows: [Row]) -> List<Row> {
+  var kept = rows.filter(row => @filters.all(filter => row.passes(filter)))
+  for (name, descends) in reverse @sort {
+    kept.sort_with((a, b) => {
+      (first, second) = (a.unquoted(name), b.unquoted(name))
+      if descends { is_less(second, first) } else { is_less(first, second) }
+    })
+  }
+
+  kept
+}
+
+// A number sometimes has more places than its field.
+fn Model.draw_filter_value(self, edit rng: Rng, kind: Kind, ending: Str) -> Text {
+  var value: Text = @draw_cell(edit rng, kind).trim_chars(`"`)
+  if kind is :choice(it) { value = it.options[rng.below(it.options.size)].value }
+  if ending == "has" { return value.last_bytes(rng.below(3)).upper_ascii() }
+  if value.to_float() is none or rng.chance(0.7) { return value }
+  "{value}{if value.contains(".") { "" } else { "." }}{5 * rng.below(2)}"
+}
+
+table endings_for(kind: Kind) -> Str {
+  :boolean(_)            => "is"
+  :choice(_) or :text(_) => "is has"
+  else                   => "is min max"
+}
+
+// Returns a query with no mistakes, for a list that has this row.
+pub fn Model.draw_query(self, edit rng: Rng, row: Row) -> PlainQuery {
+  var query = PlainQuery { filters: [], sort: [] }
+  var fields = @type_named(row.type_name).fields.map(it => (copy it.name, copy it.kind.value))
+  fields.push(("id", :reference(ReferenceKind { type_name: row.type_name, listed_as: none })))
+  rng.shuffle(edit fields)
+  for (name, kind) in fields {
+    if query.sort.size < 3 and rng.chance(0.3) { query.sort.push((name, rng.chance(0.5))) }
+    for ending in endings_for(kind).words() {
+      if rng.below(3 * fields.size) > 0 { continue }
+      var values: List<Text> = [@draw_filter_value(edit rng, kind, ending)]
+      if ending == "is" and rng.chance(0.5) { values.push(row.unquoted(name)) }
+      query.filters.push(PlainFilter { field: name, ending, values })
+    }
+  }
+
+  rng.shuffle(edit query.filters)
+  query
 }

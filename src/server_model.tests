@@ -3,7 +3,7 @@ import random
 import server/scenarios { Reply, TestClient, kill, power_loss, start }
 import ./against_model { club, model_of, seeded }
 import ./main { create_dataset, create_overlay, sign_up, with_server }
-import ./model { Model, Request }
+import ./model { Model, Request, Row }
 
 data Overlay { owner: TestClient, path: Text, model: Model }
 
@@ -17,11 +17,20 @@ fn Overlay.send(self, request: Request) -> Reply {
   }
 }
 
-fn Overlay.expect_same(self) {
+fn Overlay.expect_list(self, target: Str, rows: [Row]) {
+  items = rows.map(row => row.json()).join(",")
+  expect @owner.get("{@path}/records/{target}").body
+    == "\{\"items\":[{items}],\"total\":{rows.size}}"
+}
+
+// The queries are drawn afresh from the path and the seed, so the same one is often asked of
+// several overlays, and before and after a change.
+fn Overlay.expect_same(self, seed: Int) {
   for path, rows in @model.lists() {
-    items = rows.map(row => row.json()).join(",")
-    expect @owner.get("{@path}/records/{path}").body
-      == "\{\"items\":[{items}],\"total\":{rows.size}}"
+    @expect_list(path, rows)
+    var rng = random.new(seed + path.size)
+    query = @model.draw_query(edit rng, rows.first() else continue)
+    @expect_list("{path}?{query.source()}", query.answer(rows))
   }
 }
 
@@ -67,10 +76,10 @@ fn play(events: [Event]) {
       }
     }
 
-    for overlay in overlays { overlay.expect_same() }
+    for overlay in overlays { overlay.expect_same(events.size) }
   }
 
-  Overlay { owner: bo, path: dataset, model: generated }.expect_same()
+  Overlay { owner: bo, path: dataset, model: generated }.expect_same(events.size)
 }
 
 test "each overlay agrees with its own model" (events: Events) with scenarios {
