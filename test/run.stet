@@ -2,6 +2,7 @@
 import exec
 import json { Json }
 import settings
+import tasks
 import time
 import unix
 import web
@@ -188,6 +189,69 @@ fn edit_the_parents_date(api: web.Client, family: Family) {
   _ = api.request("/overlays/{overlay}", web.Request { method: "DELETE" })
 }
 
+data Identified is Json { id: Int }
+
+// This waits for as long as the server may take. Without --thorough it's a development build, which
+// needs about four times as long for a query.
+fn ensure_answer(api: web.Client, list: Url, ids: [Int], total: Int) {
+  page = json.decode<Page<Identified>>(api.request(list, web.Request { timeout: 1m }).body)
+  ensure(page.items.map(it => it.id) == ids and page.total == total, "it gives {ids} of {total}")
+}
+
+fn query_the_whole_shop(api: web.Client, overlay: Str) {
+  customers: Url = "/overlays/{overlay}/records/customers"
+  orders: Url = "/overlays/{overlay}/records/orders"
+  ensure_answer(api, "{customers}?email.has=ANDERS.LOPEZ&limit=3", [7, 18294, 30608], 78)
+  ensure_answer(api, "{customers}?sort=email&offset=500000&limit=2", [669494, 941668], 1_000_000)
+  ensure_answer(api, "{orders}?sort=-placed&limit=2", [120, 1559], 4_500_000)
+  ensure_answer(api, "{orders}?sort=-placed&limit=2&offset=2000000", [3084971, 3088304], 4_500_000)
+  ensure_answer(
+    api,
+    "{orders}?quantity=5&placed.max=2020-12-31&sort=-placed,shipped&limit=3",
+    [437688, 1125392, 1581840],
+    11608,
+  )
+}
+
+// Its sort keys come to 5 GB, and all but the added record's tie.
+fn sort_the_longest_list_by_the_longest_text(api: web.Client) {
+  field = json.object().put("name", "f").put("kind", "text").put("pattern", "x".repeat(1000))
+  record_type =
+    json.object().put("name", "t").put("count", 5_000_000).raw_list("fields", [field.finish()])
+  overlay = create_overlay(api, definition_json([record_type.finish()]))
+  list: Url = "/overlays/{overlay}/records/t"
+  _ = api.post_json<Identified>(list, `{"f":"y"}`)
+  ensure_answer(api, "{list}?sort=-f&offset=2500000&limit=2", [2_500_000, 2_500_001], 5_000_001)
+  _ = api.request("/overlays/{overlay}", web.Request { method: "DELETE" })
+}
+
+// Each of these 5,000,000 dates takes a walk through 99 ancestors, so sorting them takes minutes.
+fn serve_others_while_a_query_runs_out_of_time(api: web.Client, shop: Str) {
+  chain = Family { ancestors: 98, child_types: 1, dates_each: 1 }.definition()
+  overlay = create_overlay(api, chain.replace(`"count":1,`, `"count":500,`))
+  (reply, _) = tasks.all(
+    () => api.send("/overlays/{overlay}/records/c0?sort=d0", web.Request { timeout: 1m }),
+    () => edit_and_query_for_a_while(api, shop),
+  )
+
+  ensure(reply.status() == 504, "a query that runs out of time gets an error")
+}
+
+fn edit_and_query_for_a_while(api: web.Client, shop: Str) {
+  customers: Url = "/overlays/{shop}/records/customers"
+  for _ in 0..10 {
+    _ = tasks.sleep(1s)
+    _ = api.request("{customers}/7", web.Request {
+      method: "PATCH",
+      body: :json(`{"plan":"team"}`),
+    })
+
+    teams = api.get_json<Page<Identified>>("{customers}?plan=team")
+    ensure(teams.total == 29994, "a quick query is answered meanwhile")
+    _ = api.request("/overlays/{shop}/reset", web.Request { method: "POST" })
+  }
+}
+
 // Makes as many changes as a member may have, in one request, and returns the overlay's id.
 fn make_the_most_changes(api: web.Client) -> Text {
   overlay = create_overlay(api, `
@@ -223,6 +287,9 @@ fn main() {
   for filler in ["x", "\u{1}"] { use_the_largest_records(api, filler) }
   read_the_largest_page_by_each_route(api)
   for family in large_families { edit_the_parents_date(api, family) }
+  query_the_whole_shop(api, shop)
+  sort_the_longest_list_by_the_longest_text(api)
+  serve_others_while_a_query_runs_out_of_time(api, shop)
 
   changed = make_the_most_changes(api)
   _ = exec.stop(server, :kill, 0s)
