@@ -67,9 +67,9 @@ a pattern repeats from another field doesn't add to its possible values.
 | `DELETE /datasets/ID` | its designer | |
 | `POST /overlays`, `GET /overlays` | a member | Creates an overlay from `dataset` and `name`, or lists your own |
 | `POST /overlays/ID/reset`, `DELETE /overlays/ID` | its owner | Undoes all of its changes, or deletes it |
-| `GET BASE/records/TYPE` | | A page, as `items` and `total`. Takes `offset`, and `limit` up to 200 |
+| `GET BASE/records/TYPE` | | A page, as `items` and `total`. Takes `offset`, `limit` up to 200, and a query |
 | `GET BASE/records/TYPE/ID` | | One record |
-| `GET BASE/records/TYPE/ID/LIST` | | A page of its children |
+| `GET BASE/records/TYPE/ID/LIST` | | A page of its children, which takes the same |
 | `POST /overlays/ID/records/TYPE` | its owner | Adds a record, given every field |
 | `PATCH /overlays/ID/records/TYPE/ID` | its owner | Sets some fields |
 | `DELETE /overlays/ID/records/TYPE/ID` | its owner | Deletes a record. If others name it, this needs `?cascade=true`, which deletes them too |
@@ -77,6 +77,32 @@ a pattern repeats from another field doesn't add to its possible values.
 `BASE` is `/datasets/ID`, which anyone may read, or `/overlays/ID`, which only its owner may. Pages
 on any site may call the routes under those two. A write may have an `Idempotency-Key`. An error has
 an `error` code, a `message`, and the `field` if one is at fault.
+
+## Queries
+
+Any list can be filtered and sorted. `total` then counts the matches, and `offset` and `limit` page
+through them. In an overlay, a query goes by the records as they are now.
+
+    curl "$API/datasets/$SHOP/records/customers?plan=team&email.has=lopez&sort=last_name,-signup"
+
+| Write | For |
+|-|-|
+| `FIELD=value` or `FIELD.is=value` | Exactly that value, or any of several if it's repeated. A field named `offset`, `limit` or `sort` needs the `.is` |
+| `FIELD.min=value`, `FIELD.max=value` | A number or a date within those bounds, inclusive |
+| `FIELD.has=text` | A text or a choice that contains the text, ignoring the case of A to Z |
+| `sort=a,-b` | An order by one to three fields, where `-` means descending |
+
+A record has to pass every filter. Values are written as in a record, without quotes, and
+URL-encoded. `id` and parent and reference fields are numbers, and numbers compare by exact value.
+Texts and choices sort by code points, false comes before true, and ties keep the list's usual
+order. A mistake gets 400 with the query name as its `field`, but an unknown name that begins with
+`_` is ignored.
+
+A list that was generated with over 5,000,000 records needs an `is` filter, on `id` or on a unique,
+parent or reference field, that by itself leaves at most that many. Otherwise it gets 422
+`list_too_large`. Such a filter goes straight to its records, and any other query works through the
+whole list. Sorting the shop's 4.5 million orders by date takes about 3 s. A query that isn't done
+in 30 s gets 504, and one may get 429 or 503 while many long ones are under way.
 
 ## What's proved, and what isn't
 
@@ -136,3 +162,7 @@ Only tested:
 - That deleting an account deletes all that it stored.
 - That records stay the same from one release to the next. Samples of both examples are pinned, and
   between them they have every kind of field and every setting.
+- That a query which runs out of time gets an error, and that others are served meanwhile. This
+  takes 30 s, so the gate leaves it out. After `stet build`, run it with:
+
+      DATA=$(mktemp -d) PROGRAM=$PWD/tmp/main PORT=8081 URL=http://127.0.0.1:8081 stet run slow/out_of_time.stet

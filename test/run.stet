@@ -2,7 +2,6 @@
 import exec
 import json { Json }
 import settings
-import tasks
 import time
 import unix
 import web
@@ -10,19 +9,19 @@ import web
 data Login is Json { name: Text, password: Text }
 data Joined is Json { token: Text }
 data Made is Json { id: Text }
-data Page<T> { items: List<T>, total: Int }
-Page<T: Json> is Json
+pub data Page<T> { items: List<T>, total: Int }
+pub Page<T: Json> is Json
 data Customer is Json { id: Int, email: Text, signup: Text }
 data Order is Json { id: Int, customer_id: Int, placed: Text }
 
-const example: [u8] = embed "../examples/shop.json"
+pub const example: [u8] = embed "../examples/shop.json"
 
-fn ensure(holds: Bool, what: Str) {
+pub fn ensure(holds: Bool, what: Str) {
   if not holds { panic("this doesn't hold: {what}") }
 }
 
 // Starts the server, and waits until it says that it's ready.
-fn start() -> exec.Child {
+pub fn start() -> exec.Child {
   program = settings.program("PROGRAM") else panic("PROGRAM isn't set")
   options = exec.Start { output: :pipe, error: :inherit, overrides: exec.any_environment() }
   :started(server) = exec.start(program, options) else panic("the server didn't start")
@@ -30,7 +29,7 @@ fn start() -> exec.Child {
   server
 }
 
-fn create_overlay(api: web.Client, definition: Str) -> Text {
+pub fn create_overlay(api: web.Client, definition: Str) -> Text {
   create_overlay_on(api, api.post_json<Made>("/datasets", definition).id)
 }
 
@@ -144,7 +143,7 @@ const first_type = `
 
 // The parent whose date is edited has this many ancestors, and each of their dates follows the one
 // above. It has 10,000 children of each type, and each child has dates that follow the parent's.
-data Family { ancestors: Int, child_types: Size, dates_each: Size }
+pub data Family { ancestors: Int, child_types: Size, dates_each: Size }
 
 const large_families: List<Family> = [
   Family { ancestors: 1, child_types: 2, dates_each: 99 },
@@ -156,7 +155,7 @@ const large_families: List<Family> = [
 // The parent's date may be as late as this.
 fn Family.last_day(self) -> Int { 1000 * @ancestors }
 
-fn Family.definition(self) -> Text {
+pub fn Family.definition(self) -> Text {
   var types: List<Text> = [first_type]
   for level in 1..=@ancestors {
     fields = [parent_field("t{level - 1}", 1), date_after("d0", "up.d0", 1000 * level)]
@@ -225,33 +224,6 @@ fn sort_the_longest_list_by_the_longest_text(api: web.Client) {
   _ = api.request("/overlays/{overlay}", web.Request { method: "DELETE" })
 }
 
-// Each of these 5,000,000 dates takes a walk through 99 ancestors, so sorting them takes minutes.
-fn serve_others_while_a_query_runs_out_of_time(api: web.Client, shop: Str) {
-  chain = Family { ancestors: 98, child_types: 1, dates_each: 1 }.definition()
-  overlay = create_overlay(api, chain.replace(`"count":1,`, `"count":500,`))
-  (reply, _) = tasks.all(
-    () => api.send("/overlays/{overlay}/records/c0?sort=d0", web.Request { timeout: 1m }),
-    () => edit_and_query_for_a_while(api, shop),
-  )
-
-  ensure(reply.status() == 504, "a query that runs out of time gets an error")
-}
-
-fn edit_and_query_for_a_while(api: web.Client, shop: Str) {
-  customers: Url = "/overlays/{shop}/records/customers"
-  for _ in 0..10 {
-    _ = tasks.sleep(1s)
-    _ = api.request("{customers}/7", web.Request {
-      method: "PATCH",
-      body: :json(`{"plan":"team"}`),
-    })
-
-    teams = api.get_json<Page<Identified>>("{customers}?plan=team")
-    ensure(teams.total == 29994, "a quick query is answered meanwhile")
-    _ = api.request("/overlays/{shop}/reset", web.Request { method: "POST" })
-  }
-}
-
 // Makes as many changes as a member may have, in one request, and returns the overlay's id.
 fn make_the_most_changes(api: web.Client) -> Text {
   overlay = create_overlay(api, `
@@ -274,13 +246,19 @@ fn count_sales(api: web.Client, overlay: Str) -> Int {
   api.get_json<Page<json.RawJson>>("/overlays/{overlay}/records/sales?limit=200").total
 }
 
-fn main() {
+// Returns a client that's signed in as a new member.
+pub fn join() -> web.Client {
   url = settings.url("URL") else panic("URL isn't set")
-  var api = web.Client { site: web.site(url) }, server = start()
+  var api = web.Client { site: web.site(url) }
   login = Login { name: "ann", password: "a long password" }
   token = api.post_json<Joined>("/join", json.encode(login)).token
   api.auth = web.bearer_from_secret(copy token, url)
+  api
+}
 
+fn main() {
+  var server = start()
+  api = join()
   shop = create_overlay(api, example.utf8() else panic("the example is text"))
   read_a_million_customers(api, shop)
   follow_orders_to_their_customers(api, shop)
@@ -289,7 +267,6 @@ fn main() {
   for family in large_families { edit_the_parents_date(api, family) }
   query_the_whole_shop(api, shop)
   sort_the_longest_list_by_the_longest_text(api)
-  serve_others_while_a_query_runs_out_of_time(api, shop)
 
   changed = make_the_most_changes(api)
   _ = exec.stop(server, :kill, 0s)
