@@ -1,5 +1,7 @@
 // Finds the records that pass a query's filters. Nothing is indexed or cached. A filter on an id, a
 // unique value or a parent leads straight to its records, and any other has to try them all.
+part proofs/matching
+
 import error
 import ./query { Column, Filter }
 import ./schema { FieldKey, RecordKey, Schema }
@@ -11,13 +13,25 @@ const max_visited = 5_000_000
 
 // Returns the ids of the records that pass every filter, in no particular order.
 pub fn matches(view: View, type_index: Size, filters: [Filter]) -> List<Int> {
-  var ids = choose_lookup(view.schema, type_index, filters).ids(view)
-  ids.retain(id => filters.all(it => it.condition.allows(cell(view, type_index, it.column, id))))
+  claim if succeeds { are_all_that_pass(view, type_index, filters, result) }
+
+  lookup = choose_lookup(view.schema, type_index, filters)
+  proof a_lookup_misses_no_match(view, type_index, filters, lookup)
+  var ids = lookup.ids(view)
+  ids.retain(id => passes(view, type_index, filters, id))
   ids
+}
+
+fn passes(view: View, type_index: Size, filters: [Filter], id: Int) -> Bool {
+  claim result == passes_all(view, type_index, filters, id)
+
+  filters.all(filter => filter.condition.allows(cell(view, type_index, filter.column, id)))
 }
 
 // Returns what one of the view's records has in this column.
 pub fn cell(view: View, type_index: Size, column: Column, id: Int) -> Value {
+  claim is_cell(view, type_index, column, id, result)
+
   match column {
     :id => :number(id)
     :field(field_index) => view.value(FieldKey { type_index, field_index }, id)
@@ -33,8 +47,12 @@ type Lookup =
 
 // Returns the lookup that visits the fewest records, and fails if even that's too many.
 fn choose_lookup(schema: Schema, type_index: Size, filters: [Filter]) -> Lookup {
+  claim if succeeds { is_offered(schema, type_index, filters, result) }
+
   var best = Lookup.whole_type(type_index)
   for filter in filters {
+    invariant is_offered(schema, type_index, filters, best)
+
     lookup = lookup_for(schema, type_index, filter) else continue
     if lookup.size(schema) < best.size(schema) { best = lookup }
   }
@@ -51,6 +69,8 @@ fn choose_lookup(schema: Schema, type_index: Size, filters: [Filter]) -> Lookup 
 }
 
 fn lookup_for(schema: Schema, type_index: Size, filter: Filter) -> Lookup? {
+  claim if result is some(lookup) { lookup.follows(schema, type_index, filter) }
+
   :one_of(wanted) = filter.condition else return none
   :field(field_index) = filter.column else return :by_id(type_index, numbers_in(wanted))
   field = FieldKey { type_index, field_index }
@@ -61,7 +81,11 @@ fn lookup_for(schema: Schema, type_index: Size, filter: Filter) -> Lookup? {
   }
 }
 
-fn numbers_in(wanted: Set<Value>) -> Set<Int> { Set.of(wanted.map(value => value.as_number())) }
+fn numbers_in(wanted: Set<Value>) -> Set<Int> {
+  claim are_numbers_in(wanted, result)
+
+  Set.of(wanted.map(value => value.as_number()))
+}
 
 // Returns the most generated records that it can find.
 fn Lookup.size(self, schema: Schema) -> Int {
@@ -75,12 +99,23 @@ fn Lookup.size(self, schema: Schema) -> Int {
 }
 
 fn Lookup.ids(self, view: View) -> List<Int> {
+  claim views.has_no_repeats(result) and every id: Int { result.has(id) == @finds(view, id) }
+
   match self {
     :whole_type(type_index) => view.ids(type_index)
     :by_id(type_index, ids) => ids.keys().filter(id => view.has(RecordKey { type_index, id }))
     :by_unique(field, wanted) => {
       :unique(unique) = view.schema.field(field).source else panic("the field is unique")
-      wanted.keys().flat_map(value => view.holders(field, unique, value))
+      var ids = List<Int>()
+      for value in wanted {
+        invariant views.has_no_repeats(ids) and every id: Int {
+          ids.has(id) == any seen in wanted { not _rest.has(seen) and view.holds(field, id, seen) }
+        }
+
+        ids.append(view.holders(field, unique, value))
+      }
+
+      ids
     }
     :by_parent(field, parent_ids) => view.children_of_any(field, parent_ids, Int.max_value())
   }

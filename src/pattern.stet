@@ -136,6 +136,8 @@ fn add_placeholder(
 }
 
 pub fn Pattern.text_at(self, position: Int) -> Text {
+  claim result.bytes == @rolled_text(position)
+
   var text = ""
   for slot in @slots { text.add(slot.rolled_word(position)) }
   text
@@ -233,6 +235,10 @@ pub spec fn Pattern.text_count(self) -> Int { texts_in(@slots) }
 
 pub spec fn Pattern.spelling(self, number: Int, position: Int) -> [u8] {
   spelled(@slots, number, position)
+}
+
+pub spec fn Pattern.rolled_text(self, position: Int) -> [u8] {
+  @slots.flat_map(slot => slot.choices()[slot.dice.roll(position, slot.choices().size)].bytes)
 }
 
 spec fn base_of(slot: Slot) -> Int {

@@ -25,12 +25,25 @@ pub type Condition =
   | option_contains(List<Bool>)  // Whether each of a choice's options contains the text.
 
 pub fn Condition.allows(self, value: Value) -> Bool {
+  claim result == @accepts(value)
+
   match self {
     :one_of(wanted) => wanted.has(value)
     :at_least(low) => value.as_number() >= low
     :at_most(high) => value.as_number() <= high
     :contains(part) => value.as_text().lower_ascii().contains(part)
     :option_contains(answers) => answers[value.as_number()]
+  }
+}
+
+pub spec fn Condition.accepts(self, value: Value) -> Bool {
+  match (self, value) {
+    (:one_of(wanted), _) => wanted.has(value)
+    (:at_least(low), :number(number)) => low <= number
+    (:at_most(high), :number(number)) => number <= high
+    (:contains(part), :text(text)) => text.lower_ascii().contains(part)
+    (:option_contains(answers), :number(option)) => answers.get(option) == true
+    else => false
   }
 }
 

@@ -38,8 +38,8 @@ pub fn page(view: View, list: ListKey, query: Query, offset: Size, limit: Size) 
     offset,
     offset + limit,
     sample_size,
-    id => terms_of(view, type_index, leading, id),
-    id => (terms_of(view, type_index, others, id), usual_place(view, list, id)),
+    id => sort_key(view, type_index, leading, id),
+    id => (sort_key(view, type_index, others, id), usual_place(view, list, id)),
   )
 
   Page { keys: shown.map(id => RecordKey { type_index, id }), total }
@@ -66,13 +66,15 @@ fn usual_place(view: View, list: ListKey, id: Int) -> Int {
   }
 }
 
-fn terms_of(view: View, type_index: Size, orderings: [Ordering], id: Int) -> List<Term> {
-  orderings.map(it => it.term(cell(view, type_index, it.by.column, id)))
-}
+// Returns bytes that `<` puts in the order that was asked for.
+fn sort_key(view: View, type_index: Size, orderings: [Ordering], id: Int) -> List<u8> {
+  var key = List<u8>()
+  for ordering in orderings {
+    ordering.write(cell(view, type_index, ordering.by.column, id), edit key)
+  }
 
-// A number or a text, in a form that `<` puts in the order that was asked for.
-data Term { number: Int = 0, bytes: List<u8> = [] }
-Term is Ordered
+  key
+}
 
 // A choice has `option_ranks`, which says where each option comes in the order of their texts.
 data Ordering { by: SortField, option_ranks: List<Int>? }
@@ -83,24 +85,23 @@ fn Ordering.new(record_type: RecordType, by: SortField) -> Ordering {
   Ordering { by, option_ranks: options.map(option => sorted.partition_point(it => it < option)) }
 }
 
-fn Ordering.term(self, take value: Value) -> Term {
-  match take value {
+fn Ordering.write(self, value: Value, edit key: List<u8>) {
+  start = key.size
+  match value {
     :number(number) => {
       rank = if @option_ranks is some(ranks) { ranks[number] } else { number }
-      Term { number: if @by.is_descending { -rank } else { rank } }
+      key.put_be64(u64(i128(rank) - Int.min_value()))
     }
-    // UTF-8's bytes are in the order of its code points.
-    :text(text) => Term {
-      bytes: if @by.is_descending { mirrored(text) } else { text.into_bytes() },
+    :text(text) => {
+      // UTF-8's bytes are in the order of its code points, and none is 0xff. Adding 1 to each
+      // leaves 0 to mark the end, so that "an" comes before "ann" whatever follows it in the key.
+      key.extend(text)
+      for edit byte in key[start..] { byte += 1 }
+      key.push(0)
     }
   }
-}
 
-// Returns bytes that sort in the opposite order. UTF-8 has no byte above 0xf4, which leaves 0xff to
-// mark the end, so that "an" comes after "ann".
-fn mirrored(take text: Text) -> List<u8> {
-  var bytes = text.into_bytes()
-  for edit byte in bytes { byte = 0xfe - byte }
-  bytes.push(0xff)
-  bytes
+  if @by.is_descending {
+    for edit byte in key[start..] { byte = ~byte }
+  }
 }

@@ -5,6 +5,8 @@
 // and goes on with whichever parts the page is in. That works out little more than one key for each
 // id.
 
+part proofs/selection
+
 // How many keys may be in memory at once.
 pub type SampleSize = Int where 2 <= it <= 1 << 20
 
@@ -19,15 +21,31 @@ pub fn sorted_part<H: Ordered + Copy + Owned, T: Ordered + Copy + Owned>(
   head_of: fn(Int) -> H,
   tail_of: fn(Int) -> T,
 ) -> List<Int> {
+  claim result.size == max(min(to, (old ids).size) - max(from, 0), 0)
+  claim are_ranked(old ids, result, max(from, 0), (a, b) => is_before(a, b, head_of, tail_of))
+
   (start, end) = (max(from, 0), min(to, ids.size))
   if start >= end { return [] }
   if ids.size <= sample_size {
-    return ids.sorted_by(id => (head_of(id), tail_of(id)))[start..end]
+    proof keys_can_be_sorted(ids.map(id => (head_of(id), tail_of(id))))
+    ids.sort_by(id => (head_of(id), tail_of(id)))
+    proof sorting_ranks(old ids, ids, (a, b) => is_before(a, b, head_of, tail_of))
+    return ids[start..end]
   }
 
   (low, high) = keys_around(ids, start, sample_size, id => (head_of(id), tail_of(id)))
   var early = List<Int>(), middle = List<Int>(), late = List<Int>()
-  for id in take ids {
+  for at, id in take ids {
+    invariant is_permutation(early + middle + late, (old ids)[..at])
+    invariant every it in early { is_below(it, low, head_of, tail_of) }
+    invariant every it in middle {
+      not is_below(it, low, head_of, tail_of) and is_below(it, high, head_of, tail_of)
+    }
+
+    invariant every it in late {
+      not is_below(it, low, head_of, tail_of) and not is_below(it, high, head_of, tail_of)
+    }
+
     head = head_of(id)
     if head < low.0 {
       early.push(id)
@@ -40,6 +58,9 @@ pub fn sorted_part<H: Ordered + Copy + Owned, T: Ordered + Copy + Owned>(
   }
 
   (middle_at, late_at) = (early.size, early.size + middle.size)
+  proof a_pivot_separates(early, middle + late, low, head_of, tail_of)
+  proof a_pivot_separates(middle, late, high, head_of, tail_of)
+  proof ranks_add_up(old ids, early, middle, late, (a, b) => is_before(a, b, head_of, tail_of))
   sorted_part(early, start, end, sample_size, head_of, tail_of)
     + sorted_part(middle, start - middle_at, end - middle_at, sample_size, head_of, tail_of)
     + sorted_part(late, start - late_at, end - late_at, sample_size, head_of, tail_of)
@@ -52,7 +73,10 @@ fn keys_around<K: Ordered + Copy>(
   sample_size: SampleSize,
   key_of: fn(Int) -> K,
 ) -> (K, K) {
+  claim result.0 <= result.1
+
   var sample = List.filled_by(sample_size, i => key_of(ids[i * ids.size / sample_size]))
+  proof keys_can_be_sorted(sample)
   sample.sort()
   (expected, margin) = (rank * sample_size / ids.size, sample_size.ceil_div(32))
   (sample[max(expected - margin, 0)], sample[min(expected + margin, sample_size - 1)])

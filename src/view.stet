@@ -140,6 +140,7 @@ pub fn View.dates_of_children(
 pub fn View.holders(self, field: FieldKey, unique: Unique, value: Value) -> List<Int> {
   proved require identical(@schema.source(field), some(:unique(unique)))
   claim every id: Int { result.has(id) == @holds(field, id, value) }
+  claim has_no_repeats(result)
 
   proof schema.a_field_refers_to_earlier_ones(@schema, field)
   changes = @changes[field.type_index]
@@ -149,6 +150,8 @@ pub fn View.holders(self, field: FieldKey, unique: Unique, value: Value) -> List
   }
 
   for id, change in changes {
+    invariant has_no_repeats(ids) and every it in ids { not _rest.has(it) }
+
     if change.value is :saved(values) and values[field.field_index] == value { ids.push(id) }
   }
 
@@ -157,9 +160,21 @@ pub fn View.holders(self, field: FieldKey, unique: Unique, value: Value) -> List
 
 // Returns the ids of all of a type's records, in no particular order.
 pub fn View.ids(self, type_index: Size) -> List<Int> {
+  claim has_no_repeats(result) and every id: Int { result.has(id) == @exists(type_index, id) }
+
   count = @schema.types[type_index].count
   added = @changes[type_index].keys().filter(id => id > count)
+  prove has_no_repeats(@changes[type_index].keys())
+  prove has_no_repeats(added)
+  prove every id in added { id > count }
   var ids = List.filled_by(count, position => position + 1) + added
+  prove has_no_repeats(ids)
+  prove every id: Int {
+    if @exists(type_index, id) { ids.has(id) }
+  } by {
+    if id <= count { prove ids[id - 1] == id }
+  }
+
   ids.retain(id => @has(RecordKey { type_index, id }))
   ids
 }

@@ -99,11 +99,11 @@ pub spec fn Schema.number_at(self, key: FieldKey, id: Int) -> Int {
   }
 }
 
-// Whether the record is generated with this value. A text that isn't unique may be any.
+// Whether the record is generated with this value.
 pub spec fn Schema.gives(self, key: FieldKey, id: Int, value: Value) -> Bool {
   match @source(key) {
     none => false
-    some(:pattern(_)) => value is :text(_)
+    some(:pattern(pattern)) => value is :text(text) and text.bytes == pattern.rolled_text(id - 1)
     some(:unique(unique)) => unique.gives(id - 1, value)
     some(_) => value is :number(number) and number == @number_at(key, id)
   }
