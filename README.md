@@ -143,8 +143,15 @@ Proved of changes:
   another. No route leaves a change without its overlay. None alters two overlays' changes at once,
   unless it leaves the member no overlays.
 
-The compiler checks that compiling a definition and generating a record use no clock, random source,
-file or other state, so the order of requests can't matter.
+Proved of a query that's answered, once its filters have been read from the URL:
+- It finds exactly the plain list's records that pass every filter, each once, whatever has changed
+  and whether it uses a lookup or tries them all. `total` is how many there are, and a page has only
+  those records, and as many as were asked for and are left.
+- Each record on a page is where a full sort by the records' sort keys would put it. That those keys
+  all differ, and give the order that was asked for, is only tested.
+
+The compiler checks that compiling a definition, generating a record and answering a query use no
+clock, random source, file or other state, so the order of requests can't matter.
 
 Checked on every write: the quotas. They don't count the replies that are kept for repeated writes.
 
@@ -153,6 +160,10 @@ Only tested:
   sets just the fields that it gives, and that each route calls the right code. These are compared
   with a plain model that stores every record, on two fixed definitions and many random ones. One of
   them is also run through the server, with resets, crashes and power cuts.
+- That a query is read rightly from its URL, is refused only for a mistake or for its size, and puts
+  its matches in the right order, each on one page. The plain model answers random queries as the
+  records change. The built server sorts the whole shop, and 5,000,000 of the longest texts. How
+  long that takes was measured by hand.
 - That a text follows its pattern, that a tester's boolean or choice is one of its options, and that
   weights are followed. One test reads a million emails from the built server.
 - That no whole reply tells an outsider anything about an overlay. That's tried with edits, adds,

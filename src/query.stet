@@ -16,6 +16,8 @@ pub data Query { filters: List<Filter>, order: List<SortField> }
 pub data Filter { column: Column, condition: Condition }
 pub data SortField { column: Column, is_descending: Bool }
 
+pub fn Query.is_empty(self) -> Bool { @filters.is_empty() and @order.is_empty() }
+
 // A bound is in its field's units, in which 15 digits may not fit in an Int.
 pub type Condition =
   | one_of(Set<Value>)

@@ -1,10 +1,12 @@
 // Answers a query on a list. It's worked out from the view each time, and nothing is kept.
+part proofs/search
+
 import ./matching { cell }
 import ./query { Column, Filter, Query, SortField }
 import ./schema { FieldKey, RecordKey, RecordType }
 import ./selection
 import ./values { Value }
-import ./view { Page, View }
+import ./view as views { Page, View }
 
 // A sort key has at most 3 KB of text, so this many take at most 12 MB.
 const sample_size = 4096
@@ -21,7 +23,11 @@ pub fn ListKey.type_index(self) -> Size {
 
 pub fn page(view: View, list: ListKey, query: Query, offset: Size, limit: Size) -> Page
     uses nothing {
-  if query.filters.is_empty() and query.order.is_empty() {
+  claim if succeeds and list.is_in(view) and not query.is_empty() {
+    is_page_of(result, wanted_ids(view, list, query.filters), offset, limit)
+  }
+
+  if query.is_empty() {
     return match list {
       :of_type(type_index) => view.page(type_index, offset, limit)
       :of_parent(field, parent_id) => view.children(field, parent_id, offset, limit)
@@ -29,7 +35,9 @@ pub fn page(view: View, list: ListKey, query: Query, offset: Size, limit: Size) 
   }
 
   type_index = list.type_index()
-  ids = matching.matches(view, type_index, filters_within(list, query.filters))
+  filters = filters_within(list, query.filters)
+  ids = matching.matches(view, type_index, filters)
+  proof the_matches_are_the_wanted_ids(view, list, query.filters, filters, ids)
   total = ids.size
   orderings = query.order.map(by => Ordering(view.schema.types[type_index], by))
   (leading, others) = (orderings.first_items(1), orderings[min(1, orderings.size)..])
@@ -48,6 +56,8 @@ pub fn page(view: View, list: ListKey, query: Query, offset: Size, limit: Size) 
 // A parent's list is its children's type with one more `is` filter. If the query's own `is` on that
 // field leaves out the parent, the new one allows nothing, so that a huge list needn't be visited.
 fn filters_within(list: ListKey, filters: [Filter]) -> List<Filter> {
+  claim narrows_to(list, filters, result)
+
   :of_parent(field, parent_id) = list else return filters
   (column, parent) = (Column.field(field.field_index), Value.number(parent_id))
   is_left_out = filters.any(it => {
