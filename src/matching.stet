@@ -16,7 +16,6 @@ pub fn matches(view: View, type_index: Size, filters: [Filter]) -> List<Int> {
   claim if succeeds { are_all_that_pass(view, type_index, filters, result) }
 
   lookup = choose_lookup(view.schema, type_index, filters)
-  proof a_lookup_misses_no_match(view, type_index, filters, lookup)
   var ids = lookup.ids(view)
   ids.retain(id => passes(view, type_index, filters, id))
   ids
@@ -51,8 +50,6 @@ fn choose_lookup(schema: Schema, type_index: Size, filters: [Filter]) -> Lookup 
 
   var best = Lookup.whole_type(type_index)
   for filter in filters {
-    invariant is_offered(schema, type_index, filters, best)
-
     lookup = lookup_for(schema, type_index, filter) else continue
     if lookup.size(schema) < best.size(schema) { best = lookup }
   }

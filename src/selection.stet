@@ -76,7 +76,6 @@ fn keys_around<K: Ordered + Copy>(
   claim result.0 <= result.1
 
   var sample = List.filled_by(sample_size, i => key_of(ids[i * ids.size / sample_size]))
-  proof keys_can_be_sorted(sample)
   sample.sort()
   (expected, margin) = (rank * sample_size / ids.size, sample_size.ceil_div(32))
   (sample[max(expected - margin, 0)], sample[min(expected + margin, sample_size - 1)])

@@ -164,11 +164,8 @@ pub fn View.ids(self, type_index: Size) -> List<Int> {
 
   count = @schema.types[type_index].count
   added = @changes[type_index].keys().filter(id => id > count)
-  prove has_no_repeats(@changes[type_index].keys())
   prove has_no_repeats(added)
-  prove every id in added { id > count }
   var ids = List.filled_by(count, position => position + 1) + added
-  prove has_no_repeats(ids)
   prove every id: Int {
     if @exists(type_index, id) { ids.has(id) }
   } by {

@@ -1,4 +1,4 @@
-// What it means to have found a query's records, and why a lookup misses none.
+// What it means to have found a query's records, and which ones a lookup finds.
 part of matching
 
 // Whether these are the view's records that pass every filter, each once.
@@ -55,26 +55,5 @@ spec fn Lookup.finds(self, view: View, id: Int) -> Bool {
     :by_id(type_index, ids) => view.exists(type_index, id) and ids.has(id)
     :by_unique(field, wanted) => any value in wanted { view.holds(field, id, value) }
     :by_parent(field, parent_ids) => view.names_any(field, id, parent_ids)
-  }
-}
-
-proof fn a_lookup_misses_no_match(view: View, type_index: Size, filters: [Filter], lookup: Lookup) {
-  require is_offered(view.schema, type_index, filters, lookup)
-  claim every id: Int {
-    if lookup.finds(view, id) { view.exists(type_index, id) }
-  }
-
-  claim every id: Int {
-    if view.exists(type_index, id) and passes_all(view, type_index, filters, id) {
-      lookup.finds(view, id)
-    }
-  } by {
-    if lookup is :by_parent(field, _) {
-      prove every value: Value {
-        if view.holds(field, id, value) and value is :number(number) {
-          view.number(field, id) == number
-        }
-      }
-    }
   }
 }

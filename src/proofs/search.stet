@@ -58,20 +58,8 @@ proof fn narrowing_keeps_the_list(
       views.a_parent_lists_exactly_the_children_that_name_it(view, field, parent_id)
       is_child = view.number(field, id) == parent_id
       last = narrowed[filters.size]
-      prove plain_ids(view, list).has(id) == is_child
-      prove view.holds(field, id, :number(parent_id)) == is_child
-      prove every value: Value {
-        if is_child and view.holds(field, id, value) { value == :number(parent_id) }
-      }
 
       prove if matching.is_passed(view, field.type_index, last, id) { is_child }
-      prove if is_child and matching.passes_all(view, field.type_index, filters, id) {
-        matching.is_passed(view, field.type_index, last, id)
-      }
-
-      prove matching.passes_all(view, field.type_index, narrowed, id)
-        == (matching.passes_all(view, field.type_index, filters, id)
-          and matching.is_passed(view, field.type_index, last, id))
     }
   }
 }

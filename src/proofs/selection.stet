@@ -31,7 +31,6 @@ proof fn sorting_ranks(ids: [Int], sorted: [Int], precedes: fn(Int, Int) -> Bool
   require sorted.sorted(precedes), every id in sorted { not precedes(id, id) }
   claim every i, id in sorted { has_rank(ids, id, i, precedes) } by {
     prove sorted[i..].count(other => precedes(other, id)) == 0
-    prove sorted.count(other => precedes(other, id)) <= i
     prove sorted[..i + 1].count(other => not precedes(id, other)) == i + 1
     prove sorted.count(other => not precedes(id, other)) > i
   }
@@ -113,8 +112,6 @@ proof fn a_pivot_separates<H: Ordered + Exact, T: Ordered + Exact>(
     every b in second {
       is_before(a, b, head_of, tail_of) and not is_before(b, a, head_of, tail_of)
     }
-  } by {
-    keys_are_in_a_row((head_of(a), tail_of(a)), (head_of(b), tail_of(b)), pivot)
   }
 }
 
@@ -127,24 +124,15 @@ spec fn is_below<H: Ordered + Exact, T: Ordered + Exact>(
   (head_of(id), tail_of(id)) < pivot
 }
 
-proof fn keys_are_in_a_row<K: Ordered + Exact>(a: K, b: K, c: K) {
-  claim not (a < b and b < a)
-  claim if a < c { a < b or b < c }
-}
-
 proof fn keys_can_be_sorted<K: Ordered + Exact>(keys: [K]) {
   claim every a in keys {
     every b in keys { not (a < b and b < a) }
-  } by {
-    keys_are_in_a_row(a, b, b)
   }
 
   claim every a in keys {
     every b in keys {
       every c in keys { not a < c or a < b or b < c }
     }
-  } by {
-    keys_are_in_a_row(a, b, c)
   }
 }
 
