@@ -1,10 +1,11 @@
 # Notes
 
 ## Open questions
-- **What does a filter "leave" of a parent's list that has over 5,000,000 records?** Here a filter
-  on another parent or reference field is counted over the whole type, since the overlap of two
-  families can't be counted without visiting one of them. So `shops/1/sales?clerk=2` gets 422 if
-  the shop and the clerk each have over 5,000,000 sales, however few they share.
+- **Should resetting one record be refused when the generated record clashes with my other changes?**
+  Its parent may be deleted or full, another record may have taken its unique value, or its date may
+  no longer suit its parent's or its children's. Putting it back alone would break rule 2, 3 or 4,
+  and mending the other record would break rule 10. So here it gets the 409 that an edit would, and
+  the tester has to reset, edit or delete the other record first.
 
 ## Rules that must always hold
 1. The same definition and seed give me identical records, in whatever order I ask for them.
@@ -19,6 +20,10 @@
 7. Paging through a query gives me exactly the plain list's records that match, each once, in the
    order I asked for, with the right `total`, even after my changes.
 8. A query's answer never depends on what was asked before it, or on any other overlay.
+9. When I'm told that a record was reset, it's exactly the generated record, and stays so until I
+   change it again.
+10. Resetting one record leaves each of my other changes as it was, in this overlay and in every
+    other.
 
 ## Other rules
 Definitions
@@ -55,7 +60,10 @@ Overlays
 - Editing a field doesn't change a text that repeated it, such as an email made from a name.
 - A parent can't be given more than `max` children, but may have fewer than `min`, since a new one
   starts with none.
-- A deleted record's id isn't used again until the overlay is reset.
+- A deleted record's id isn't given to another record until the whole overlay is reset. Till then,
+  one that was added and deleted still counts as a change.
+- Two records that have swapped a unique value each block the other's reset, until one of them is
+  edited or deleted.
 - An overlay goes on working after its data set is deleted.
 
 Limits

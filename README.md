@@ -100,9 +100,13 @@ order. A mistake gets 400 with the query name as its `field`, but an unknown nam
 
 A list that was generated with over 5,000,000 records needs an `is` filter, on `id` or on a unique,
 parent or reference field, that by itself leaves at most that many. Otherwise it gets 422
-`list_too_large`. Such a filter goes straight to its records, and any other query works through the
-whole list. Sorting the shop's 4.5 million orders by date takes about 3 s. A query that isn't done
-in 30 s gets 504, and one may get 429 or 503 while many long ones are under way.
+`list_too_large`. On a parent's list of that size, a filter on another parent or reference field is
+counted over the whole type. So `shops/1/sales?clerk=2` gets 422 if the shop and the clerk each have
+over 5,000,000 sales, however few they share.
+
+An `is` filter on one of those fields goes straight to its records, and any other query works
+through the whole list. Sorting the shop's 4.5 million orders by date takes about 3 s. A query that
+isn't done in 30 s gets 504, and one may get 429 or 503 while many long ones are under way.
 
 ## What's proved, and what isn't
 
