@@ -25,6 +25,7 @@ Then change it in an overlay that only you can see:
     curl -X PATCH $MINE/records/customers/7 -H "$AUTH" --json '{"plan": "team"}'
     curl $MINE/records/products -H "$AUTH" --json '{"title": "Kite", "sku": "KITE-1", "price": 19.99}'
     curl -X DELETE "$MINE/records/customers/8?cascade=true" -H "$AUTH"
+    curl -X POST $MINE/records/customers/8/reset -H "$AUTH"
     curl -X POST $MINE/reset -H "$AUTH"
 
 ## Definitions
@@ -73,10 +74,16 @@ a pattern repeats from another field doesn't add to its possible values.
 | `POST /overlays/ID/records/TYPE` | its owner | Adds a record, given every field |
 | `PATCH /overlays/ID/records/TYPE/ID` | its owner | Sets some fields |
 | `DELETE /overlays/ID/records/TYPE/ID` | its owner | Deletes a record. If others name it, this needs `?cascade=true`, which deletes them too |
+| `POST /overlays/ID/records/TYPE/ID/reset` | its owner | Puts an edited or deleted record back as it's generated, and returns it |
 
 `BASE` is `/datasets/ID`, which anyone may read, or `/overlays/ID`, which only its owner may. Pages
 on any site may call the routes under those two. A write may have an `Idempotency-Key`. An error has
 an `error` code, a `message`, and the `field` if one is at fault.
+
+Resetting a record affects no other, and frees its share of the quotas. So after a cascade, reset
+the parent first and then each child that you want. If the generated record would clash with your
+other changes, it gets the 409 that an edit would: `no_such_parent`, `too_many_children`,
+`not_unique`, `date_too_early` or `date_too_late`. A record that you added gets 409 `not_generated`.
 
 ## Queries
 

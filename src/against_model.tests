@@ -95,7 +95,7 @@ fn rows_of(view: View, keys: [RecordKey]) -> List<Row> {
 // Returns a model that holds the generated records.
 pub fn model_of(definition: Definition) -> Model {
   view = View(compile(definition))
-  var model = Model { definition, rows: [], last_ids: Map(), generated_order: Map() }
+  var model = Model { definition, rows: [], last_ids: Map(), generated: [], generated_order: Map() }
   for wanted in definition.types {
     rows = rows_of(view, read_page(view, wanted.name).keys)
     expect rows.map(row => row.id) == List.filled_by(wanted.count else rows.size, i => i + 1)
@@ -103,6 +103,7 @@ pub fn model_of(definition: Definition) -> Model {
     model.rows.append(rows)
   }
 
+  model.generated = model.rows
   for path, _ in model.lists() {
     model.generated_order[path] = read_page(view, path).keys.map(key => key.id)
   }
@@ -129,8 +130,24 @@ fn changes_for(view: View, request: Request) -> List<(RecordKey, Change)> {
   keys.map(doomed => (doomed, Change.deleted))
 }
 
+fn reset(edit view: View, request: Request) {
+  key = RecordKey {
+    type_index: error.found(view.schema.find_type(request.type_name)),
+    id: request.id,
+  }
+
+  values = edits.reset(view, key)
+  view.revert(key)
+  expect view.values(key) == values
+}
+
 // Makes the change, or else returns the status with which it's refused.
 fn apply(edit view: View, request: Request) -> Int? {
+  if request.action is :reset {
+    reset(edit view, request) catch error.Error(refusal) { return refusal.status }
+    return none
+  }
+
   changes = changes_for(view, request) catch error.Error(refusal) { return refusal.status }
   for (key, change) in changes { view.apply(key, Frozen.of(change)) }
   none

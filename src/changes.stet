@@ -21,6 +21,7 @@ pub fn add_routes(edit router: http.Router<Text>) {
   })
 
   router.write("DELETE /overlays/:overlay/records/:type_name/:id", delete)
+  router.write("POST /overlays/:overlay/records/:type_name/:id/reset", reset)
 }
 
 fn add(
@@ -82,6 +83,22 @@ fn delete(
 
     save_deletions(edit state, tx, overlay, view, keys)
     http.empty(204)
+  })
+}
+
+fn reset(
+  caller: SignedIn<Text>,
+  request: Request,
+  overlay: Str,
+  type_name: Str,
+  id: Int,
+) -> Response {
+  database.write(request, caller, (state, tx) => {
+    view = access.overlay_view(state, access.writer_for(tx), overlay)
+    key = RecordKey { type_index: error.found(view.schema.find_type(type_name)), id }
+    values = edits.reset(view, key)
+    state.changes.remove((tx.user_id, overlay, key.type_index, key.id))
+    http.json_of(200, view.schema.record_json(key, values))
   })
 }
 

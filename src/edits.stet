@@ -48,6 +48,20 @@ pub fn update(view: View, key: RecordKey, body: json.Node) -> List<Value> {
   values
 }
 
+// Returns the record's generated values, if it may have them back. They can clash with the tester's
+// other changes, just as an edit's can.
+pub fn reset(view: View, key: RecordKey) -> List<Value> {
+  if not view.schema.generates(key) {
+    if not view.has(key) { fail error.not_found() }
+    fail error.conflict("an added record has nothing to go back to", code: "not_generated")
+  }
+
+  var after = copy view
+  after.revert(key)
+  check_change(view, after, key)
+  after.values(key)
+}
+
 // Returns what has to go if this record does: itself, the records that name it, those that name
 // them, and so on. Returns none if that's more than `most` records.
 pub fn with_descendants(view: View, key: RecordKey, most: Int) -> List<RecordKey>? {
@@ -131,13 +145,7 @@ fn check_save(view: View, key: RecordKey, values: [Value]) {
 
   var after = copy view
   after.apply(key, Frozen.of(Change.saved(values)))
-  check_record(after, key)
-  if view.has(key) { check_children(view, after, key) }
-
-  prove if validity.is_valid(view) { validity.is_valid(after) } by {
-    families_stay_small(view, after, key)
-    checks_keep_it_valid(view, after, key)
-  }
+  check_change(view, after, key)
 
   prove every other: View {
     if validity.is_valid(view) and is_with_saved(other, view, key, values) {
@@ -145,6 +153,20 @@ fn check_save(view: View, key: RecordKey, values: [Value]) {
     }
   } by {
     validity.only_the_changes_matter(after, other)
+  }
+}
+
+// Fails unless all is well in `after`, where this one record has been added, edited or put back.
+fn check_change(before: View, after: View, key: RecordKey) {
+  proved require differs_only_at(after, before, key) and after.exists(key.type_index, key.id)
+  claim if succeeds and validity.is_valid(before) { validity.is_valid(after) }
+
+  check_record(after, key)
+  if before.has(key) { check_children(before, after, key) }
+
+  prove if validity.is_valid(before) { validity.is_valid(after) } by {
+    families_stay_small(before, after, key)
+    checks_keep_it_valid(before, after, key)
   }
 }
 

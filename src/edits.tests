@@ -164,3 +164,93 @@ test "a record's descendants are those that name it now" {
   expect with_descendants(view, customer(1), 3) == [customer(1), stayed]
   expect with_descendants(view, customer(4), 3) == [customer(4), moved]
 }
+
+// Resets the record and returns "", or returns why it was refused.
+fn View.try_reset(edit self, key: RecordKey) -> Text {
+  values = reset(self, key) catch e { return "{e.status} {e.public_message()}" }
+  @revert(key)
+  expect @schema.record_json(key, values).json() == new_view().json(key)
+  expect @json(key) == new_view().json(key)
+  ""
+}
+
+fn View.delete(edit self, keys: [RecordKey]) {
+  for key in keys { @apply(key, Frozen.of(Change.deleted)) }
+}
+
+test "only a generated record can be reset" {
+  var view = new_view()
+  expect view.try_reset(customer(3)) == ""
+  _ = view.try_add(0, new_customer)
+  expect view.try_reset(customer(4)) == "409 an added record has nothing to go back to"
+  view.delete([customer(4)])
+  for id in [4, 5, 0, -1, Int.min_value(), Int.max_value()] {
+    expect view.try_reset(customer(id)).starts_with("404 ")
+  }
+}
+
+test "a record can't be reset while another has its unique value" {
+  var view = new_view()
+  take_first = json.object().put("email", json.parse(view.json(customer(1))).at("email").text())
+  if each(true, false) {
+    expect view.try_update(customer(1), `{"email":"new"}`) == ""
+  } else {
+    view.delete(view.orders_of(1) + [customer(1)])
+  }
+
+  expect view.try_update(customer(2), take_first.finish()) == ""
+  expect view.try_reset(customer(1)) == "409 email: record 2 has this value already"
+  expect view.try_reset(customer(2)) == "" and view.try_reset(customer(1)) == ""
+}
+
+test "a child can only be reset if its parent exists and has room" {
+  var view = new_view()
+  [first, second] = view.orders_of(1) else panic("it has two")
+  view.delete([customer(1), first, second])
+  expect view.try_reset(second) == "409 customer: there's no record 1"
+  expect view.try_reset(customer(1)) == "" and view.try_reset(second) == ""
+
+  _ = view.try_add(1, new_order.replace(":4,", ":1,"))
+  expect view.try_reset(first) == "409 customer: record 1 may have at most 2 of these"
+  view.delete([RecordKey { type_index: 1, id: 7 }])
+  expect view.try_reset(first) == "" and view.orders_of(1) == [first, second]
+}
+
+// Returns a customer who was generated with this signup.
+fn signed_up_on(day: Str) -> RecordKey {
+  [customer(1), customer(2), customer(3)].first_where(key => new_view().json(key).contains(day))
+    else panic("the seed gives both days")
+}
+
+test "a parent can't be reset to a date that a child's doesn't follow" {
+  var view = new_view()
+  parent = signed_up_on("2024-01-02")
+  child = view.orders_of(parent.id)[1]
+  expect view.try_update(parent, `{"signup":"2024-01-01"}`) == ""
+  expect view.try_update(child, `{"placed":"2024-01-02"}`) == ""
+  expect view.try_reset(parent)
+    == "409 orders/{child.id}.placed: it has to be later than the date that it follows"
+  expect view.try_reset(child) == "" and view.try_reset(parent) == ""
+}
+
+test "a child can't be reset to a date that doesn't follow its parent's" {
+  // Each order is generated for the day after its customer's signup.
+  var view = View(
+    compile(
+      json.decode<Definition>(
+        shop.replace(`"customer.signup",`, `"customer.signup", "within_days": 1,`)
+      )
+    )
+  )
+
+  (day, other_day, reason) = each(
+    ("2024-01-01", "2024-01-02", "it has to be later than the date that it follows"),
+    ("2024-01-02", "2024-01-01", "it's later than the definition allows"),
+  )
+
+  parent = signed_up_on(day)
+  children = view.orders_of(parent.id)
+  view.delete(children)
+  expect view.try_update(parent, json.object().put("signup", other_day).finish()) == ""
+  expect view.try_reset(children[0]) == "409 placed: {reason}"
+}

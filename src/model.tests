@@ -37,12 +37,13 @@ fn link_of(child: TypeDefinition, field: FieldDefinition) -> (Text, Text)? {
   }
 }
 
-// `rows` has each type's in the order of their ids. `generated_order` has the ids that each list
-// began with, by its path.
+// `rows` has each type's in the order of their ids. `generated` has the rows that it began with,
+// and `generated_order` has the ids that each list began with, by its path.
 pub data Model {
   definition: Definition,
   rows: List<Row>,
   last_ids: Map<Text, Int>,
+  generated: List<Row>,
   generated_order: Map<Text, List<Int>>,
 }
 
@@ -121,9 +122,9 @@ pub fn Model.has_its_least_children(self) -> Bool {
   }))
 }
 
-pub type Action = add | update | delete | delete_with_descendants
+pub type Action = add | update | delete | delete_with_descendants | reset
 
-// An add has no use for `id`, and a delete has none for `cells`.
+// An add has no use for `id`, and a delete or a reset has none for `cells`.
 pub data Request { action: Action, type_name: Text, id: Int, cells: Cells }
 
 // Makes the change, or else returns the statuses with which it may be refused.
@@ -133,6 +134,14 @@ pub fn Model.apply(edit self, request: Request) -> Set<Int> {
     next.last_ids.increment(request.type_name)
     id = next.last_ids.get(request.type_name) else panic("it was just set")
     next.rows.push(Row { type_name: request.type_name, id, cells: request.cells })
+  } else if request.action is :reset {
+    at = @find(request.type_name, request.id)
+    row = @generated.first_where(it => it.type_name == request.type_name and it.id == request.id)
+      else return Set.of([if at is none { 404 } else { 409 }])
+
+    if at is some(index) { _ = next.rows.remove(index) }
+    next.rows.push(row)
+    next.rows.sort_by(it => it.id)
   } else {
     at = @find(request.type_name, request.id) else return Set.of([404])
     if request.action is :update {
@@ -202,8 +211,14 @@ fn Model.draw_id(self, edit rng: Rng, type_name: Str) -> Int {
   if rng.chance(0.2) { any_id } else { rng.choice(ids) else any_id }
 }
 
-// An update gives only some of the fields.
+// An update gives only some of the fields, and a reset is mostly of a record that has changed.
 pub fn Model.draw_request(self, edit rng: Rng, action: Action) -> Request {
+  if action is :reset and rng.chance(0.7) {
+    if rng.choice(@generated.filter(row => not @rows.has(row))) is some(row) {
+      return Request { action, type_name: row.type_name, id: row.id, cells: Cells() }
+    }
+  }
+
   wanted = @definition.types[rng.below(@definition.types.size)]
   var cells = Cells()
   for field in wanted.fields {
@@ -217,10 +232,11 @@ pub fn Model.draw_request(self, edit rng: Rng, action: Action) -> Request {
 
 // Deletes are rare, so that a long run doesn't end up with no records.
 pub fn draw_action(edit rng: Rng) -> Action {
-  match rng.below(20) {
+  match rng.below(23) {
     0 => :delete_with_descendants
     1..=2 => :delete
     3..=8 => :add
+    9..=11 => :reset
     else => :update
   }
 }

@@ -14,6 +14,7 @@ fn Overlay.send(self, request: Request) -> Reply {
     :update => @owner.patch("{list}/{request.id}", body)
     :delete => @owner.delete("{list}/{request.id}")
     :delete_with_descendants => @owner.delete("{list}/{request.id}?cascade=true")
+    :reset => @owner.post("{list}/{request.id}/reset", "")
   }
 }
 

@@ -47,6 +47,20 @@ pub fn View.apply(edit self, key: RecordKey, take change: Frozen<Change>) {
   @changes[key.type_index][key.id] = change
 }
 
+// Drops the record's change, if it has one.
+pub fn View.revert(edit self, key: RecordKey) {
+  claim identical(@schema, old @schema)
+  claim @change(key.type_index, key.id) is none
+  claim every type_index: Size {
+    every id: Int {
+      (type_index == key.type_index and id == key.id)
+        or identical(@change(type_index, id), (old self).change(type_index, id))
+    }
+  }
+
+  @changes[key.type_index].swap_remove(key.id)
+}
+
 pub fn View.has(self, key: RecordKey) -> Bool {
   claim result == @exists(key.type_index, key.id)
 
