@@ -335,6 +335,7 @@ fn set_up_customer(name: Str) -> Customer {
   expect owner.patch("{overlay}/records/customers/1", edit_body).status() == 200
   expect add_customer(owner, overlay, 0).status() == 201
   expect owner.delete("{overlay}/records/customers/2?cascade=true").status() == 204
+  expect owner.post("{overlay}/records/customers/3/reset", "").status() == 200
   for path in ["customers", "customers/1", "customers/1/orders"] {
     for base in [dataset, overlay] { expect owner.get("{base}/records/{path}").status() == 200 }
   }

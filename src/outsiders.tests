@@ -33,6 +33,8 @@ fn try_overlay(client: TestClient, base: Str) -> List<Reply> {
     client.post("{records}/orders", `{"customer":7}`),
     client.delete("{records}/customers/2"),
     client.delete("{records}/customers/2?cascade=true"),
+    client.post("{records}/customers/1/reset", ""),
+    client.post("{records}/customers/7/reset", ""),
   ])
 
   replies + try_reads(client, base) + [client.post("{base}/reset", "")]
@@ -77,6 +79,7 @@ test "nobody else can tell that Ann has edited, added, deleted, reset or run out
       ("POST", "/records/customers", `{"email":"added"}`, 201),
       ("POST", "/records/customers", `{"email":"seventh"}`, 201),
       ("DELETE", "/records/customers/2?cascade=true", "", 204),
+      ("POST", "/records/customers/2/reset", "", 200),
       ("POST", "/reset", "", 204),
       ("DELETE", "/records/shops/1?cascade=true", "", 204),
       ("PATCH", "/records/customers/1", `{"email":"secret"}`, 200),

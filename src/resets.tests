@@ -1,0 +1,260 @@
+// Resetting one record, through the server. Drawn resets are in server_model.tests.
+import tasks
+import server/scenarios { Reply, TestClient, anonymous, kill, start }
+import ./main { create_dataset, create_overlay, sign_up, with_server }
+
+const shop: [u8] = embed "../examples/shop.json"
+
+// Its methods take a path that follows "/overlays/ID/records/".
+data Overlay { client: TestClient, path: Text, dataset: Text }
+
+fn Overlay.new(definition: [u8] = shop) -> Overlay {
+  ann = sign_up("ann")
+  dataset = create_dataset(ann, definition.utf8_lossy())
+  Overlay { client: ann, path: create_overlay(ann, dataset), dataset }
+}
+
+fn Overlay.under_key(self, key: Str) -> Overlay {
+  Overlay { ..self, client: @client.with_header("idempotency-key", key) }
+}
+
+fn Overlay.call(self, method: Str, path: Str, body: Str = "") -> Reply {
+  @client.call(method, "{@path}/records/{path}", body)
+}
+
+fn Overlay.get(self, path: Str) -> Reply { @call("GET", path) }
+
+fn Overlay.set(self, path: Str, body: Str) { expect @call("PATCH", path, body).status() == 200 }
+
+fn Overlay.delete(self, path: Str) { expect @call("DELETE", path).status() == 204 }
+
+fn Overlay.reset(self, path: Str) -> Reply { @call("POST", "{path}/reset") }
+
+fn Overlay.generated(self, path: Str) -> Text { @client.get("{@dataset}/records/{path}").body }
+
+// Resets the record, and expects the data set's own, both in the reply and afterward.
+fn Overlay.restore(self, path: Str) {
+  reply = @reset(path)
+  expect reply.status() == 200 and reply.body == @generated(path) and @get(path).body == reply.body
+}
+
+// Returns the page's ids and its total.
+fn Overlay.ask(self, list: Str) -> Text {
+  reply = @get(list)
+  ids = List.filled_by(reply.int_at("items.size"), i => reply.int_at("items.{i}.id"))
+  "{ids} of {reply.int_at("total")}"
+}
+
+fn refusal(reply: Reply) -> Text { "{reply.status()} {reply.text_at("error")}" }
+
+fn stored_changes() -> List<Text> { scenarios.stored_rows("changes").map(row => row.value) }
+
+test "an edited record is put back for good, and another's edit stays" with scenarios {
+  with_server(() => {
+    mine = Overlay()
+    mine.set("customers/7", `{"plan":"team","email":"Ann@example.org"}`)
+    mine.set("customers/8", `{"city":"Oslo"}`)
+    mine.restore("customers/7")
+    for _ in 0..2 {
+      expect mine.get("customers/7").text_at("plan") == "free"
+      expect mine.get("customers/7").text_at("email") == "anders.lopez956104@example.com"
+      expect mine.ask("customers?plan=team&limit=3") == "[24, 29, 31] of 29993"
+      expect mine.ask("customers?email=Ann@example.org") == "[] of 0"
+      expect mine.get("customers/8").text_at("city") == "Oslo"
+      kill()
+      start([])
+    }
+  })
+}
+
+test "the records that a cascade deleted come back one at a time, in their places" with scenarios {
+  with_server(() => {
+    mine = Overlay()
+    mine.delete("customers/8?cascade=true")
+    mine.restore("customers/8")
+    expect ["first_name", "last_name", "city"].map(name => mine.get("customers/8").text_at(name))
+      == ["Haruto", "Walker", "Kyoto"]
+    expect mine.ask("customers?offset=6&limit=3") == "[7, 8, 9] of 1000000"
+    expect mine.ask("customers/8/orders") == "[] of 0"
+
+    for id in [674860, 951276] { mine.restore("orders/{id}") }
+    expect mine.ask("customers/8/orders") == "[951276, 674860] of 2"
+    expect mine.get("orders/1274823").status() == 404
+    expect mine.get("orders").int_at("total") == 4_499_999
+  })
+}
+
+test "a child that was moved goes back to its place under its own parent" with scenarios {
+  with_server(() => {
+    mine = Overlay()
+    mine.set("orders/859086", `{"customer_id":8,"quantity":1}`)
+    mine.restore("orders/859086")
+    expect ["customer_id", "quantity"].map(name => mine.get("orders/859086").int_at(name)) == [9, 5]
+    expect mine.ask("customers/9/orders") == "[859086, 3886384, 1246265, 3242451, 698640] of 5"
+    expect mine.ask("customers/8/orders") == "[951276, 1274823, 674860] of 3"
+  })
+}
+
+const new_customer = `
+  {"first_name": "Bo", "last_name": "Li", "email": "bo", "city": "Oslo", "plan": "team",
+    "newsletter": false, "signup": "2024-01-01"}
+  `
+
+test "an unchanged record is left as it is, and an added one can't be reset" with scenarios {
+  with_server(() => {
+    mine = Overlay()
+    for _ in 0..2 { mine.restore("customers/7") }
+    expect stored_changes().is_empty()
+
+    added = mine.call("POST", "customers", new_customer)
+    expect added.int_at("id") == 1_000_001
+    expect refusal(mine.reset("customers/1000001")) == "409 not_generated"
+    expect mine.get("customers/1000001").body == added.body
+    mine.delete("customers/1000001")
+    expect refusal(mine.reset("customers/1000001")) == "404 not_found"
+    expect mine.call("POST", "customers", new_customer).int_at("id") == 1_000_002
+    for path in ["customers/0", "customers/-1", "customers/x", "customers/1000003", "people/7"] {
+      expect refusal(mine.reset(path)) == "404 not_found"
+    }
+  })
+}
+
+test "only the owner can reset a record, and only in the overlay that they name" with scenarios {
+  with_server(() => {
+    (first, bo) = (Overlay(), sign_up("bo"))
+    second = Overlay { ..first, path: create_overlay(first.client, first.dataset) }
+    for overlay in [first, second] { overlay.set("customers/7", `{"plan":"team"}`) }
+    refused = Overlay { ..first, client: bo }.reset("customers/7")
+    missing = Overlay { ..first, client: bo, path: "/overlays/none" }.reset("customers/7")
+    expect refused.status() == 404 and missing.status() == 404 and refused.body == missing.body
+    expect Overlay { ..first, client: anonymous() }.reset("customers/7").status() == 401
+    expect first.get("customers/7").text_at("plan") == "team"
+
+    first.restore("customers/7")
+    expect [first, second].map(it => it.get("customers/7").text_at("plan")) == ["free", "team"]
+  })
+}
+
+test "a repeated reset gets its first reply, even if that found nothing to undo" with scenarios {
+  was_edited = each(true, false)
+  with_server(() => {
+    mine = Overlay()
+    if was_edited { mine.set("customers/7", `{"plan":"team"}`) }
+    first = mine.under_key("once").reset("customers/7")
+    mine.set("customers/7", `{"plan":"pro"}`)
+    repeat = mine.under_key("once").reset("customers/7")
+    expect repeat.status() == 200 and repeat.body == first.body and first.text_at("plan") == "free"
+    expect mine.get("customers/7").text_at("plan") == "pro"
+  })
+}
+
+test "a reset works when the quota is full, and frees one change" with scenarios {
+  with_server(() => {
+    mine = Overlay(`
+      {"seed": 1, "types": [
+        {"name": "shops", "count": 1, "fields": []},
+        {"name": "sales", "fields": [
+          {"name": "shop", "kind": "parent", "type": "shops", "min": 9999, "max": 9999}
+        ]}
+      ]}
+      `)
+
+    mine.delete("shops/1?cascade=true")
+    expect mine.call("POST", "shops", "\{}").status() == 409
+    mine.restore("shops/1")
+    added = mine.call("POST", "shops", "\{}")
+    expect added.status() == 201 and added.int_at("id") == 2
+    expect mine.call("POST", "shops", "\{}").status() == 409
+  })
+}
+
+test "a reset that clashes with another change gets an edit's 409, and changes nothing"
+    with scenarios {
+  with_server(() => {
+    mine = Overlay()
+    mine.delete("customers/8?cascade=true")
+    mine.set("customers/7", `{"email":"seven"}`)
+    mine.set("customers/6", `{"email":"anders.lopez956104@example.com"}`)
+    mine.set("customers/9", `{"signup":"2020-01-01"}`)
+    mine.set("orders/859086", `{"placed":"2020-01-02","shipped":"2020-01-03"}`)
+    stored = stored_changes()
+    for (path, code, field) in [
+      ("orders/674860", "no_such_parent", "customer_id"),
+      ("customers/7", "not_unique", "email"),
+      ("customers/9", "date_too_early", "orders/859086.placed"),
+    ] {
+      before = mine.get(path).body
+      refused = mine.reset(path)
+      expect refusal(refused) == "409 {code}" and refused.text_at("field") == field
+      expect mine.get(path).body == before and stored_changes() == stored
+    }
+
+    for path in [
+      "customers/8", "orders/674860", "customers/6", "customers/7", "orders/859086", "customers/9",
+    ] {
+      mine.restore(path)
+    }
+  })
+}
+
+test "a reset and an edit that race for a unique value can't both have it" with scenarios {
+  with_server(() => {
+    mine = Overlay()
+    mine.set("customers/7", `{"email":"seven"}`)
+    statuses = simulate(only: [], () => tasks.map_index(2, i => {
+      if i == 0 { return mine.reset("customers/7").status() }
+      mine.call("PATCH", "customers/6", `{"email":"anders.lopez956104@example.com"}`).status()
+    }))
+
+    expect statuses.sorted() == [200, 409]
+    expect mine.get("customers?email=anders.lopez956104@example.com").int_at("total") == 1
+  })
+}
+
+test "whatever fails, an acknowledged reset is kept, and so is every other change" with scenarios {
+  with_server(() => {
+    mine = Overlay()
+    for id in 1..=3 {
+      mine.set("products/{id}", `{"sku":"?"}`.replace("?", "{id}"))
+    }
+
+    replies = simulate(() => tasks.map_index(2, i => mine.reset("products/{i + 1}")))
+    for i, reply in replies {
+      if reply.end is :status(200) {
+        expect mine.get("products/{i + 1}").body == mine.generated("products/{i + 1}")
+      }
+    }
+
+    expect mine.get("products/3").text_at("sku") == "3"
+  })
+}
+
+test "a page on another site can reset a record, and a list may still be named reset"
+    with scenarios {
+  with_server(() => {
+    mine = Overlay(`
+      {"seed": 1, "types": [
+        {"name": "shops", "count": 1, "fields": []},
+        {"name": "reset", "count": 1, "fields": [
+          {"name": "shop", "kind": "reference", "type": "shops"}
+        ]}
+      ]}
+      `)
+
+    page = Overlay { ..mine, client: mine.client.with_header("origin", "https://screens.example") }
+    mine.delete("reset/1")
+    reply = page.reset("reset/1")
+    expect reply.status() == 200 and reply.header("access-control-allow-origin") == "*"
+    expect page.ask("shops/1/reset") == "[1] of 1"
+    for method in ["GET", "POST"] {
+      preflight = anonymous()
+        .with_header("origin", "https://screens.example")
+        .with_header("access-control-request-method", method)
+        .with_header("access-control-request-headers", "authorization, idempotency-key")
+        .call("OPTIONS", "{mine.path}/records/shops/1/reset", "")
+
+      expect preflight.header("access-control-allow-methods").contains(method)
+      expect preflight.header("access-control-allow-headers").contains("idempotency-key")
+    }
+  })
+}
