@@ -62,6 +62,21 @@ fn follow_orders_to_their_customers(api: web.Client, overlay: Str) {
   }
 }
 
+fn reset(api: web.Client, record: Url) -> List<u8> {
+  api.request("{record}/reset", web.Request { method: "POST" }).body
+}
+
+// Each of these records has 100,000 bytes of text, so 200 edits fill the quota.
+fn reset_when_the_text_quota_is_full(api: web.Client, list: Url) {
+  save = web.Request { method: "PATCH", body: :json("\{}") }
+  generated = api.request("{list}/1", web.Request {}).body
+  for id in 1..=200 { _ = api.request("{list}/{id}", save) }
+  ensure(api.send("{list}/201", save).status() == 409, "the quota is full")
+  ensure(reset(api, "{list}/1") == generated, "the largest record can be reset")
+  ensure(api.send("{list}/201", save).status() == 200, "that makes room for another")
+  ensure(api.send("{list}/202", save).status() == 409, "and for no more")
+}
+
 // The most records, with the most fields, each of the longest text. JSON may take up to six bytes
 // to write the character that fills it.
 fn use_the_largest_records(api: web.Client, filler: Str) {
@@ -87,6 +102,9 @@ fn use_the_largest_records(api: web.Client, filler: Str) {
   for i in 0..100 { record = record.put("f{i}", "\u{1}".repeat(1000)) }
   added = api.post_json<json.RawJson>("/overlays/{overlay}/records/t", record.finish())
   ensure(added.text().size > 600_000, "the largest record can be added")
+
+  _ = api.request("/overlays/{overlay}/reset", web.Request { method: "POST" })
+  reset_when_the_text_quota_is_full(api, "/overlays/{overlay}/records/t")
   _ = api.request("/overlays/{overlay}", web.Request { method: "DELETE" })
 }
 
@@ -176,15 +194,17 @@ fn set_date(api: web.Client, record: Url, number: Int) -> web.SendResult {
   })
 }
 
-// However a family is shaped, an edit to the parent's date is judged by the dates alone.
+// However a family is shaped, an edit or a reset of the parent's date is judged by the dates alone.
 fn edit_the_parents_date(api: web.Client, family: Family) {
   overlay = create_overlay(api, family.definition())
   above = api.get_json<Dated>("/overlays/{overlay}/records/t{family.ancestors - 1}/1")
   parent: Url = "/overlays/{overlay}/records/t{family.ancestors}/1"
   earliest = above.d0.day_number() + 1
-  ensure(api.get_json<Dated>(parent).d0.day_number() > earliest, "the date can be moved earlier")
+  generated = api.get_json<Dated>(parent)
+  ensure(generated.d0.day_number() > earliest, "the date can be moved earlier")
   ensure(set_date(api, parent, earliest).status() == 200, "that suits every child of {family}")
   ensure(set_date(api, parent, family.last_day()).status() == 409, "the last day doesn't")
+  ensure(json.decode<Dated>(reset(api, parent)) == generated, "a reset moves it back")
   _ = api.request("/overlays/{overlay}", web.Request { method: "DELETE" })
 }
 
@@ -269,9 +289,12 @@ fn main() {
   sort_the_longest_list_by_the_longest_text(api)
 
   changed = make_the_most_changes(api)
+  shop_2: Url = "/overlays/{changed}/records/shops/2"
+  ensure(reset(api, shop_2) == `{"id":2}`.bytes, "one of the most changes can be reset")
   _ = exec.stop(server, :kill, 0s)
   server = start()
   ensure(count_sales(api, changed) == 2 * 9999, "the changes survive a kill")
+  ensure(api.send(shop_2, web.Request {}).status() == 200, "so does the reset")
   _ = api.request("/overlays/{changed}/reset", web.Request { method: "POST" })
   ensure(count_sales(api, changed) == 3 * 9999, "a reset undoes them")
 
