@@ -149,10 +149,15 @@ Proved of changes:
   that doesn't exist. Stored rows can only be opened as the caller, apart from a data set's own.
 - A delete takes a record and its descendants, and nothing else. An add never takes an id that's
   generated, or that one of the overlay's changes has.
-- Undoing an overlay's changes, as a reset does, leaves none behind and touches no other overlay.
-- A route that drops a saved change drops all of that overlay's, though it may replace one with
-  another. No route leaves a change without its overlay. None alters two overlays' changes at once,
-  unless it leaves the member no overlays.
+- Undoing an overlay's changes, as resetting it does, leaves none behind and touches no other
+  overlay.
+- Resetting a record, when it's accepted, gives exactly the generated values. Dropping its change
+  leaves the overlay with exactly the generated record, and every other change in every overlay as
+  it was. That it's refused only when it has to be is only tested.
+- A route that drops a saved change drops all of that overlay's, or else drops one generated
+  record's and alters no other. It may also replace one change with another. No route leaves a
+  change without its overlay. None alters two overlays' changes at once, unless it leaves the member
+  no overlays.
 
 Proved of a query that's answered, once its filters have been read from the URL:
 - It finds exactly the plain list's records that pass every filter, each once, whatever has changed
@@ -180,7 +185,10 @@ Only tested:
 - That no whole reply tells an outsider anything about an overlay. That's tried with edits, adds,
   deletes, resets and full quotas, and on every route in two worlds. Timing isn't compared.
 - That requests which race are kept apart, and that changes survive crashes and disk faults.
-- That the largest pages, and edits to dates in large families, finish within a request's limits.
+- That the largest pages, and edits and resets of dates in large families, finish within a request's
+  limits.
+- That resetting a record frees its share of both quotas, and isn't done again under the same
+  `Idempotency-Key`.
 - That deleting an account deletes all that it stored.
 - That records stay the same from one release to the next. Samples of both examples are pinned, and
   between them they have every kind of field and every setting.

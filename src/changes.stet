@@ -97,7 +97,7 @@ fn reset(
     view = access.overlay_view(state, access.writer_for(tx), overlay)
     key = RecordKey { type_index: error.found(view.schema.find_type(type_name)), id }
     values = edits.reset(view, key)
-    state.changes.remove((tx.user_id, overlay, key.type_index, key.id))
+    drop_change(edit state, tx, overlay, view, key)
     http.json_of(200, view.schema.record_json(key, values))
   })
 }
@@ -133,6 +133,29 @@ fn save_deletions(edit state: State, tx: Tx, overlay: Str, view: View, keys: [Re
   }
 
   proof states.deleting_keeps_it_valid(old state, state, tx.user_id, overlay, view, keys)
+}
+
+fn drop_change(edit state: State, tx: Tx, overlay: Str, view: View, key: RecordKey) {
+  proved require state.shows(tx.user_id, overlay, view) and edits.is_safe_to_revert(view, key)
+  proved require 1 <= key.id <= view.schema.count(key.type_index)
+
+  // No row is left to count toward a quota, and a request sees just the generated record.
+  claim state.changes.row((tx.user_id, overlay, key.type_index, key.id)) is none
+  claim every next: View {
+    if state.shows(tx.user_id, overlay, next) { next.has_as_generated(key) }
+  }
+
+  // Every other change stays, in this overlay and in all the others.
+  claim identical(state, State { ..old state, changes: state.changes })
+  claim state.changes.differs_only_at(
+    (old state).changes,
+    (tx.user_id, overlay, key.type_index, key.id),
+  )
+
+  claim if (old state).is_valid() { state.is_valid() }
+
+  state.changes.remove((tx.user_id, overlay, key.type_index, key.id))
+  proof states.reverting_keeps_it_valid(old state, state, tx.user_id, overlay, view, key)
 }
 
 fn save(edit state: State, tx: Tx, overlay: Str, key: RecordKey, take change: Change) {

@@ -51,6 +51,9 @@ pub fn update(view: View, key: RecordKey, body: json.Node) -> List<Value> {
 // Returns the record's generated values, if it may have them back. They can clash with the tester's
 // other changes, just as an edit's can.
 pub fn reset(view: View, key: RecordKey) -> List<Value> {
+  claim if succeeds { view.schema.generates(key) and is_safe_to_revert(view, key) }
+  claim if succeeds { view.schema.gives_record(key, result) }
+
   if not view.schema.generates(key) {
     if not view.has(key) { fail error.not_found() }
     fail error.conflict("an added record has nothing to go back to", code: "not_generated")
@@ -59,6 +62,13 @@ pub fn reset(view: View, key: RecordKey) -> List<Value> {
   var after = copy view
   after.revert(key)
   check_change(view, after, key)
+
+  prove every other: View {
+    if validity.is_valid(view) and is_with_reverted(other, view, key) { validity.is_valid(other) }
+  } by {
+    validity.only_the_changes_matter(after, other)
+  }
+
   after.values(key)
 }
 

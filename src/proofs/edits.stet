@@ -16,6 +16,17 @@ pub spec fn is_with_saved(after: View, before: View, key: RecordKey, values: [Va
     and differs_only_at(after, before, key)
 }
 
+// Any view that's this one without the record's change is valid, if this one is.
+pub spec fn is_safe_to_revert(view: View, key: RecordKey) -> Bool {
+  every after: View {
+    if validity.is_valid(view) and is_with_reverted(after, view, key) { validity.is_valid(after) }
+  }
+}
+
+pub spec fn is_with_reverted(after: View, before: View, key: RecordKey) -> Bool {
+  after.change(key.type_index, key.id) is none and differs_only_at(after, before, key)
+}
+
 spec fn differs_only_at(after: View, before: View, key: RecordKey) -> Bool {
   identical(after.schema, before.schema) and every type_index: Size {
     every id: Int {

@@ -109,6 +109,13 @@ pub spec fn Schema.gives(self, key: FieldKey, id: Int, value: Value) -> Bool {
   }
 }
 
+// Whether these are all of the values that the record is generated with.
+pub spec fn Schema.gives_record(self, key: RecordKey, values: [Value]) -> Bool {
+  @types.get(key.type_index)?.fields.size == values.size and every field_index, value in values {
+    @gives(FieldKey { type_index: key.type_index, field_index }, key.id, value)
+  }
+}
+
 // Whether a date may fall on this day, given that of its anchor.
 pub spec fn Later.allows(self, anchor_day: Int, day: Int) -> Bool {
   anchor_day < day <= @last_day and if @within_days is some(days) { day - anchor_day <= days }

@@ -58,12 +58,19 @@ pub spec fn State.has_deleted(
   }
 }
 
-// A saved change is only dropped along with all of its overlay's.
+// A saved change is only dropped along with all of its overlay's, or by a reset of its record.
 spec fn State.drops_changes_only_by_reset(self, before: State) -> Bool {
   every key: ChangeKey {
     if before.changes.row(key) is not none and @changes.row(key) is none {
-      @has_no_changes_in(key.0, key.1)
+      @has_no_changes_in(key.0, key.1) or @resets_just(before, key)
     }
+  }
+}
+
+// No other change is altered, and the record is a generated one, so an added id is never freed.
+spec fn State.resets_just(self, before: State, key: ChangeKey) -> Bool {
+  @changes.differs_only_at(before.changes, key) and every view: View {
+    if before.shows(key.0, key.1, view) { 1 <= key.3 <= view.schema.count(key.2) }
   }
 }
 
@@ -216,6 +223,29 @@ pub proof fn deleting_keeps_it_valid(
   if before.is_valid() {
     prove every next: View {
       if after.shows(owner, overlay, next) { edits.is_without(next, view, keys) }
+    }
+
+    other_overlays_stay_valid(before, after, owner, overlay)
+  }
+}
+
+pub proof fn reverting_keeps_it_valid(
+  before: State,
+  after: State,
+  owner: Text,
+  overlay: Text,
+  view: View,
+  key: RecordKey,
+) {
+  require before.shows(owner, overlay, view), edits.is_safe_to_revert(view, key)
+  require identical(after.overlays, before.overlays)
+  require after.changes.differs_only_at(before.changes, (owner, overlay, key.type_index, key.id))
+  require after.changes.row((owner, overlay, key.type_index, key.id)) is none
+  claim if before.is_valid() { after.is_valid() }
+
+  if before.is_valid() {
+    prove every next: View {
+      if after.shows(owner, overlay, next) { edits.is_with_reverted(next, view, key) }
     }
 
     other_overlays_stay_valid(before, after, owner, overlay)

@@ -19,6 +19,17 @@ pub spec fn View.holds(self, field: FieldKey, id: Int, value: Value) -> Bool {
   }
 }
 
+// Whether the view has this record, with its generated values and no others.
+pub spec fn View.has_as_generated(self, key: RecordKey) -> Bool {
+  @exists(key.type_index, key.id) and every field: FieldKey {
+    every value: Value {
+      if field.type_index == key.type_index {
+        @holds(field, key.id, value) == @schema.gives(field, key.id, value)
+      }
+    }
+  }
+}
+
 // The number in a record's field, or none if the view has no such record.
 pub spec fn View.number(self, field: FieldKey, id: Int) -> Int? {
   if not @exists(field.type_index, id) { return none }
