@@ -78,7 +78,7 @@ pub fn View.find(self, type_name: Str, id: Int) -> RecordKey? {
   if @has(key) { key } else { none }
 }
 
-// A deleted record stays among the changes, so its id isn't used again until a reset.
+// A deleted record stays among the changes, so its id isn't used again until the overlay is reset.
 pub fn View.next_id(self, type_index: Size) -> Int {
   claim result > @schema.count(type_index) and @change(type_index, result) is none
 
