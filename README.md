@@ -117,17 +117,19 @@ isn't done in 30 s gets 504, and one may get 429 or 503 while many long ones are
 
 ## What's proved, and what isn't
 
-The proofs are about calls that return, and take the store's library on trust. They end at the
-values and ids that a route is handed, so writing those as JSON is only tested. So is storing a
-definition: that it reads back as it was sent, and that an overlay's copy is its data set's.
+The proofs are about calls that return, and take the store's library on trust. Most of them cover
+one step of a request, such as checking an edit or saving it. That each route takes the right steps,
+for the record or page that you asked for, is only tested. So are writing the answer as JSON, and
+storing a definition: that it reads back as it was sent, and that an overlay's copy is its data set's.
 
 Proved of a definition that's accepted:
 - Each field is generated from the range, options, weights, parent type and `after` date that the
   definition gives it. This trusts the code that reads a decimal or a date.
-- A generated number or date is in its range, whether or not it's unique, and an option of weight 0
-  never comes up. A `parent` field gives each parent from `min` to `max` children.
-- Setting up a unique field fails exactly when it has fewer possible values than there are records.
-  A pattern's are counted from its text: its word lists' sizes multiplied, leaving out the fields
+- A generated number or date is in its range, whether or not it's unique.
+- An option of weight 0 never comes up. For a unique field that's only tested, as below.
+- A `parent` field gives each parent from `min` to `max` children.
+- A unique field passes the check for `too_few_values` exactly when it has a possible value for each
+  record. A pattern's possible values are its word lists' sizes multiplied, leaving out the fields
   that it repeats.
 
 Proved of every data set, and of every overlay after any series of requests:
@@ -142,29 +144,27 @@ The first three are stated in src/validity.stet. They're proved of an empty stor
 every write. Nothing checks them again as stored changes are loaded, so they rely on later releases
 generating the same records.
 
-Proved of changes:
-- No route changes another member's data sets, overlays or changed records, or edits a data set.
-- The records that a request sees in an overlay are the generated ones, with the caller's own
-  changes to that overlay and no others. Looking up anyone else's overlay gives the same 404 as one
-  that doesn't exist. Stored rows can only be opened as the caller, apart from a data set's own.
-- A delete takes a record and its descendants, and nothing else. An add never takes an id that's
-  generated, or that one of the overlay's changes has.
-- Undoing an overlay's changes, as resetting it does, leaves none behind and touches no other
-  overlay.
-- Resetting a record, when it's accepted, gives exactly the generated values. Dropping its change
-  leaves the overlay with exactly the generated record, and every other change in every overlay as
-  it was. That it's refused only when it has to be is only tested.
-- A route that drops a saved change drops all of that overlay's, or else drops one generated
-  record's and alters no other. It may also replace one change with another. No route leaves a
-  change without its overlay. None alters two overlays' changes at once, unless it leaves the member
-  no overlays.
+Proved of every route that writes:
+- It can't change another member's data sets, overlays or changed records, or edit a data set.
+- It changes records in one overlay at most, unless it leaves you with no overlays, as deleting your
+  account does. An overlay that's deleted leaves no changes behind.
+- If it resets anything, it resets either a whole overlay, or one generated record and nothing else.
+
+Proved of the steps that read and change an overlay:
+- You see the generated records, with your own changes to that overlay and no others. Anyone else's
+  overlay gets the same 404 as one that doesn't exist.
+- A delete takes a record and its descendants, and nothing else.
+- An added record never takes the id of a generated one, or of one that's been added or deleted
+  since the overlay was last reset.
+- Resetting an overlay leaves none of its changes, and touches no other overlay.
+- Resetting a record puts back exactly the generated record, and leaves every other change in every
+  overlay as it was. That it's refused only when it has to be is only tested.
 
 Proved of a query that's answered, once its filters have been read from the URL:
-- It finds exactly the plain list's records that pass every filter, each once, whatever has changed
-  and whether it uses a lookup or tries them all. `total` is how many there are, and a page has only
-  those records, and as many as were asked for and are left.
-- Each record on a page is where a full sort by the records' sort keys would put it. That those keys
-  all differ, and give the order that was asked for, is only tested.
+- It finds exactly the plain list's records that pass every filter, whatever has changed. `total` is
+  how many there are. A page has only those records, and as many as were asked for and are left.
+- The step that picks a page agrees with a full sort. But that a query's pages come in the order you
+  asked for, and show each match just once, is only tested.
 
 The compiler checks that compiling a definition, generating a record and answering a query use no
 clock, random source, file or other state, so the order of requests can't matter.
@@ -172,10 +172,12 @@ clock, random source, file or other state, so the order of requests can't matter
 Checked on every write: the quotas. They don't count the replies that are kept for repeated writes.
 
 Only tested:
-- That a good definition or change is accepted, that a bad one gets the right status, that an edit
-  sets just the fields that it gives, and that each route calls the right code. These are compared
-  with a plain model that stores every record, on two fixed definitions and many random ones. One of
-  them is also run through the server, with resets, crashes and power cuts.
+- That a good definition or change is accepted, that a bad one gets the right status, and that an
+  edit sets just the fields that it gives. These are compared with a plain model that stores every
+  record, on two fixed definitions and many random ones. One of them is also run through the server,
+  with resets, crashes and power cuts.
+- That a choice is refused if it lists an option twice, or if it's unique and its weights differ. The
+  first keeps a unique choice from repeating a text, and the second from using an option of weight 0.
 - That a query is read rightly from its URL, is refused only for a mistake or for its size, and puts
   its matches in the right order, each on one page. The plain model answers random queries as the
   records change. The built server sorts the whole shop, and 5,000,000 of the longest texts. How
