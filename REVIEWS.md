@@ -36,3 +36,49 @@ README.md or NOTES.md allows each of these, but they could hurt a user. The wors
    took 29 s, further ones get 429 with just the message `too_many`. Writes without a key still work.
 5. **A cascade within the quota can be too slow.** Deleting a parent of 9,000 children, whose type is
    named by 600 reference fields, gets 422 and changes nothing. With 300 it took 0.9 s.
+
+## 2027-01-07, second review, at bca3ca5
+
+**One bug found.** It loses no data, and gives no wrong record.
+
+### Bug: a page that sends its token can't read a data set
+A screen on another site that sends its bearer token with every call works while `BASE` is an
+overlay, and is blocked once `BASE` is the data set. With `API` and `SHOP` as in README.md, this is
+what a browser asks before such a call:
+
+    curl -i -X OPTIONS $API/datasets/$SHOP/records/customers -H 'Origin: http://localhost:3000' \
+      -H 'Access-Control-Request-Method: GET' -H 'Access-Control-Request-Headers: authorization'
+
+- **The right answer** has `authorization` in `access-control-allow-headers`, as it does for an
+  overlay's records and for `GET /datasets`. README.md says that anyone may read a data set, and that
+  pages on any site may call its routes. From curl, the same GET with the token gets 200.
+- **The program** answers 204, and allows only `content-type`, `idempotency-key`, `last-event-id` and
+  `stet-unattended`. By the Fetch standard a browser then never sends the GET, and the page gets a
+  network error. I saw the reply, but had no browser to try it in.
+- It's the same for one record, a parent's list and `GET /datasets/ID`. That last is the only route
+  that shows a tester someone else's definition. A page that leaves its token off can call them all.
+
+### Tried, on the built server
+- Preflights and errors as another site sees them. Fields named `Limit`, `token`, `__proto__` and the
+  like. 2,999 ids in one query. Malformed, deeply nested and oddly labeled bodies.
+- Definitions that are stored, shown and posted again, and their records sent back as edits: 64-bit
+  seeds, exponents, the years 0000 and 9999, NULs, and repeated JSON names.
+- Data saved by the first release (c82a01e), opened by this one. Its pages, changes, sessions and
+  kept replies were the same.
+- 42,000 writes by four members at once, with six stops and kills, and the data behind a link. Another
+  10,000 large ones, which compact the journal. Every acknowledged change that I checked was kept.
+- A disk that takes no more, which gives 507 and changes nothing. One flipped bit, which is reported.
+- One `Idempotency-Key` from 12 callers at once, from a new session, after a 409, and on another record.
+- A half-second reset racing an edit that clashes with it, 20 times. Just one of them won each time.
+- Queries and the slowest edits during steady reads, writes, 120 MB pages and abandoned queries.
+
+### For the owner to decide
+1. **A `reference` is spread less believably than README.md suggests.** Add 500,000 `tickets` that
+   refer to the shop's customers, and no customer has two, so a screen never shows such a list. With
+   1,001 records that refer to 1,000, over half of those get none, and none gets over three. Changing
+   this would change the records of data sets that exist.
+2. **A page can't send a header of its own to an overlay.** A preflight that asks for
+   `x-requested-with` is allowed it on a data set's records, but not on an overlay's. So a screen whose
+   client adds such a header has to drop it. README.md doesn't say so.
+3. **`POST /overlays/ID/reset` ignores a body.** Sent `{"type": "customers", "id": 7}`, by someone who
+   guesses at how to reset one record, it resets the whole overlay and answers 204.
