@@ -1,53 +1,8 @@
 // Resetting one record, through the server. Drawn resets are in server_model.tests.
 import tasks
-import server/scenarios { Reply, TestClient, anonymous, kill, start }
-import ./main { create_dataset, create_overlay, sign_up, with_server }
-
-const shop: [u8] = embed "../examples/shop.json"
-
-// Its methods take a path that follows "/overlays/ID/records/".
-data Overlay { client: TestClient, path: Text, dataset: Text }
-
-fn Overlay.new(definition: [u8] = shop) -> Overlay {
-  ann = sign_up("ann")
-  dataset = create_dataset(ann, definition.utf8_lossy())
-  Overlay { client: ann, path: create_overlay(ann, dataset), dataset }
-}
-
-fn Overlay.under_key(self, key: Str) -> Overlay {
-  Overlay { ..self, client: @client.with_header("idempotency-key", key) }
-}
-
-fn Overlay.call(self, method: Str, path: Str, body: Str = "") -> Reply {
-  @client.call(method, "{@path}/records/{path}", body)
-}
-
-fn Overlay.get(self, path: Str) -> Reply { @call("GET", path) }
-
-fn Overlay.set(self, path: Str, body: Str) { expect @call("PATCH", path, body).status() == 200 }
-
-fn Overlay.delete(self, path: Str) { expect @call("DELETE", path).status() == 204 }
-
-fn Overlay.reset(self, path: Str) -> Reply { @call("POST", "{path}/reset") }
-
-fn Overlay.generated(self, path: Str) -> Text { @client.get("{@dataset}/records/{path}").body }
-
-// Resets the record, and expects the data set's own, both in the reply and afterward.
-fn Overlay.restore(self, path: Str) {
-  reply = @reset(path)
-  expect reply.status() == 200 and reply.body == @generated(path) and @get(path).body == reply.body
-}
-
-// Returns the page's ids and its total.
-fn Overlay.ask(self, list: Str) -> Text {
-  reply = @get(list)
-  ids = List.filled_by(reply.int_at("items.size"), i => reply.int_at("items.{i}.id"))
-  "{ids} of {reply.int_at("total")}"
-}
-
-fn refusal(reply: Reply) -> Text { "{reply.status()} {reply.text_at("error")}" }
-
-fn stored_changes() -> List<Text> { scenarios.stored_rows("changes").map(row => row.value) }
+import server/scenarios { anonymous, kill, start }
+import ./main { create_overlay, sign_up, with_server }
+import ./tester { Overlay, refusal, stored_changes }
 
 test "an edited record is put back for good, and another's edit stays" with scenarios {
   with_server(() => {
