@@ -1,4 +1,5 @@
 // A reset or a delete refuses whatever it would otherwise ignore.
+import json
 import server/scenarios
 import ./main { sign_up, with_server }
 import ./tester { Overlay, refusal }
@@ -46,5 +47,64 @@ test "a record's reset and each delete refuse a setting that they don't have" wi
       (bo.post(mine.path + reset, fields), bo.post("/overlays/none{reset}", fields))
     expect refused.status() == missing.status() and refused.body == missing.body
     mine.delete("customers/8?cascade=true&_=1")
+  })
+}
+
+// Something that no reset or delete has a use for.
+type Extra = query_name(Text) | json_body(json.Sample) | text_body(Text)
+
+// Each route that resets or deletes, as its method and a path that it would succeed on.
+fn destructive_routes(mine: Overlay) -> List<(Text, Text)> {
+  scenarios.served_routes()
+    .filter(((method, pattern)) => method == "DELETE" or pattern.ends_with("/reset"))
+    .map(((method, pattern)) => {
+      path = pattern
+        .replace("/datasets/:dataset", mine.dataset)
+        .replace("/overlays/:overlay", mine.path)
+        .replace(":type_name/:id", "orders/7")
+
+      (method, path)
+    })
+}
+
+fn all_stored() -> List<List<Text>> {
+  ["datasets", "overlays", "changes"].map(name => scenarios.stored_rows(name).map(row => row.value))
+}
+
+// This finds the routes by itself, so it covers those that are added later.
+test "no reset or delete goes ahead while ignoring something" (extra: Extra) with scenarios {
+  (query, body) = match extra {
+    :query_name(name) => ("?_=1&{name.percent_encode()}=1", "")
+    :json_body(sample) => ("", json.encode(sample.tree()))
+    :text_body(text) => ("", copy text)
+  }
+
+  // These ask for nothing, and the next test has them.
+  if extra is :query_name(name) and name.starts_with("_") { return }
+  if query.is_empty() and body is "" | "\{}" { return }
+
+  with_server(() => {
+    mine = Overlay()
+    mine.set("orders/7", `{"quantity":1}`)
+    (before, routes) = (all_stored(), destructive_routes(mine))
+    expect routes.size >= 6
+    for (method, path) in routes {
+      reply = mine.client.call(method, path + query, body)
+
+      // An account's delete takes any body but a JSON object for a form that's wrongly labeled.
+      is_form = path == "/me" and query.is_empty() and not body.trim().starts_with("\{")
+      expect reply.status() == if is_form { 415 } else { 400 }
+      if extra is :query_name(name) { expect reply.text_at("field") == name }
+      expect all_stored() == before
+    }
+  })
+}
+
+test "an empty object, and a name that begins with _, stop no reset or delete" with scenarios {
+  (index, body) = (each(0..6), each("", "\{}", " \{ }\n"))
+  with_server(() => {
+    mine = Overlay()
+    (method, path) = destructive_routes(mine)[index]
+    expect mine.client.call(method, "{path}?_=1&&_cache", body).status() is 200 | 204
   })
 }
