@@ -1,11 +1,10 @@
 # Notes
 
 ## Open questions
-- **Should resetting one record be refused when the generated record clashes with my other changes?**
-  Its parent may be deleted or full, another record may have taken its unique value, or its date may
-  no longer suit its parent's or its children's. Putting it back alone would break rule 2, 3 or 4,
-  and mending the other record would break rule 10. So here it gets the 409 that an edit would, and
-  the tester has to reset, edit or delete the other record first.
+- **Should `DELETE /me` refuse other fields that come beside a `password`?** The ticket lists the
+  other five resets and deletes, but rule 11 speaks of any. So this one refuses a query name too, and
+  a body that has no password. A body that has one is still taken whatever else is in it, since a
+  client may send the `name` that it logs in with, and such a request can only mean the account.
 
 ## Rules that must always hold
 1. The same definition and seed give me identical records, in whatever order I ask for them.
@@ -24,6 +23,7 @@
    change it again.
 10. Resetting one record leaves each of my other changes as it was, in this overlay and in every
     other.
+11. A reset or a delete never goes ahead while ignoring part of what I sent.
 
 ## Other rules
 Definitions
@@ -64,6 +64,8 @@ Overlays
   one that was added and deleted still counts as a change.
 - Two records that have swapped a unique value each block the other's reset, until one of them is
   edited or deleted.
+- A reset or a delete that has a stray body or query name gets its 400 whether or not the overlay,
+  the record or the data set is there. `{}` may have white space, and any content type.
 - An overlay goes on working after its data set is deleted.
 
 Limits

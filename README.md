@@ -80,6 +80,10 @@ a pattern repeats from another field doesn't add to its possible values.
 on any site may call the routes under those two. A write may have an `Idempotency-Key`. An error has
 an `error` code, a `message`, and the `field` if one is at fault.
 
+A reset or a delete refuses what it has no use for, and then changes nothing. A body gets 400 unless
+it's empty or `{}`, or gives `DELETE /me` a `password`. A query name gets 400, with that name as its
+`field`, unless it begins with `_` or is `cascade` on a record's delete.
+
 Resetting a record affects no other, and frees its share of the quotas. So after a cascade, reset
 the parent first and then each child that you want. If the generated record would clash with your
 other changes, it gets the 409 that an edit would: `no_such_parent`, `too_many_children`,
@@ -191,6 +195,8 @@ Only tested:
   limits.
 - That resetting a record frees its share of both quotas, and isn't done again under the same
   `Idempotency-Key`.
+- That a reset or a delete refuses what it would ignore. Drawn bodies and query names are sent to
+  each such route that the server has.
 - That deleting an account deletes all that it stored.
 - That records stay the same from one release to the next. Samples of both examples are pinned, and
   between them they have every kind of field and every setting.

@@ -8,6 +8,7 @@ import server/saved_state { Tx }
 import server/verbs { Verbs }
 import ./access
 import ./edits
+import ./extras
 import ./schema { RecordKey }
 import ./state as states { database, max_changes, State }
 import ./values { Value }
@@ -66,6 +67,7 @@ fn delete(
   id: Int,
   options: DeleteOptions,
 ) -> Response {
+  extras.refuse(request, known_names: ["cascade"])
   database.write(request, caller, (state, tx) => {
     view = access.overlay_view(state, access.writer_for(tx), overlay)
     key = error.found(view.find(type_name, id))
@@ -93,6 +95,7 @@ fn reset(
   type_name: Str,
   id: Int,
 ) -> Response {
+  extras.refuse(request)
   database.write(request, caller, (state, tx) => {
     view = access.overlay_view(state, access.writer_for(tx), overlay)
     key = RecordKey { type_index: error.found(view.schema.find_type(type_name)), id }

@@ -6,6 +6,7 @@ import server/verbs { Verbs }
 import ./access
 import ./compile { compile }
 import ./definition { Definition }
+import ./extras
 import ./state { database, Dataset }
 
 pub fn add_routes(edit router: http.Router<Text>) {
@@ -45,6 +46,7 @@ fn show(_: Anyone, request: Request, dataset: Str) -> DatasetResponse {
 }
 
 fn delete(caller: SignedIn<Text>, request: Request, dataset: Str) -> Response {
+  extras.refuse(request)
   database.write(request, caller, (state, tx) => {
     access.require_designer(state, tx, dataset)
     state.datasets.remove(dataset)

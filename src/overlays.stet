@@ -5,6 +5,7 @@ import server/private_rows { Private }
 import server/saved_state { Tx }
 import server/verbs { Verbs }
 import ./access
+import ./extras
 import ./state as states { database, Overlay, OverlayName, State }
 import ./validity
 import ./view { View }
@@ -52,6 +53,7 @@ fn list(caller: SignedIn<Text>, request: Request) -> OverlaysResponse {
 }
 
 fn reset(caller: SignedIn<Text>, request: Request, overlay: Str) -> Response {
+  extras.refuse(request)
   database.write(request, caller, (state, tx) => {
     undo_changes(edit state, tx, overlay)
     http.empty(204)
@@ -59,6 +61,7 @@ fn reset(caller: SignedIn<Text>, request: Request, overlay: Str) -> Response {
 }
 
 fn delete(caller: SignedIn<Text>, request: Request, overlay: Str) -> Response {
+  extras.refuse(request)
   database.write(request, caller, (state, tx) => {
     undo_changes(edit state, tx, overlay)
     state.overlays.remove((tx.user_id, overlay))
