@@ -57,14 +57,7 @@ type Extra = query_name(Text) | json_body(json.Sample) | text_body(Text)
 fn destructive_routes(mine: Overlay) -> List<(Text, Text)> {
   scenarios.served_routes()
     .filter(((method, pattern)) => method == "DELETE" or pattern.ends_with("/reset"))
-    .map(((method, pattern)) => {
-      path = pattern
-        .replace("/datasets/:dataset", mine.dataset)
-        .replace("/overlays/:overlay", mine.path)
-        .replace(":type_name/:id", "orders/7")
-
-      (method, path)
-    })
+    .map(((method, pattern)) => (method, mine.fill_in(pattern, "orders/7")))
 }
 
 fn all_stored() -> List<List<Text>> {

@@ -1,6 +1,6 @@
 // What a browser asks before a page on another site may send its token.
 import server/scenarios { TestClient, anonymous }
-import ./main { with_server }
+import ./main { sign_up, with_proxied_server, with_server }
 import ./tester { Overlay }
 
 fn from_a_page(client: TestClient) -> TestClient {
@@ -40,6 +40,56 @@ test "a data set reads the same with a good token, a wrong one or none" with sce
       reply = from_a_page(client).get("{mine.dataset}/records/customers/7")
       expect ["first_name", "last_name", "city"].map(name => reply.text_at(name))
         == ["Anders", "Lopez", "Seoul"]
+    }
+  })
+}
+
+// Each route under /datasets and /overlays, as its method and a path that it finds.
+// These come from the server, so the tests below cover routes that are added later.
+fn routes_for_pages(mine: Overlay) -> List<(Text, Text)> {
+  scenarios.served_routes()
+    .filter(((_, pattern)) => pattern.starts_with("/datasets") or pattern.starts_with("/overlays"))
+    .map(((method, pattern)) => (method, mine.fill_in(pattern, "customers/7")))
+}
+
+test "a page may send its token, and the usual headers, to every route" with scenarios {
+  with_server(() => {
+    routes = routes_for_pages(Overlay())
+    expect routes.size >= 18
+    for (method, path) in routes {
+      wanted: List<Text> = ["authorization", "content-type", "idempotency-key"]
+      allowed = allowed_headers(method, path, wanted.join(","))
+      expect wanted.filter(name => not allowed.has(name)) == []
+    }
+  })
+}
+
+test "no credential changes what a route that needs none answers, however often it's sent"
+    with scenarios {
+  // Wrong tokens are only counted against a public address, which takes a proxy.
+  with_proxied_server(() => {
+    (mine, bo) = (Overlay(), sign_up("bo"))
+    mine.set("customers/7", `{"city":"Oslo"}`)
+    expect bo.post("/logout", "").status() == 204
+    wrong = [
+      "Bearer nonsense",
+      "Bearer {"x".repeat(99)}",
+      "Bearer",
+      "Bearer a b",
+      "Basic YTpi",
+      "junk",
+    ]
+    clients = [copy mine.client, bo] + wrong.map(it => anonymous().with_header("authorization", it))
+    for (method, path) in routes_for_pages(mine) {
+      if method != "GET" or not path.starts_with(mine.dataset) { continue }
+      plain = from_a_page(anonymous()).get(path)
+      expect plain.status() == 200
+      for client in clients {
+        for _ in 0..20 {
+          reply = from_a_page(client).with_header("x-forwarded-for", "8.8.8.8").get(path)
+          expect reply.status() == 200 and reply.body == plain.body
+        }
+      }
     }
   })
 }

@@ -17,6 +17,16 @@ pub fn Overlay.under_key(self, key: Str) -> Overlay {
   Overlay { ..self, client: @client.with_header("idempotency-key", key) }
 }
 
+// Returns a path that matches a route's pattern, and names this record of the shop.
+pub fn Overlay.fill_in(self, pattern: Str, record: Str) -> Text {
+  pattern
+    .replace("/datasets/:dataset", @dataset)
+    .replace("/overlays/:overlay", @path)
+    .replace(":type_name/:id", record)
+    .replace(":type_name", record.cut('/').0)
+    .replace(":list_name", "orders")
+}
+
 pub fn Overlay.call(self, method: Str, path: Str, body: Str = "") -> Reply {
   @client.call(method, "{@path}/records/{path}", body)
 }
