@@ -76,9 +76,14 @@ a pattern repeats from another field doesn't add to its possible values.
 | `DELETE /overlays/ID/records/TYPE/ID` | its owner | Deletes a record. If others name it, this needs `?cascade=true`, which deletes them too |
 | `POST /overlays/ID/records/TYPE/ID/reset` | its owner | Puts an edited or deleted record back as it's generated, and returns it |
 
-`BASE` is `/datasets/ID`, which anyone may read, or `/overlays/ID`, which only its owner may. Pages
-on any site may call the routes under those two. A write may have an `Idempotency-Key`. An error has
-an `error` code, a `message`, and the `field` if one is at fault.
+`BASE` is `/datasets/ID`, which anyone may read, or `/overlays/ID`, which only its owner may. A write
+may have an `Idempotency-Key`. An error has an `error` code, a `message`, and the `field` if one is
+at fault.
+
+Pages on any site may call the routes under `/datasets` and `/overlays`, and send their token to all
+of them. A data set reads the same with a good token, a wrong one or none. A page may send a header
+of its own, such as `X-Requested-With`, only to read a data set. An overlay doesn't allow one, nor
+does any other route that needs a token, so a browser won't send such a call.
 
 A reset or a delete refuses what it has no use for, and then changes nothing. A body gets 400 unless
 it's empty or `{}`, or gives `DELETE /me` a `password`. A query name gets 400, with that name as its
@@ -197,6 +202,8 @@ Only tested:
   `Idempotency-Key`.
 - That a reset or a delete refuses what it would ignore. Drawn bodies and query names are sent to
   each such route that the server has.
+- That each route's preflight lets a page send its token, and that no token changes how a data set
+  reads. No browser is run.
 - That deleting an account deletes all that it stored.
 - That records stay the same from one release to the next. Samples of both examples are pinned, and
   between them they have every kind of field and every setting.

@@ -1,6 +1,6 @@
 // The routes for data sets. A data set is a definition that has been given an id.
 import json { Json }
-import server/http { Anyone, Created, Reply, Request, Response, SignedIn }
+import server/http { Created, IfSignedIn, Reply, Request, Response, SignedIn }
 import server/private_rows { Private }
 import server/verbs { Verbs }
 import ./access
@@ -39,7 +39,7 @@ fn list(caller: SignedIn<Text>, request: Request) -> Response {
   })
 }
 
-fn show(_: Anyone, request: Request, dataset: Str) -> DatasetResponse {
+fn show(_: IfSignedIn<Text>, request: Request, dataset: Str) -> DatasetResponse {
   database.read(request, state => {
     DatasetResponse { id: dataset, definition: access.shared_definition(state, dataset) }
   })

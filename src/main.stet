@@ -33,6 +33,8 @@ fn add_routes(edit router: http.Router<Text>) {
 
   // The screens under test run on other sites, such as a developer's own machine. They send a
   // bearer token and no cookie, so no page can act for a member unless it was given their token.
+  // A page may send it only to a route that asks who is calling, so a public one takes
+  // `IfSignedIn`.
   router.any_origin(group => {
     datasets.add_routes(edit group)
     overlays.add_routes(edit group)
@@ -53,9 +55,15 @@ fn main() {
   host = settings.host("HOST") else "127.0.0.1"
   port = settings.port("PORT") else 8080
 
-  // No quota counts the reply that's kept for a day for each idempotency key, so it has to be
-  // small.
-  http_config = http.Config { max_body: 65_536, max_kept_response: 4096 }
+  http_config = http.Config {
+    max_body: 65_536,
+    // No quota counts the reply that's kept for a day for each idempotency key, so it has to be
+    // small.
+    max_kept_response: 4096,
+    // A page that keeps sending "Bearer null" may still read a data set. No token that's short
+    // enough to guess signs anyone in, and wrong passwords have a limit of their own.
+    unlimited_guesses: http.allow_unlimited_guesses(),
+  }
 
   // Check the settings first, since opening the data may upgrade it, and that can't be undone.
   http_config.validate(host)

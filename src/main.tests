@@ -11,7 +11,9 @@ import ./schema { RecordKey }
 pub fn with_server(scenario: fn()) { scenarios.run(main, scenario) }
 
 // A client's address is then the one in its x-forwarded-for header.
-pub fn with_proxied_server(scenario: fn()) { scenarios.run(main, settings: ["STET_BEHIND_PROXY=http"], scenario) }
+pub fn with_proxied_server(scenario: fn()) {
+  scenarios.run(main, settings: ["STET_BEHIND_PROXY=http"], scenario)
+}
 
 pub fn sign_up(name: Str) -> TestClient {
   as_user(name).with_login(anonymous().post("/join", "name={name}&password={name}+password", :form))

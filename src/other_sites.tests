@@ -1,4 +1,5 @@
 // What a browser asks before a page on another site may send its token.
+import codec
 import server/scenarios { TestClient, anonymous }
 import ./main { sign_up, with_proxied_server, with_server }
 import ./tester { Overlay }
@@ -91,5 +92,23 @@ test "no credential changes what a route that needs none answers, however often 
         }
       }
     }
+  })
+}
+
+// The library's limit on guessing short credentials is off, so none of them may be worth guessing.
+test "a password signs in only at /login, where wrong ones are still slowed down" with scenarios {
+  with_proxied_server(() => {
+    _ = sign_up("ann")
+    guesser = anonymous().with_header("x-forwarded-for", "8.8.8.8")
+    for credential in ["Basic {codec.base64("ann:ann password")}", "Bearer ann"] {
+      expect guesser.with_header("authorization", credential).get("/overlays").status() == 401
+    }
+
+    began = Clock.monotonic()
+    for i in 0..100 {
+      expect guesser.post("/login", "name=ann&password=guess+{i}", :form).status() == 401
+    }
+
+    expect Clock.monotonic() - began > 30m
   })
 }

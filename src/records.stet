@@ -1,7 +1,7 @@
 // The list and detail routes of each type. A data set and an overlay have the same ones.
 import error
 import json { RawJson }
-import server/http { Anyone, Request, Response, SignedIn }
+import server/http { IfSignedIn, Request, Response, SignedIn }
 import server/verbs { Verbs }
 import ./access
 import ./query { Query }
@@ -22,7 +22,7 @@ type PageSize = Int where 1 <= it <= 200
 data Paging is http.Query { offset: Size = 0, limit: PageSize = 50 }
 
 fn list_shared(
-  _: Anyone,
+  _: IfSignedIn<Text>,
   request: Request,
   dataset: Str,
   type_name: Str,
@@ -35,12 +35,18 @@ fn list_shared(
   )
 }
 
-fn show_shared(_: Anyone, request: Request, dataset: Str, type_name: Str, id: Int) -> RawJson {
+fn show_shared(
+  _: IfSignedIn<Text>,
+  request: Request,
+  dataset: Str,
+  type_name: Str,
+  id: Int,
+) -> RawJson {
   database.read(request, state => show(access.shared_view(state, dataset), type_name, id))
 }
 
 fn children_shared(
-  _: Anyone,
+  _: IfSignedIn<Text>,
   request: Request,
   dataset: Str,
   type_name: Str,
