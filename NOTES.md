@@ -65,7 +65,8 @@ Overlays
 - Two records that have swapped a unique value each block the other's reset, until one of them is
   edited or deleted.
 - A reset or a delete that has a stray body or query name gets its 400 whether or not the overlay,
-  the record or the data set is there. `{}` may have white space, and any content type.
+  the record or the data set is there. `{}` may have white space, and any content type. An empty
+  query name, as in `?=1`, is refused with no `field`.
 - An overlay goes on working after its data set is deleted.
 
 Limits
