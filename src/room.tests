@@ -1,0 +1,61 @@
+// A record that was added and then deleted takes no room, and its id isn't used again.
+import server/scenarios { kill, start }
+import ./main { with_server }
+import ./tester { Overlay }
+
+// Returns the new record's id.
+fn add(mine: Overlay, type_name: Str, body: Str = "\{}") -> Int {
+  reply = mine.call("POST", type_name, body)
+  expect reply.status() == 201
+  reply.int_at("id")
+}
+
+const kite = `{"title": "Kite", "sku": "KITE-1", "price": 19.99}`
+
+test "a product can be added and deleted more times than the quota has changes" with scenarios {
+  set_time_limit(5m)
+  with_server(() => {
+    mine = Overlay()
+    for id in 5001..=15_001 {
+      expect add(mine, "products", kite) == id
+      mine.delete("products/{id}")
+    }
+
+    expect mine.get("products").int_at("total") == 5000
+    kill()
+    start([])
+
+    expect mine.get("products/15001").status() == 404
+      and mine.reset("products/15001").status() == 404
+    mine.set("customers/7", `{"city":"Oslo"}`)
+    expect add(mine, "products", kite) == 15_002
+    expect mine.client.post("{mine.path}/reset", "").status() == 204
+    expect add(mine, "products", kite) == 5001
+  })
+}
+
+test "deleting an added record frees its place, whether directly or by a cascade" with scenarios {
+  with_server(() => {
+    mine = Overlay(`
+      {"seed": 1, "types": [
+        {"name": "shops", "count": 1, "fields": []},
+        {"name": "sales", "fields": [
+          {"name": "shop", "kind": "parent", "type": "shops", "min": 9999, "max": 9999}
+        ]}
+      ]}
+      `)
+
+    mine.delete("shops/1?cascade=true")
+    mine.restore("shops/1")
+    expect add(mine, "shops") == 2 and is_full(mine)
+    mine.delete("shops/2")
+    expect add(mine, "shops") == 3 and is_full(mine)
+
+    mine.restore("sales/1")
+    expect add(mine, "sales", `{"shop":3}`) == 10_000 and is_full(mine)
+    mine.delete("shops/3?cascade=true")
+    expect add(mine, "shops") == 4 and add(mine, "sales", `{"shop":4}`) == 10_001 and is_full(mine)
+  })
+}
+
+fn is_full(mine: Overlay) -> Bool { mine.call("POST", "shops", "\{}").status() == 409 }
