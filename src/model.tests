@@ -38,13 +38,15 @@ fn link_of(child: TypeDefinition, field: FieldDefinition) -> (Text, Text)? {
 }
 
 // `rows` has each type's in the order of their ids. `generated` has the rows that it began with,
-// and `generated_order` has the ids that each list began with, by its path.
+// and `generated_order` has the ids that each list began with, by its path. `edited` has the type
+// and id of each row that's been edited since it was last reset.
 pub data Model {
   definition: Definition,
   rows: List<Row>,
   last_ids: Map<Text, Int>,
   generated: List<Row>,
   generated_order: Map<Text, List<Int>>,
+  edited: Set<(Text, Int)> = Set(),
 }
 
 fn Model.type_named(self, name: Str) -> read TypeDefinition {
@@ -142,10 +144,12 @@ pub fn Model.apply(edit self, request: Request) -> Set<Int> {
     if at is some(index) { _ = next.rows.remove(index) }
     next.rows.push(row)
     next.rows.sort_by(it => it.id)
+    next.edited.swap_remove((request.type_name, request.id))
   } else {
     at = @find(request.type_name, request.id) else return Set.of([404])
     if request.action is :update {
       for name, cell in request.cells { next.rows[at].cells[name] = cell }
+      next.edited.add((request.type_name, request.id))
     } else {
       _ = next.rows.remove(at)
     }
@@ -159,6 +163,14 @@ pub fn Model.apply(edit self, request: Request) -> Set<Int> {
   faults = next.faults()
   if faults.is_empty() { self = next }
   faults
+}
+
+// Returns how much of the quota is used: one for each generated record that's edited or deleted,
+// and one for each added record that's still there.
+pub fn Model.changes_counted(self) -> Int {
+  keys = @rows.map(row => (copy row.type_name, row.id))
+  generated = @generated.map(row => (copy row.type_name, row.id))
+  generated.count(key => @edited.has(key) or not keys.has(key)) + keys.count(key => not generated.has(key))
 }
 
 // Returns what each list has to hold, by its path, such as "customers" or "customers/1/orders".

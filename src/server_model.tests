@@ -78,6 +78,9 @@ fn play(events: [Event]) {
     }
 
     for overlay in overlays { overlay.expect_same(events.size) }
+
+    // The quotas count these rows.
+    expect scenarios.stored_rows("changes").size == overlays.sum(it => it.model.changes_counted())
   }
 
   Overlay { owner: bo, path: dataset, model: generated }.expect_same(events.size)
