@@ -24,6 +24,8 @@
 10. Resetting one record leaves each of my other changes as it was, in this overlay and in every
     other.
 11. A reset or a delete never goes ahead while ignoring part of what I sent.
+12. However often I add records and delete them again, I have as much room as before, and no id is
+    used twice until I reset the overlay.
 
 ## Other rules
 Definitions
@@ -60,8 +62,9 @@ Overlays
 - Editing a field doesn't change a text that repeated it, such as an email made from a name.
 - A parent can't be given more than `max` children, but may have fewer than `min`, since a new one
   starts with none.
-- A deleted record's id isn't given to another record until the whole overlay is reset. Till then,
-  one that was added and deleted still counts as a change.
+- A record that was added and deleted under an earlier release counts as a change until its overlay
+  is reset.
+- One delete takes at most 10,000 records, counting added ones. Past that it gets 409.
 - Two records that have swapped a unique value each block the other's reset, until one of them is
   edited or deleted.
 - A reset or a delete that has a stray body or query name gets its 400 whether or not the overlay,
@@ -75,8 +78,9 @@ Limits
 - A number has at most 15 digits, 9 of them after the point. A text field has at most 1,000 bytes,
   and a pattern 100 parts. A choice's options are only limited by the definition's size.
 - A definition is shown with its defaults filled in, so a large one may be too long to post again.
-- A member has at most 100 data sets, 100 overlays, and 10,000 edited, added or deleted records with
-  20 MB of text between them. Past that, a write gets 409.
+- A member has at most 100 data sets, 100 overlays, and 10,000 changes with 20 MB of text between
+  them. Past that, a write gets 409. A change is a generated record that's edited or deleted, or an
+  added one that's still there.
 - A write that's repeated under its `Idempotency-Key` within a day isn't done again. It gets the
   first reply if that had at most 4 KiB, and otherwise 409 `already_done`.
 - A write that needs over a second of CPU time gets 422, and nothing is saved. The slowest edit to a

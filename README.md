@@ -85,6 +85,9 @@ of them. A data set reads the same with a good token, a wrong one or none. A pag
 of its own, such as `X-Requested-With`, only to read a data set. An overlay doesn't allow one, nor
 does any other route that needs a token, so a browser won't send such a call.
 
+A record that you add and then delete, directly or by a cascade, counts toward neither quota. Its id
+isn't given to another record until the whole overlay is reset.
+
 A reset or a delete refuses what it has no use for, and then changes nothing. A body gets 400 unless
 it's empty or `{}`, or gives `DELETE /me` a `password`. A query name gets 400, with that name as its
 `field`, unless it begins with `_` or is `cascade` on a record's delete.
@@ -158,11 +161,14 @@ Proved of every route that writes:
 - It changes records in one overlay at most, unless it leaves you with no overlays, as deleting your
   account does. An overlay that's deleted leaves no changes behind.
 - If it resets anything, it resets either a whole overlay, or one generated record and nothing else.
+  The only other change that it can drop is an added record, whose id it then has to retire.
+- A retired id stays so until the whole overlay is reset, and no added record takes it till then.
 
 Proved of the steps that read and change an overlay:
 - You see the generated records, with your own changes to that overlay and no others. Anyone else's
   overlay gets the same 404 as one that doesn't exist.
-- A delete takes a record and its descendants, and nothing else.
+- A delete takes a record and its descendants, and nothing else. Those that were added leave no
+  change behind to count toward a quota.
 - An added record never takes the id of a generated one, or of one that's been added or deleted
   since the overlay was last reset.
 - Resetting an overlay leaves none of its changes, and touches no other overlay.
@@ -204,6 +210,7 @@ Only tested:
   each such route that the server has.
 - That each route's preflight lets a page send its token, and that no token changes how a data set
   reads. No browser is run.
+- That what's stored doesn't grow as records are added and deleted.
 - That deleting an account deletes all that it stored.
 - That records stay the same from one release to the next. Samples of both examples are pinned, and
   between them they have every kind of field and every setting.

@@ -99,6 +99,14 @@ pub fn overlay_view(state: State, viewer: Viewer, id: Str) -> View {
   view
 }
 
+// Returns the highest id that was added to this type and then deleted, or 0 if there's none.
+pub fn retired_id(state: State, viewer: Viewer, overlay_id: Str, type_index: Size) -> Int {
+  claim result == state.retired_id(viewer.member(), overlay_id, type_index)
+
+  stored = state.retired_ids.get((viewer.reader.owner, overlay_id, type_index)) else return 0
+  stored.read(viewer.reader) else panic("a row is kept under its owner")
+}
+
 // A claim can name what this returns, since it doesn't panic.
 pub fn schema_of(stored: Str) -> Schema? {
   compile(json.decode<Definition>(stored)) catch _ { return none }

@@ -112,11 +112,13 @@ pub fn model_of(definition: Definition) -> Model {
   model
 }
 
+// This marks an added record as deleted, as overlays from earlier releases do, so it retires no id.
+// server_model.tests covers the way that it's stored now.
 fn changes_for(view: View, request: Request) -> List<(RecordKey, Change)> {
   body = json.parse(model.json_of(request.cells))
   if request.action is :add {
     type_index = error.found(view.schema.find_type(request.type_name))
-    (key, values) = edits.add(view, type_index, body.root())
+    (key, values) = edits.add(view, type_index, 0, body.root())
     return [(key, Change.saved(values))]
   }
 

@@ -33,8 +33,11 @@ fn add(
   body: json.Doc,
 ) -> Response {
   database.write(request, caller, (state, tx) => {
-    view = access.overlay_view(state, access.writer_for(tx), overlay)
-    (key, values) = edits.add(view, error.found(view.schema.find_type(type_name)), body.root())
+    viewer = access.writer_for(tx)
+    view = access.overlay_view(state, viewer, overlay)
+    type_index = error.found(view.schema.find_type(type_name))
+    retired_id = access.retired_id(state, viewer, overlay, type_index)
+    (key, values) = edits.add(view, type_index, retired_id, body.root())
     save_record(edit state, tx, overlay, view, key, values)
     Created(view.schema.record_json(key, values)).respond()
   })
@@ -125,8 +128,14 @@ fn save_record(
 
 fn save_deletions(edit state: State, tx: Tx, overlay: Str, view: View, keys: [RecordKey]) {
   proved require state.shows(tx.user_id, overlay, view) and edits.is_safe_to_delete(view, keys)
-  claim identical(state, State { ..old state, changes: state.changes })
-  claim state.has_deleted(old state, tx.user_id, overlay, keys)
+  claim identical(state, State {
+    ..old state,
+    changes: state.changes,
+    retired_ids: state.retired_ids,
+  })
+
+  claim state.has_deleted(old state, tx.user_id, overlay, view.schema, keys)
+  claim state.only_raises_retired_ids(old state, tx.user_id, overlay)
   claim if (old state).is_valid() { state.is_valid() }
 
   // An added record leaves no row to count toward a quota.
@@ -137,12 +146,24 @@ fn save_deletions(edit state: State, tx: Tx, overlay: Str, view: View, keys: [Re
   }
 
   for done, key in keys {
-    invariant state.has_deleted(old state, tx.user_id, overlay, keys[..done])
+    invariant state.has_deleted(old state, tx.user_id, overlay, view.schema, keys[..done])
+    invariant state.only_raises_retired_ids(old state, tx.user_id, overlay)
 
-    save(edit state, tx, overlay, key, :deleted)
+    if key.id <= view.schema.types[key.type_index].count {
+      save(edit state, tx, overlay, key, :deleted)
+    } else {
+      retire(edit state, tx, overlay, key)
+    }
   }
 
   proof states.deleting_keeps_it_valid(old state, state, tx.user_id, overlay, view, keys)
+}
+
+// Drops an added record, and keeps its id from being used again.
+fn retire(edit state: State, tx: Tx, overlay: Str, key: RecordKey) {
+  highest = max(key.id, access.retired_id(state, access.writer_for(tx), overlay, key.type_index))
+  state.retired_ids.put((tx.user_id, overlay, key.type_index), Private(tx.user_id, highest))
+  state.changes.remove((tx.user_id, overlay, key.type_index, key.id))
 }
 
 fn drop_change(edit state: State, tx: Tx, overlay: Str, view: View, key: RecordKey) {

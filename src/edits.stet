@@ -11,17 +11,23 @@ import ./values { Value }
 import ./view as views { Change, View }
 
 // Returns the key and the values of a new record. `body` has to give every field.
-pub fn add(view: View, type_index: Size, body: json.Node) -> (RecordKey, List<Value>) {
+pub fn add(
+  view: View,
+  type_index: Size,
+  retired_id: Int,
+  body: json.Node,
+) -> (RecordKey, List<Value>) {
   claim if succeeds { is_safe_to_save(view, result.0, result.1) }
 
   // It takes the place of no other record, not even one that was deleted.
   claim if succeeds {
     result.0.type_index == type_index
       and result.0.id > view.schema.count(type_index)
+      and result.0.id > retired_id
       and view.change(type_index, result.0.id) is none
   }
 
-  key = RecordKey { type_index, id: view.next_id(type_index) }
+  key = RecordKey { type_index, id: view.next_id(type_index, retired_id) }
   record_type = view.schema.types[type_index]
   given = read_fields(record_type, body, none)
   var values = List<Value>()

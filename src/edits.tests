@@ -119,7 +119,7 @@ test "an order stays after its customer's signup, whichever of them is edited" {
 // Adds the record and returns its JSON, or returns why it was refused.
 fn View.try_add(edit self, type_index: Size, body: Str) -> Text {
   doc = json.parse(body)
-  (key, values) = add(self, type_index, doc.root()) catch e {
+  (key, values) = add(self, type_index, 0, doc.root()) catch e {
     return "{e.status} {e.public_message()}"
   }
 

@@ -61,7 +61,9 @@ fn destructive_routes(mine: Overlay) -> List<(Text, Text)> {
 }
 
 fn all_stored() -> List<List<Text>> {
-  ["datasets", "overlays", "changes"].map(name => scenarios.stored_rows(name).map(row => row.value))
+  ["datasets", "overlays", "changes", "retired_ids"].map(
+    name => scenarios.stored_rows(name).map(row => row.value)
+  )
 }
 
 // This finds the routes by itself, so it covers those that are added later.

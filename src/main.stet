@@ -25,8 +25,9 @@ claim never uses private_rows.read_as except [
   access.open_dataset,
 ]
 
-// `State.rules` lets a route drop one record's change, but only its reset is meant to.
+// `State.rules` lets a route drop one record's change, but only its reset or delete is meant to.
 claim never uses changes.drop_change except [changes.reset]
+claim never uses changes.retire except [changes.save_deletions]
 
 fn add_routes(edit router: http.Router<Text>) {
   accounts.add_routes(edit router)

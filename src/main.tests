@@ -374,7 +374,7 @@ test "an old session needs the password to delete the account" with scenarios {
   })
 }
 
-fn stored_bytes() -> Int { scenarios.stored_rows().sum(row => row.value.size) }
+pub fn stored_bytes() -> Int { scenarios.stored_rows().sum(row => row.value.size) }
 
 // Each record has this many fields of 1,000 bytes.
 fn long_records(field_count: Size) -> Text {
@@ -432,13 +432,16 @@ test "deleting an account removes all that it stored, and spares others' overlay
     dataset = create_dataset(ann)
     (anns, bos) = (create_overlay(ann, dataset), create_overlay(bo, dataset))
     expect add_customer(ann, anns, 0).status() == 201
+    expect add_customer(ann, anns, 1).status() == 201
+    expect ann.delete("{anns}/records/customers/1000002").status() == 204
     added = add_customer(bo, bos, 0)
     expect ann.delete("/me").status() == 204
 
     // The rows are deleted just after the reply.
     expect scenarios.becomes_true(10s, () => anonymous().get(dataset).status() == 404)
-    expect ["datasets", "overlays", "changes"].map(name => scenarios.stored_rows(name).size)
-      == [0, 1, 1]
+    expect ["datasets", "overlays", "changes", "retired_ids"].map(
+      name => scenarios.stored_rows(name).size
+    ) == [0, 1, 1, 0]
     expect bo.get("{bos}/records/customers/{added.int_at("id")}").body == added.body
   })
 }

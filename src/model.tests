@@ -170,7 +170,8 @@ pub fn Model.apply(edit self, request: Request) -> Set<Int> {
 pub fn Model.changes_counted(self) -> Int {
   keys = @rows.map(row => (copy row.type_name, row.id))
   generated = @generated.map(row => (copy row.type_name, row.id))
-  generated.count(key => @edited.has(key) or not keys.has(key)) + keys.count(key => not generated.has(key))
+  generated.count(key => @edited.has(key) or not keys.has(key))
+    + keys.count(key => not generated.has(key))
 }
 
 // Returns what each list has to hold, by its path, such as "customers" or "customers/1/orders".

@@ -6,7 +6,7 @@ import server/saved_state { Tx }
 import server/verbs { Verbs }
 import ./access
 import ./extras
-import ./state as states { database, Overlay, OverlayName, State }
+import ./state as states { database, Overlay, OverlayName, State, TypeKey }
 import ./validity
 import ./view { View }
 
@@ -74,17 +74,28 @@ fn undo_changes(edit state: State, tx: Tx, overlay: Str) {
   claim succeeds == ((old state).overlays.row((tx.user_id, overlay)) is not none)
 
   // No change is left, so a request sees just the generated records.
-  claim if succeeds { state.has_no_changes_in(tx.user_id, overlay) }
+  claim if succeeds { state.is_reset(tx.user_id, overlay) }
   claim every view: View {
     if succeeds and state.shows(tx.user_id, overlay, view) { validity.has_no_changes(view) }
   }
 
   // The overlay stays, and every other keeps its changes, even if it's the same member's.
-  claim identical(state, State { ..old state, changes: state.changes })
+  claim identical(state, State {
+    ..old state,
+    changes: state.changes,
+    retired_ids: state.retired_ids,
+  })
+
   claim state.differs_only_in(old state, tx.user_id, overlay)
+  claim every key: TypeKey {
+    (key.0 == tx.user_id and key.1 == overlay)
+      or identical(state.retired_ids.row(key), (old state).retired_ids.row(key))
+  }
+
   claim if (old state).is_valid() { state.is_valid() }
 
   _ = access.overlay(state, access.writer_for(tx), overlay)
   _ = state.changes.remove_range(:under((tx.user_id, overlay)))
+  _ = state.retired_ids.remove_range(:under((tx.user_id, overlay)))
   proof states.emptying_keeps_it_valid(old state, state)
 }

@@ -1,6 +1,7 @@
 // A record that was added and then deleted takes no room, and its id isn't used again.
+import tasks
 import server/scenarios { kill, start }
-import ./main { with_server }
+import ./main { create_overlay, stored_bytes, with_server }
 import ./tester { Overlay }
 
 // Returns the new record's id.
@@ -59,3 +60,51 @@ test "deleting an added record frees its place, whether directly or by a cascade
 }
 
 fn is_full(mine: Overlay) -> Bool { mine.call("POST", "shops", "\{}").status() == 409 }
+
+fn add_and_delete(mine: Overlay, sku: Str) -> Int {
+  id = add(mine, "products", kite.replace("Kite", sku).replace("KITE-1", sku))
+  mine.delete("products/{id}")
+  id
+}
+
+test "what's stored doesn't grow as records are added and deleted" with scenarios {
+  with_server(() => {
+    mine = Overlay()
+    _ = add_and_delete(mine, "a")
+    at_first = stored_bytes()
+    for _ in 0..100 { _ = add_and_delete(mine, "a") }
+    expect stored_bytes() == at_first
+  })
+}
+
+test "an id stays used through other deletes and resets, but only in its own overlay"
+    with scenarios {
+  with_server(() => {
+    mine = Overlay()
+    other = Overlay { ..mine, path: create_overlay(mine.client, mine.dataset) }
+    expect add(mine, "products", kite) == 5001 and add_and_delete(mine, "a") == 5002
+    mine.delete("products/5001")
+    mine.delete("orders/1")
+    mine.restore("orders/1")
+    expect add_and_delete(other, "a") == 5001
+    expect mine.client.post("{other.path}/reset", "").status() == 204
+    expect add(mine, "products", kite) == 5003
+  })
+}
+
+test "adds and deletes that race never get the same id" with scenarios {
+  with_server(() => {
+    mine = Overlay()
+    ids = simulate(only: [], () => tasks.map_index(3, i => add_and_delete(mine, "{i}")))
+    expect ids.sorted() == [5001, 5002, 5003]
+  })
+}
+
+test "whatever fails during a delete, the record's id isn't used again" with scenarios {
+  with_server(() => {
+    mine = Overlay()
+    expect add(mine, "products", kite) == 5001
+    _ = simulate(() => mine.call("DELETE", "products/5001"))
+    expect add_and_delete(mine, "a") == 5002
+  })
+}

@@ -6,7 +6,7 @@ import server/saved_state { Tx }
 import server/store
 import ./access
 import ./edits
-import ./schema { RecordKey }
+import ./schema { RecordKey, Schema }
 import ./validity
 import ./values { Value }
 import ./view { Change, View }
@@ -43,12 +43,17 @@ ChangeIndexes is store.Indexes<ChangeKey, ChangeRow> {
   }
 }
 
+// The owner, the overlay's id, and the type's place in the definition.
+pub type TypeKey = (Text, Text, Int)
+
 pub type State {
   // By id alone, since people other than the owner look them up.
   pub datasets: store.Table<Text, Private<Dataset>, store.InMemory, DatasetIndexes> = store.Table(),
   // By owner and id.
   pub overlays: store.Table<(Text, Text), Private<Overlay>> = store.Table(),
   pub changes: store.Table<ChangeKey, ChangeRow, store.InMemory, ChangeIndexes> = store.Table(),
+  // The highest id of a record that was added and then deleted, which is all that's kept of those.
+  pub retired_ids: store.Table<TypeKey, Private<Int>> = store.Table(),
 }
 
 pub State is store.Tables
@@ -60,9 +65,10 @@ pub fn State.remove_member(edit self, edit tx: Tx, _member_id: Str) {
   claim if (old self).is_valid() { @is_valid() }
 
   // A new table won't compile until it's listed here.
-  State { datasets: _, overlays: _, changes: _ } = self
+  State { datasets: _, overlays: _, changes: _, retired_ids: _ } = self
   for id in @datasets.all_with_key(it => it.owner, tx.user_id).keys() { @datasets.remove(id) }
   _ = @changes.remove_range(:under(tx.user_id))
+  _ = @retired_ids.remove_range(:under(tx.user_id))
   _ = @overlays.remove_range(:under(tx.user_id))
   proof emptying_keeps_it_valid(old self, self)
 }
@@ -73,7 +79,7 @@ pub State is saved_state.Stored {
   // This runs after every change, whichever route made it. If a rule is broken, nothing is saved.
   fn rules(before: State, after: State, edit tx: Tx) {
     // A new table won't compile until it's listed here.
-    State { datasets, overlays, changes } = after
+    State { datasets, overlays, changes, retired_ids } = after
 
     own_datasets = datasets.all_old_rows(before.datasets, row => row.owner == tx.user_id)
       and datasets.all_new_values(before.datasets, row => row.owner, id => id == tx.user_id)
@@ -125,6 +131,27 @@ pub State is saved_state.Stored {
     kept_in_an_overlay = tx.keeps_rule("every change is in an overlay", in_an_overlay and none_left)
     proved require kept_in_an_overlay
 
+    own_ids = retired_ids.all_changes(
+      before.retired_ids,
+      ((owner, _, _), _, _) => owner == tx.user_id,
+    ) and retired_ids.all_new_values(before.retired_ids, row => row.owner, id => id == tx.user_id)
+
+    kept_own_ids = tx.keeps_rule("a member can change only their own retired ids", own_ids)
+    proved require kept_own_ids
+
+    ids_in_an_overlay = retired_ids.all_changes(
+      before.retired_ids,
+      ((owner, overlay, _), _, now) => { now is none or overlays.has((owner, overlay)) },
+    )
+
+    no_ids_left = overlays.all_changes(before.overlays, ((owner, overlay), _, now) => {
+      now is not none or retired_ids.count_under((owner, overlay)) == 0
+    })
+
+    kept_ids_in_an_overlay =
+      tx.keeps_rule("every retired id is in an overlay", ids_in_an_overlay and no_ids_left)
+    proved require kept_ids_in_an_overlay
+
     tx.guard_rule(
       "a member has at most 10,000 changed records, with 20 MB of text",
       changes.count_under(tx.user_id) <= max_changes
@@ -134,7 +161,8 @@ pub State is saved_state.Stored {
 
     // These are proved and never run, since a reset of 10,000 changes would take too long.
     if not tx.skips_proof {
-      proved require after.drops_changes_only_by_reset(before)
+      proved require after.drops_changes_only_by_reset_or_delete(before)
+      proved require after.uses_no_id_twice(before)
       proved require after.alters_one_overlay_at_most(before, tx.user_id)
       proved require if before.is_valid() { after.is_valid() }
     }

@@ -7,6 +7,7 @@ fn state_with_ann() -> State {
   put_dataset(edit state, "ann", "0")
   put_overlay(edit state, "ann", "0")
   put_change(edit state, "ann", "0", 0)
+  put_retired_id(edit state, "ann", "0")
   state
 }
 
@@ -35,6 +36,10 @@ fn put_change(edit state: State, owner: Str, overlay: Str, id: Int, text: Str = 
   state.changes.put((owner, overlay, 0, id), Private(owner, Frozen.of(Change.saved([:text(text)]))))
 }
 
+fn put_retired_id(edit state: State, owner: Str, overlay: Str) {
+  state.retired_ids.put((owner, overlay, 0), Private(owner, 7))
+}
+
 test "a member can add and remove only their own data sets" {
   expect is_allowed("ann", state => state.datasets.remove("0"))
   expect not is_allowed("bo", state => state.datasets.remove("0"))
@@ -52,6 +57,7 @@ test "a member has at most 100 data sets" {
 
 fn remove_overlay(edit state: State) {
   state.changes.remove(("ann", "0", 0, 0))
+  state.retired_ids.remove(("ann", "0", 0))
   state.overlays.remove(("ann", "0"))
 }
 
@@ -77,8 +83,27 @@ test "a member can change only their own records" {
 
 test "every change is in an overlay" {
   expect is_allowed("ann", state => remove_overlay(edit state))
-  expect not is_allowed("ann", state => state.overlays.remove(("ann", "0")))
+  expect not is_allowed("ann", state => {
+    remove_overlay(edit state)
+    put_change(edit state, "ann", "0", 0)
+  })
+
   expect not is_allowed("ann", state => put_change(edit state, "ann", "1", 0))
+}
+
+test "a member can change only their own retired ids" {
+  expect is_allowed("ann", state => state.retired_ids.remove(("ann", "0", 0)))
+  expect not is_allowed("bo", state => state.retired_ids.remove(("ann", "0", 0)))
+  expect not is_allowed("ann", state => state.retired_ids.put(("ann", "0", 1), Private("bo", 7)))
+}
+
+test "every retired id is in an overlay" {
+  expect not is_allowed("ann", state => {
+    remove_overlay(edit state)
+    put_retired_id(edit state, "ann", "0")
+  })
+
+  expect not is_allowed("ann", state => put_retired_id(edit state, "ann", "1"))
 }
 
 test "a member has at most 10,000 changed records, with 20 MB of text" {
@@ -99,8 +124,10 @@ test "a removed member's rows are deleted, and nobody else's are" {
   put_dataset(edit state, "bo", "1")
   put_overlay(edit state, "bo", "1")
   put_change(edit state, "bo", "1", 0)
+  put_retired_id(edit state, "bo", "1")
   state.remove_member(edit tx, "ann")
   expect state.datasets.all().keys() == ["1"]
   expect state.overlays.all().keys() == [("bo", "1")]
   expect state.changes.all().keys() == [("bo", "1", 0, 0)]
+  expect state.retired_ids.all().keys() == [("bo", "1", 0)]
 }

@@ -8,7 +8,8 @@ import ./schema { FieldKey, Later, RecordKey, Schema }
 import ./unique { Unique }
 import ./values { Value }
 
-// What became of one record. An added record is `saved` under an id that isn't generated.
+// What became of one record. An added record is `saved` under an id that isn't generated. Only
+// overlays from earlier releases have one of those that's `deleted`.
 pub type Change = saved(List<Value>) | deleted
 
 pub fn Change.text_bytes(self) -> Size {
@@ -78,11 +79,12 @@ pub fn View.find(self, type_name: Str, id: Int) -> RecordKey? {
   if @has(key) { key } else { none }
 }
 
-// A deleted record stays among the changes, so its id isn't used again until the overlay is reset.
-pub fn View.next_id(self, type_index: Size) -> Int {
+// `retired_id` is the highest id of any added record that's no longer among the changes.
+pub fn View.next_id(self, type_index: Size, retired_id: Int) -> Int {
   claim result > @schema.count(type_index) and @change(type_index, result) is none
+  claim result > retired_id
 
-  var highest: Int = @schema.types[type_index].count
+  var highest: Int = max(@schema.types[type_index].count, retired_id)
   changes = @changes[type_index]
   for id, _ in changes {
     invariant every seen, _ in changes { _rest.has(seen) or seen <= highest }

@@ -131,7 +131,7 @@ pub spec fn is_without(after: View, before: View, keys: [RecordKey]) -> Bool {
   identical(after.schema, before.schema) and every type_index: Size {
     every id: Int {
       if keys.has(RecordKey { type_index, id }) {
-        after.change(type_index, id) is some(:deleted)
+        not after.exists(type_index, id)
       } else {
         identical(after.change(type_index, id), before.change(type_index, id))
       }

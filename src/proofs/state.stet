@@ -7,6 +7,12 @@ pub spec fn State.change(self, owner: Text, overlay: Text, type_index: Int, id: 
   (try row.read(private_rows.read_as(owner))).value
 }
 
+// No record that was added to this type and then dropped had a higher id.
+pub spec fn State.retired_id(self, owner: Text, overlay: Text, type_index: Int) -> Int {
+  row = @retired_ids.row((owner, overlay, type_index)) else return 0
+  row.read(private_rows.read_as(owner)) else 0
+}
+
 // Whether the view is this overlay: its definition, with its changes and no others.
 pub spec fn State.shows(self, owner: Text, overlay: Text, view: View) -> Bool {
   @overlays.row((owner, overlay)) is some(row)
@@ -39,50 +45,107 @@ pub spec fn State.has_no_changes_in(self, owner: Text, overlay: Text) -> Bool {
   }
 }
 
-// Whether this is `before` with these records of the overlay marked as deleted.
+// Whether nothing is left of what was done in this overlay.
+pub spec fn State.is_reset(self, owner: Text, overlay: Text) -> Bool {
+  @has_no_changes_in(owner, overlay)
+    and every type_index: Int { @retired_ids.row((owner, overlay, type_index)) is none }
+}
+
+// Whether this is `before` with these records of the overlay deleted. A generated one is marked,
+// and an added one leaves no row to count toward a quota.
 pub spec fn State.has_deleted(
   self,
   before: State,
   owner: Text,
   overlay: Text,
+  schema: Schema,
   keys: [RecordKey],
 ) -> Bool {
   every key: ChangeKey {
     if key.0 == owner
         and key.1 == overlay
         and keys.any(it => it.type_index == key.2 and it.id == key.3) {
-      @change(owner, overlay, key.2, key.3) is some(:deleted)
+      if key.3 <= schema.count(key.2) {
+        @change(owner, overlay, key.2, key.3) is some(:deleted)
+      } else {
+        @changes.row(key) is none and key.3 <= @retired_id(owner, overlay, key.2)
+      }
     } else {
       identical(@changes.row(key), before.changes.row(key))
     }
   }
 }
 
-// A saved change is only dropped along with all of its overlay's, or by a reset of its record.
-spec fn State.drops_changes_only_by_reset(self, before: State) -> Bool {
+// Whether this overlay's retired ids are no lower than in `before`, and all others are the same.
+pub spec fn State.only_raises_retired_ids(self, before: State, owner: Text, overlay: Text) -> Bool {
+  every key: TypeKey {
+    identical(@retired_ids.row(key), before.retired_ids.row(key))
+      or (key.0 == owner
+        and key.1 == overlay
+        and @retired_ids.row(key) is some(row)
+        and row.owner == owner
+        and @retired_id(owner, overlay, key.2) >= before.retired_id(owner, overlay, key.2))
+  }
+}
+
+// A saved change is only dropped along with all of its overlay's, by a reset of its record, or by
+// deleting a record that was added, whose id is then retired.
+spec fn State.drops_changes_only_by_reset_or_delete(self, before: State) -> Bool {
   every key: ChangeKey {
     if before.changes.row(key) is not none and @changes.row(key) is none {
-      @has_no_changes_in(key.0, key.1) or @resets_just(before, key)
+      @is_reset(key.0, key.1) or @resets_just(before, key) or @retires(before, key)
+    }
+  }
+}
+
+spec fn State.retires(self, before: State, key: ChangeKey) -> Bool {
+  key.3 <= @retired_id(key.0, key.1, key.2) and every view: View {
+    if before.shows(key.0, key.1, view) { key.3 > view.schema.count(key.2) }
+  }
+}
+
+// An id stays retired until its overlay is reset, and a new row is for a higher one unless its
+// record is a generated one.
+spec fn State.uses_no_id_twice(self, before: State) -> Bool {
+  every key: ChangeKey {
+    if key.3 <= before.retired_id(key.0, key.1, key.2) {
+      (key.3 <= @retired_id(key.0, key.1, key.2) or @is_reset(key.0, key.1))
+        and if before.changes.row(key) is none and @changes.row(key) is not none {
+          every view: View {
+            if before.shows(key.0, key.1, view) { key.3 <= view.schema.count(key.2) }
+          }
+        }
     }
   }
 }
 
 // No other change is altered, and the record is a generated one, so an added id is never freed.
 spec fn State.resets_just(self, before: State, key: ChangeKey) -> Bool {
-  @changes.differs_only_at(before.changes, key) and every view: View {
-    if before.shows(key.0, key.1, view) { 1 <= key.3 <= view.schema.count(key.2) }
-  }
+  @changes.differs_only_at(before.changes, key)
+    and identical(@retired_ids, before.retired_ids)
+    and every view: View {
+      if before.shows(key.0, key.1, view) { 1 <= key.3 <= view.schema.count(key.2) }
+    }
 }
 
 // One write alters the changes of one overlay, unless it leaves the member with no overlays at all.
 spec fn State.alters_one_overlay_at_most(self, before: State, member: Text) -> Bool {
   (every overlay: Text { @overlays.row((member, overlay)) is none }) or every one: ChangeKey {
     every other: ChangeKey {
-      identical(@changes.row(one), before.changes.row(one))
-        or identical(@changes.row(other), before.changes.row(other))
+      @agrees_at(before, one)
+        or @agrees_at(before, other)
         or (one.0 == other.0 and one.1 == other.1)
     }
   }
+}
+
+// Whether both have the same change for this record, and the same retired id for its type.
+spec fn State.agrees_at(self, other: State, key: ChangeKey) -> Bool {
+  identical(@changes.row(key), other.changes.row(key))
+    and identical(
+      @retired_ids.row((key.0, key.1, key.2)),
+      other.retired_ids.row((key.0, key.1, key.2)),
+    )
 }
 
 // Every overlay's records fit its definition, and no change is left over from one that's gone.
@@ -217,7 +280,7 @@ pub proof fn deleting_keeps_it_valid(
 ) {
   require before.shows(owner, overlay, view), edits.is_safe_to_delete(view, keys)
   require identical(after.overlays, before.overlays),
-    after.has_deleted(before, owner, overlay, keys)
+    after.has_deleted(before, owner, overlay, view.schema, keys)
   claim if before.is_valid() { after.is_valid() }
 
   if before.is_valid() {
