@@ -232,6 +232,28 @@ fn query_the_whole_shop(api: web.Client, overlay: Str) {
   )
 }
 
+fn time_to_answer(api: web.Client, list: Url) -> Duration {
+  began = Clock.monotonic()
+  _ = api.request(list, web.Request { timeout: 1m })
+  Clock.monotonic() - began
+}
+
+// Working a field out twice takes twice as long. A busy machine may upset any one try.
+pub fn ensure_as_quick(api: web.Client, list: Url, yardstick: Url) {
+  for _ in 0..5 {
+    if time_to_answer(api, list) < time_to_answer(api, yardstick) * 3 / 2 { return }
+  }
+
+  ensure(false, "{Str(list)} takes about as long as {Str(yardstick)}")
+}
+
+fn bound_the_shops_dates_and_sort_by_them(api: web.Client, overlay: Str) {
+  sorted: Url = "/overlays/{overlay}/records/orders?sort=-shipped&limit=2"
+  bounded: Url = "{sorted}&shipped.min=2022-01-01&shipped.max=2026-12-31"
+  ensure_answer(api, bounded, [4507, 13616], 4_260_982)
+  ensure_as_quick(api, bounded, sorted)
+}
+
 // Its sort keys come to 5 GB, and all but the added record's tie.
 fn sort_the_longest_list_by_the_longest_text(api: web.Client) {
   field = json.object().put("name", "f").put("kind", "text").put("pattern", "x".repeat(1000))
@@ -286,6 +308,7 @@ fn main() {
   read_the_largest_page_by_each_route(api)
   for family in large_families { edit_the_parents_date(api, family) }
   query_the_whole_shop(api, shop)
+  bound_the_shops_dates_and_sort_by_them(api, shop)
   sort_the_longest_list_by_the_longest_text(api)
 
   changed = make_the_most_changes(api)
