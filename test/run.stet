@@ -254,6 +254,30 @@ fn bound_the_shops_dates_and_sort_by_them(api: web.Client, overlay: Str) {
   ensure_as_quick(api, bounded, sorted)
 }
 
+// Nearly all the time goes on `d0`, which takes a walk through 9 ancestors. So however a query
+// bounds it and sorts by it, it should take as long as working out each record's once.
+fn bound_and_sort_a_slow_date_in_every_way(api: web.Client) {
+  chain = Family { ancestors: 8, child_types: 1, dates_each: 1 }.definition()
+  ties = `{"name":"same","kind":"number","min":0,"max":0},{"name":"up"`
+  overlay =
+    create_overlay(api, chain.replace(`"count":1,`, `"count":3,`).replace(`{"name":"up"`, ties))
+  list: Url = "/overlays/{overlay}/records/c0?limit=2"
+  bounded_lists: List<Url> = [
+    "{list}&d0.min=1970-01-01",
+    "{list}&d0.max=2000-01-01",
+    "{list}&d0.min=1970-01-01&d0.max=2000-01-01",
+    "{list}&d0.max=2000-01-01&same=0&d0.min=1970-01-01",
+  ]
+
+  for bounded in bounded_lists {
+    for order in ["d0", "-d0,id", "same,-d0", "id"] {
+      ensure_as_quick(api, "{bounded}&sort={order}", "{list}&sort=d0")
+    }
+  }
+
+  _ = api.request("/overlays/{overlay}", web.Request { method: "DELETE" })
+}
+
 // Its sort keys come to 5 GB, and all but the added record's tie.
 fn sort_the_longest_list_by_the_longest_text(api: web.Client) {
   field = json.object().put("name", "f").put("kind", "text").put("pattern", "x".repeat(1000))
@@ -307,6 +331,7 @@ fn main() {
   for filler in ["x", "\u{1}"] { use_the_largest_records(api, filler) }
   read_the_largest_page_by_each_route(api)
   for family in large_families { edit_the_parents_date(api, family) }
+  bound_and_sort_a_slow_date_in_every_way(api)
   query_the_whole_shop(api, shop)
   bound_the_shops_dates_and_sort_by_them(api, shop)
   sort_the_longest_list_by_the_longest_text(api)
