@@ -124,8 +124,16 @@ counted over the whole type. So `shops/1/sales?clerk=2` gets 422 if the shop and
 over 5,000,000 sales, however few they share.
 
 An `is` filter on one of those fields goes straight to its records, and any other query works
-through the whole list. Sorting the shop's 4.5 million orders by date takes about 3 s. A query that
-isn't done in 30 s gets 504, and one may get 429 or 503 while many long ones are under way.
+through the whole list. Sorting the shop's 4.5 million orders by date takes about 3 s, with or
+without bounds on that date. A query that isn't done in 30 s gets 504, and one may get 429 or 503
+while many long ones are under way.
+
+**A long chain of dates can run out of time.** A date that follows a parent's is worked out through
+each parent in its chain, at about 0.7 s for each parent and each million records. So a query on it
+gets 504 once the records times those parents come to about 40 million, or sooner on a slow or busy
+machine. With 5,000,000 records, a chain of 7 parents took 23 s, and one of 10 got 504. The times add
+up if a query uses several such dates. To stay within that, shorten the chain, or narrow the list by
+an `is` filter on a parent or a reference.
 
 ## What's proved, and what isn't
 
@@ -197,6 +205,8 @@ Only tested:
   its matches in the right order, each on one page. The plain model answers random queries as the
   records change. The built server sorts the whole shop, and 5,000,000 of the longest texts. How
   long that takes was measured by hand.
+- That bounding a date and sorting by it takes about as long as the sort alone. The two are timed on
+  the built server.
 - That a text follows its pattern, that a tester's boolean or choice is one of its options, and that
   weights are followed. One test reads a million emails from the built server.
 - That no whole reply tells an outsider anything about an overlay. That's tried with edits, adds,
@@ -218,3 +228,5 @@ Only tested:
   takes 30 s, so the gate leaves it out. After `stet build`, run it with:
 
       DATA=$(mktemp -d) PROGRAM=$PWD/tmp/main PORT=8081 URL=http://127.0.0.1:8081 stet run slow/out_of_time.stet
+
+  slow/date_chain.stet runs the same way, and times 4.5 million dates that follow four parents.

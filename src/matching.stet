@@ -21,6 +21,42 @@ pub fn matches(view: View, type_index: Size, filters: [Filter]) -> List<Int> {
   ids
 }
 
+// `numbers` has what each of these records holds in the column.
+pub data Numbered { column: Column, ids: List<Int>, numbers: List<Int> }
+
+// Like `matches`, but keeps the numbers that it works out for the filter at `bounded`.
+pub fn matches_with_numbers(
+  view: View,
+  type_index: Size,
+  filters: [Filter],
+  bounded: Size,
+) -> Numbered {
+  claim if succeeds { are_all_that_pass(view, type_index, filters, result.ids) }
+  claim if succeeds { are_numbers_of(view, type_index, result) }
+
+  tried = choose_lookup(view.schema, type_index, filters).ids(view)
+  (earlier, filter, later) = (filters[..bounded], filters[bounded], filters[bounded + 1..])
+
+  // Lists that grew by doubling could use up a request's memory.
+  var ids = List<Int>(), numbers = List<Int>()
+  ids.reserve(tried.size)
+  numbers.reserve(tried.size)
+  for at, id in tried {
+    invariant views.has_no_repeats(ids) and every it: Int {
+      ids.has(it) == (tried[..at].has(it) and passes_all(view, type_index, filters, it))
+    }
+
+    if not passes(view, type_index, earlier, id) { continue }
+    value = cell(view, type_index, filter.column, id)
+    if filter.condition.allows(value) and passes(view, type_index, later, id) {
+      ids.push(id)
+      numbers.push(value.as_number())
+    }
+  }
+
+  Numbered { column: filter.column, ids, numbers }
+}
+
 fn passes(view: View, type_index: Size, filters: [Filter], id: Int) -> Bool {
   claim result == passes_all(view, type_index, filters, id)
 

@@ -21,18 +21,20 @@ pub fn Query.is_empty(self) -> Bool { @filters.is_empty() and @order.is_empty() 
 // A bound is in its field's units, in which 15 digits may not fit in an Int.
 pub type Condition =
   | one_of(Set<Value>)
-  | at_least(i128)
-  | at_most(i128)
+  | between(low: i128, high: i128)
   | contains(Text)               // It has A to Z in lower case.
   | option_contains(List<Bool>)  // Whether each of a choice's options contains the text.
+
+fn at_least(low: i128) -> Condition { :between(low, i128.max_value()) }
+
+fn at_most(high: i128) -> Condition { :between(i128.min_value(), high) }
 
 pub fn Condition.allows(self, value: Value) -> Bool {
   claim result == @accepts(value)
 
   match self {
     :one_of(wanted) => wanted.has(value)
-    :at_least(low) => value.as_number() >= low
-    :at_most(high) => value.as_number() <= high
+    :between(low, high) => low <= value.as_number() <= high
     :contains(part) => value.as_text().lower_ascii().contains(part)
     :option_contains(answers) => answers[value.as_number()]
   }
@@ -41,8 +43,7 @@ pub fn Condition.allows(self, value: Value) -> Bool {
 pub spec fn Condition.accepts(self, value: Value) -> Bool {
   match (self, value) {
     (:one_of(wanted), _) => wanted.has(value)
-    (:at_least(low), :number(number)) => low <= number
-    (:at_most(high), :number(number)) => number <= high
+    (:between(low, high), :number(number)) => low <= number <= high
     (:contains(part), :text(text)) => text.lower_ascii().contains(part)
     (:option_contains(answers), :number(option)) => answers.get(option) == true
     else => false
@@ -92,12 +93,18 @@ fn Query.add_parameter(edit self, record_type: RecordType, name: Str, sent: [Lis
   @add_filter(column, read_condition(column.notation(record_type), ending else "is", sent))
 }
 
-// `plan=team` and `plan.is=pro` make one filter, which either value passes.
+// `plan=team` and `plan.is=pro` make one filter, which either value passes. A field's `min` and
+// `max` make one too, so that its value is only worked out once.
 fn Query.add_filter(edit self, column: Column, take condition: Condition) {
-  if condition is :one_of(more) {
-    for edit filter in @filters {
-      if filter.column != column { continue }
+  for edit filter in @filters {
+    if filter.column != column { continue }
+    if condition is :one_of(more) {
       if edit filter.condition is :one_of(wanted) { return wanted.add_all(more) }
+    }
+
+    if (filter.condition, condition) is (:between(low, high), :between(new_low, new_high)) {
+      filter.condition = :between(max(low, new_low), min(high, new_high))
+      return
     }
   }
 
@@ -120,10 +127,10 @@ fn read_order(record_type: RecordType, source: Str) -> List<SortField> {
 fn read_condition(notation: Notation, ending: Str, sent: [List<u8>]) -> Condition {
   match (ending, notation) {
     ("is", _) => :one_of(Set.of(sent.filter_map(bytes => read_value(notation, text_of(bytes)))))
-    ("min", :number(places)) => :at_least(read_number(only_text(sent), places).above)
-    ("max", :number(places)) => :at_most(read_number(only_text(sent), places).below)
-    ("min", :date) => :at_least(read_day(only_text(sent)))
-    ("max", :date) => :at_most(read_day(only_text(sent)))
+    ("min", :number(places)) => at_least(read_number(only_text(sent), places).above)
+    ("max", :number(places)) => at_most(read_number(only_text(sent), places).below)
+    ("min", :date) => at_least(read_day(only_text(sent)))
+    ("max", :date) => at_most(read_day(only_text(sent)))
     ("has", :text) => :contains(only_text(sent).lower_ascii())
     ("has", :choice(options)) => {
       part = only_text(sent).lower_ascii()

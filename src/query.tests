@@ -32,14 +32,19 @@ test "a number is taken at its exact value, whatever the field's places" {
 
   expect conditions("id=7.0&id=7.5&id=-0") == [numbers([7, 0])]
   expect conditions("price=20.459&dose=999999999999999") == [numbers([]), numbers([])]
-  expect conditions("price.min=20.451&price.max=20.459") == [:at_least(2046), :at_most(2045)]
-  expect conditions("price.min=-0.019&price.max=-0.011") == [:at_least(-1), :at_most(-2)]
+  expect conditions("price.min=20.451&price.max=20.459") == [:between(2046, 2045)]
+  expect conditions("price.min=-0.019&price.max=-0.011") == [:between(-1, -2)]
   expect conditions("dose.min=-999999999999999&dose.max=123456.123456789")
-    == [:at_least(-999_999_999_999_999_000_000_000), :at_most(123_456_123_456_789)]
+    == [:between(-999_999_999_999_999_000_000_000, 123_456_123_456_789)]
 }
 
 test "a field's is filters make one, however they're spelled" {
   expect conditions("size=tall&sold=true&size.is=&size=tall") == [numbers([1, 2]), numbers([1])]
+}
+
+test "a field's bounds make one filter, in the place of the first" {
+  expect conditions("id.max=9&sold=true&price.min=1&id.min=2&id=5")
+    == [:between(2, 9), numbers([1]), at_least(100), numbers([5])]
 }
 
 test "a has on a choice is a filter of its own, and doesn't widen an is" {

@@ -1,7 +1,7 @@
 // Answers a query on a list. It's worked out from the view each time, and nothing is kept.
 part proofs/search
 
-import ./matching { cell }
+import ./matching { Numbered, cell }
 import ./query { Column, Filter, Query, SortField }
 import ./schema { FieldKey, RecordKey, RecordType }
 import ./selection
@@ -36,21 +36,64 @@ pub fn page(view: View, list: ListKey, query: Query, offset: Size, limit: Size) 
 
   type_index = list.type_index()
   filters = filters_within(list, query.filters)
-  ids = matching.matches(view, type_index, filters)
-  proof the_matches_are_the_wanted_ids(view, list, query.filters, filters, ids)
-  total = ids.size
+  (items, meaning) = find_items(view, type_index, filters, query.order)
+  proof the_matches_are_the_wanted_ids(view, list, query.filters, filters, meaning.all_ids(items))
+  total = items.size
   orderings = query.order.map(by => Ordering(view.schema.types[type_index], by))
   (leading, others) = (orderings.first_items(1), orderings[min(1, orderings.size)..])
   shown = selection.sorted_part(
-    ids,
+    items,
     offset,
     offset + limit,
     sample_size,
-    id => sort_key(view, type_index, leading, id),
-    id => (sort_key(view, type_index, others, id), usual_place(view, list, id)),
+    item => sort_key(view, type_index, leading, meaning, item),
+    item => (
+      sort_key(view, type_index, others, meaning, item),
+      usual_place(view, list, meaning.id(item)),
+    ),
   )
 
-  Page { keys: shown.map(id => RecordKey { type_index, id }), total }
+  Page { keys: shown.map(item => RecordKey { type_index, id: meaning.id(item) }), total }
+}
+
+// What the items that are sorted stand for. A date may take a walk through many ancestors, so if a
+// filter has worked out one of the sort's fields, each item is a place in what that filter found.
+type Meaning = ids | places_in(Numbered)
+
+fn Meaning.id(self, item: Int) -> Int {
+  if self is :places_in(found) { found.ids[item] } else { item }
+}
+
+fn Meaning.known_value(self, column: Column, item: Int) -> Value? {
+  :places_in(found) = self else return none
+  if found.column == column { :number(found.numbers[item]) } else { none }
+}
+
+// Returns one item for each record that passes the filters.
+fn find_items(
+  view: View,
+  type_index: Size,
+  filters: [Filter],
+  order: [SortField],
+) -> (List<Int>, Meaning) {
+  bounded = filter_to_reuse(view.schema.types[type_index], order, filters)
+    else return (matching.matches(view, type_index, filters), :ids)
+
+  found = matching.matches_with_numbers(view, type_index, filters, bounded)
+  (List.filled_by(found.ids.size, place => place), :places_in(found))
+}
+
+// Returns the position of a filter that bounds one of the sort's fields, if that field takes longer
+// to work out again than to keep.
+fn filter_to_reuse(record_type: RecordType, order: [SortField], filters: [Filter]) -> Size? {
+  for by in order {
+    :field(index) = by.column else continue
+    if record_type.fields[index].source is :uniform(_) { continue }
+    found = filters.find_where(it => it.column == by.column and it.condition is :between(_, _))
+    if found is not none { return found }
+  }
+
+  none
 }
 
 // A parent's list is its children's type with one more `is` filter. If the query's own `is` on that
@@ -77,10 +120,18 @@ fn usual_place(view: View, list: ListKey, id: Int) -> Int {
 }
 
 // Returns bytes that `<` puts in the order that was asked for.
-fn sort_key(view: View, type_index: Size, orderings: [Ordering], id: Int) -> List<u8> {
+fn sort_key(
+  view: View,
+  type_index: Size,
+  orderings: [Ordering],
+  meaning: Meaning,
+  item: Int,
+) -> List<u8> {
   var key = List<u8>()
   for ordering in orderings {
-    ordering.write(cell(view, type_index, ordering.by.column, id), edit key)
+    column = ordering.by.column
+    value = meaning.known_value(column, item) else cell(view, type_index, column, meaning.id(item))
+    ordering.write(value, edit key)
   }
 
   key

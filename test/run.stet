@@ -212,7 +212,7 @@ data Identified is Json { id: Int }
 
 // This waits for as long as the server may take. Without --thorough it's a development build, which
 // needs about four times as long for a query.
-fn ensure_answer(api: web.Client, list: Url, ids: [Int], total: Int) {
+pub fn ensure_answer(api: web.Client, list: Url, ids: [Int], total: Int) {
   page = json.decode<Page<Identified>>(api.request(list, web.Request { timeout: 1m }).body)
   ensure(page.items.map(it => it.id) == ids and page.total == total, "it gives {ids} of {total}")
 }
@@ -290,6 +290,21 @@ fn sort_the_longest_list_by_the_longest_text(api: web.Client) {
   _ = api.request("/overlays/{overlay}", web.Request { method: "DELETE" })
 }
 
+// The sort keeps each date that the filter worked out, and this page splits them most unevenly.
+fn bound_and_sort_the_longest_list(api: web.Client) {
+  overlay = create_overlay(api, `
+    {"seed": 1, "types": [{"name": "t", "count": 5000000, "fields": [
+      {"name": "a", "kind": "date", "from": "2020-01-01", "to": "2025-01-01"},
+      {"name": "d", "kind": "date", "after": "a", "to": "2026-01-01"}
+    ]}]}
+    `)
+
+  sorted: Url = "/overlays/{overlay}/records/t?sort=d&offset=4400000&limit=2"
+  ids = api.get_json<Page<Identified>>(sorted).items.map(it => it.id)
+  ensure_answer(api, "{sorted}&d.min=2020-01-01", ids, 5_000_000)
+  _ = api.request("/overlays/{overlay}", web.Request { method: "DELETE" })
+}
+
 // Makes as many changes as a member may have, in one request, and returns the overlay's id.
 fn make_the_most_changes(api: web.Client) -> Text {
   overlay = create_overlay(api, `
@@ -335,6 +350,7 @@ fn main() {
   query_the_whole_shop(api, shop)
   bound_the_shops_dates_and_sort_by_them(api, shop)
   sort_the_longest_list_by_the_longest_text(api)
+  bound_and_sort_the_longest_list(api)
 
   changed = make_the_most_changes(api)
   shop_2: Url = "/overlays/{changed}/records/shops/2"

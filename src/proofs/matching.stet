@@ -8,6 +8,12 @@ pub spec fn are_all_that_pass(view: View, type_index: Size, filters: [Filter], i
   }
 }
 
+pub spec fn are_numbers_of(view: View, type_index: Size, found: Numbered) -> Bool {
+  found.numbers.size == found.ids.size and every at, id in found.ids {
+    is_cell(view, type_index, found.column, id, :number(found.numbers[at]))
+  }
+}
+
 pub spec fn passes_all(view: View, type_index: Size, filters: [Filter], id: Int) -> Bool {
   every filter in filters { is_passed(view, type_index, filter, id) }
 }
