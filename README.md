@@ -48,6 +48,15 @@ from 1 up. A field has a `name` and a `kind`, and can only refer to types and fi
 
 `listed_as` names the parent's list of these children, and is the child type's name by default.
 
+**A `reference` is spread thinly.** No record is named more often than twice the average, rounded
+up. Each size of family from 1 to that limit is about equally common, and the other records have
+none. So with 500,000 `tickets` that refer to a million customers, half of the customers have one,
+and none has two. With 1,001 that refer to 1,000, about half have none, and none has over three.
+
+For larger families, use a `parent` field in place of the `count` and the `reference`. Its `min` and
+`max` set each family's size, and so the number of records: with a `max` of 9, a million customers
+have 4.5 million. If the `count` has to stay, refer to a type that has fewer records.
+
 In a pattern, `{city}` is a word from a list, `{digit*6}` is six of them, `{@first_name}` repeats a
 text field of the same record, `{city|lower}` has A to Z in lower case, and `{{` is a brace. The
 lists are digit, hex, letter, first_name, last_name, city, country, street, company, adjective,
@@ -209,6 +218,7 @@ Only tested:
   the built server.
 - That a text follows its pattern, that a tester's boolean or choice is one of its options, and that
   weights are followed. One test reads a million emails from the built server.
+- That a `reference` names no record more often than twice the average, rounded up.
 - That no whole reply tells an outsider anything about an overlay. That's tried with edits, adds,
   deletes, resets and full quotas, and on every route in two worlds. Timing isn't compared.
 - That requests which race are kept apart, and that changes survive crashes and disk faults.

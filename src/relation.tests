@@ -23,7 +23,23 @@ test "each parent has as many children as it may" (seed: Int, parents: Few, leas
 test "a fixed number of children all find a parent" (seed: Int, parents: Few, children: u8) {
   relation = Relation.spread(parents + 1, children, Dice(seed))
   expect relation.child_count() == children
+  for parent in 0..=parents {
+    expect relation.family_size(parent) <= (2 * Int(children)).ceil_div(parents + 1)
+  }
+
   expect_both_ends_agree(relation)
+}
+
+// README.md gives these as examples.
+test "references are spread thinly, and leave some parents with none" {
+  expect family_sizes(Relation.spread(1000, 500, Dice(1))).sorted()
+    == List.filled(500, 0) + List.filled(500, 1)
+  sizes = family_sizes(Relation.spread(1000, 1001, Dice(1)))
+  expect sizes.max() == 3 and 450 < sizes.count(size => size == 0) < 550
+}
+
+fn family_sizes(relation: Relation) -> List<Int> {
+  List.filled_by(relation.parent_count(), parent => relation.family_size(parent))
 }
 
 test "every size of family is as common as the others" {
