@@ -138,13 +138,6 @@ fn save_deletions(edit state: State, tx: Tx, overlay: Str, view: View, keys: [Re
   claim state.only_raises_retired_ids(old state, tx.user_id, overlay)
   claim if (old state).is_valid() { state.is_valid() }
 
-  // An added record leaves no row to count toward a quota.
-  claim every key in keys {
-    if key.id > view.schema.count(key.type_index) {
-      state.changes.row((tx.user_id, overlay, key.type_index, key.id)) is none
-    }
-  }
-
   for done, key in keys {
     invariant state.has_deleted(old state, tx.user_id, overlay, view.schema, keys[..done])
     invariant state.only_raises_retired_ids(old state, tx.user_id, overlay)

@@ -27,7 +27,6 @@ pub fn sorted_part<H: Ordered + Copy + Owned, T: Ordered + Copy + Owned>(
   (start, end) = (max(from, 0), min(to, ids.size))
   if start >= end { return [] }
   if ids.size <= sample_size {
-    proof keys_can_be_sorted(ids.map(id => (head_of(id), tail_of(id))))
     ids.sort_by(id => (head_of(id), tail_of(id)))
     proof sorting_ranks(old ids, ids, (a, b) => is_before(a, b, head_of, tail_of))
     return ids[start..end]
@@ -37,6 +36,8 @@ pub fn sorted_part<H: Ordered + Copy + Owned, T: Ordered + Copy + Owned>(
   var early = List<Int>(), middle = List<Int>(), late = List<Int>()
   for at, id in take ids {
     invariant is_permutation(early + middle + late, (old ids)[..at])
+
+    // The prover can find these three by itself, but they say why the parts are in order.
     invariant every it in early { is_below(it, low, head_of, tail_of) }
     invariant every it in middle {
       not is_below(it, low, head_of, tail_of) and is_below(it, high, head_of, tail_of)

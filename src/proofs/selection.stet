@@ -124,18 +124,6 @@ spec fn is_below<H: Ordered + Exact, T: Ordered + Exact>(
   (head_of(id), tail_of(id)) < pivot
 }
 
-proof fn keys_can_be_sorted<K: Ordered + Exact>(keys: [K]) {
-  claim every a in keys {
-    every b in keys { not (a < b and b < a) }
-  }
-
-  claim every a in keys {
-    every b in keys {
-      every c in keys { not a < c or a < b or b < c }
-    }
-  }
-}
-
 proof fn counts_add_up(
   whole: [Int],
   before: [Int],
