@@ -2,9 +2,9 @@
 
 ## Open questions
 - **Should `DELETE /me` refuse other fields that come beside a `password`?** The ticket lists the
-  other five resets and deletes, but rule 11 speaks of any. So this one refuses a query name too, and
-  a body that has no password. A body that has one is still taken whatever else is in it, since a
-  client may send the `name` that it logs in with, and such a request can only mean the account.
+  other five resets and deletes, but rule 11 speaks of any. So this one refuses a query name too,
+  and a body that has no password. A body that has one is still taken whatever else is in it, since
+  a client may send the `name` that it logs in with, and such a request can only mean the account.
 
 ## Rules that must always hold
 1. The same definition and seed give me identical records, in whatever order I ask for them.
@@ -86,5 +86,6 @@ Limits
 - A write that needs over a second of CPU time gets 422, and nothing is saved. The slowest edit to a
   date takes about half that. A delete reaches it at about two million pairs of a record that goes
   and a field that could name it, and then has to be made in parts.
+- A wrong token gets 401 from a route that needs one, however often it's sent.
 - Reads have no rate limit. Outside the quotas, a member may have 100,000 replies kept for repeated
   writes.

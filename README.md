@@ -140,9 +140,9 @@ while many long ones are under way.
 **A long chain of dates can run out of time.** A date that follows a parent's is worked out through
 each parent in its chain, at about 0.7 s for each parent and each million records. So a query on it
 gets 504 once the records times those parents come to about 40 million, or sooner on a slow or busy
-machine. With 5,000,000 records, a chain of 7 parents took 23 s, and one of 10 got 504. The times add
-up if a query uses several such dates. To stay within that, shorten the chain, or narrow the list by
-an `is` filter on a parent or a reference.
+machine. With 5,000,000 records, a chain of 7 parents took 23 s, and one of 10 got 504. The times
+add up if a query uses several such dates. To stay within that, shorten the chain, or narrow the
+list by an `is` filter on a parent or a reference.
 
 ## What's proved, and what isn't
 
@@ -178,8 +178,9 @@ Proved of every route that writes:
 - It changes records in one overlay at most, unless it leaves you with no overlays, as deleting your
   account does. An overlay that's deleted leaves no changes behind.
 - If it resets anything, it resets either a whole overlay, or one generated record and nothing else.
-  The only other change that it can drop is an added record, whose id it then has to retire.
-- A retired id stays so until the whole overlay is reset, and no added record takes it till then.
+  The only other change that it can drop is an added record.
+- It can't give a deleted record's id to another, or forget that the id was used, unless it leaves
+  the whole overlay as a reset does.
 
 Proved of the steps that read and change an overlay:
 - You see the generated records, with your own changes to that overlay and no others. Anyone else's
