@@ -1,11 +1,5 @@
 # Notes
 
-## Open questions
-- **Should `DELETE /me` refuse other fields that come beside a `password`?** The ticket lists the
-  other five resets and deletes, but rule 11 speaks of any. So this one refuses a query name too,
-  and a body that has no password. A body that has one is still taken whatever else is in it, since
-  a client may send the `name` that it logs in with, and such a request can only mean the account.
-
 ## Rules that must always hold
 1. The same definition and seed give me identical records, in whatever order I ask for them.
 2. A child names a parent exactly when that parent lists the child, even after my changes.
@@ -14,18 +8,16 @@
 4. Every record fits its definition: its values are in range, no parent has too many children, and
    an order is dated after its customer's signup.
 5. Nobody else sees or changes my overlay, and my changes never touch the shared records.
-6. A change that I was told is saved stays until I reset it, and a reset brings back exactly the
-   generated records.
+6. A change that I was told is saved stays until I change that record again or reset it. A reset, of
+   one record or a whole overlay, brings back exactly what's generated there, and leaves each of my
+   other changes as it was, in every overlay.
 7. Paging through a query gives me exactly the plain list's records that match, each once, in the
-   order I asked for, with the right `total`, even after my changes.
-8. A query's answer never depends on what was asked before it, or on any other overlay.
-9. When I'm told that a record was reset, it's exactly the generated record, and stays so until I
-   change it again.
-10. Resetting one record leaves each of my other changes as it was, in this overlay and in every
-    other.
-11. A reset or a delete never goes ahead while ignoring part of what I sent.
-12. However often I add records and delete them again, I have as much room as before, and no id is
-    used twice until I reset the overlay.
+   order I asked for, with the right `total`, even after my changes. The answer never depends on
+   what was asked before it, or on any other overlay.
+8. Resetting a record or an overlay, or deleting a record, an overlay or a data set, never goes ahead
+   while ignoring part of what I sent.
+9. However often I add records and delete them again, I have as much room as before, and no id is
+   used twice until I reset the overlay.
 
 ## Other rules
 Definitions
@@ -65,8 +57,8 @@ Overlays
 - A record that was added and deleted under an earlier release counts as a change until its overlay
   is reset.
 - One delete takes at most 10,000 records, counting added ones. Past that it gets 409.
-- Two records that have swapped a unique value each block the other's reset, until one of them is
-  edited or deleted.
+- Two records can each block the other's reset, until one of them is edited or deleted. That happens
+  if they've swapped a unique value, or if a parent's date and its child's have both moved far.
 - A reset or a delete that has a stray body or query name gets its 400 whether or not the overlay,
   the record or the data set is there. `{}` may have white space, and any content type. An empty
   query name, as in `?=1`, is refused with no `field`.
@@ -88,4 +80,4 @@ Limits
   and a field that could name it, and then has to be made in parts.
 - A wrong token gets 401 from a route that needs one, however often it's sent.
 - Reads have no rate limit. Outside the quotas, a member may have 100,000 replies kept for repeated
-  writes.
+  writes. Past that, a write that has an `Idempotency-Key` gets 429.
