@@ -11,7 +11,8 @@ import ./schema { RecordKey }
 import ./search { ListKey }
 import ./view { Change, Page, View }
 
-const shop = `
+// A type that refers twice to the same one, and children that have children.
+const review_site = `
   {"seed": 0, "types": [
     {"name": "customers", "count": 3, "fields": [
       {"name": "code", "kind": "text", "pattern": "c{digit}", "unique": true},
@@ -206,11 +207,11 @@ pub fn long_run(seed: Int, size: Size) -> List<Step> {
 }
 
 test "an overlay agrees with the model" (seed: Int, steps: List<Step>) {
-  for source in [shop, club] { _ = compare(seeded(source, seed), steps) }
+  for source in [review_site, club] { _ = compare(seeded(source, seed), steps) }
 }
 
 // Generated lists are short, so these are long.
 test "an overlay agrees with the model over long runs" {
-  (source, seed) = (each(shop, club), each(0..20))
+  (source, seed) = (each(review_site, club), each(0..20))
   expect compare(seeded(source, seed), long_run(seed, 150)) >= 10
 }

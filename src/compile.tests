@@ -1,6 +1,7 @@
 import fnv
 import json
 import ./definition { Definition }
+import ./samples { shop }
 import ./schema { RecordKey }
 
 fn compile_types(types: Str) -> Schema {
@@ -279,11 +280,9 @@ test "a date that comes after another has to make sense" {
   expect refusal(type_with(age + "," + signup) + "," + child_with(fields)) == "u.placed: {reason}"
 }
 
-const example: [u8] = embed "../examples/shop.json"
-
 // People write these values into their own tests, so no release may change them.
 test "the example's records are the same as they always were" {
-  schema = compile(json.decode_strict<Definition>(example))
+  schema = compile(json.decode_strict<Definition>(shop))
   order = RecordKey { type_index: 2, id: 1 }
   expect schema.record_json(order, schema.generate(order)).json()
     == `{"id":1,"customer_id":364500,"product_id":1491,"quantity":2,"placed":"2025-12-26","shipped":"2025-12-27"}`

@@ -2,7 +2,7 @@ import ./compile { compile }
 import ./definition { Definition }
 
 // Every signup is on January 1st or 2nd, and every customer has 2 orders.
-const shop = `
+const three_customers = `
   {"seed": 1, "types": [
     {"name": "customers", "count": 3, "fields": [
       {"name": "email", "kind": "text", "pattern": "c{digit}", "unique": true},
@@ -19,7 +19,7 @@ const shop = `
   ]}
   `
 
-fn new_view() -> View { View(compile(json.decode<Definition>(shop))) }
+fn new_view() -> View { View(compile(json.decode<Definition>(three_customers))) }
 
 fn customer(id: Int) -> RecordKey { RecordKey { type_index: 0, id } }
 
@@ -238,7 +238,7 @@ test "a child can't be reset to a date that doesn't follow its parent's" {
   var view = View(
     compile(
       json.decode<Definition>(
-        shop.replace(`"customer.signup",`, `"customer.signup", "within_days": 1,`)
+        three_customers.replace(`"customer.signup",`, `"customer.signup", "within_days": 1,`)
       )
     )
   )

@@ -6,6 +6,7 @@ import server/request_search
 import server/scenarios { Reply, TestClient, anonymous, as_user, day, kill, start, wait }
 import ./compile { compile }
 import ./definition { Definition }
+import ./samples { mailing_list, school, shop }
 import ./schema { RecordKey }
 
 pub fn with_server(scenario: fn()) { scenarios.run(main, scenario) }
@@ -24,35 +25,23 @@ fn log_in(name: Str) -> TestClient {
     .with_login(anonymous().post("/login", "name={name}&password={name}+password", :form))
 }
 
-const shop = `
-  {"seed": 1, "types": [
-    {"name": "customers", "count": 1000000, "fields": [
-      {"name": "age", "kind": "number", "min": 18, "max": 90},
-      {"name": "email", "kind": "text", "pattern": "c{digit*6}@example.com", "unique": true}
-    ]},
-    {"name": "orders", "fields": [
-      {"name": "customer_id", "kind": "parent", "type": "customers", "min": 1, "max": 9}
-    ]}
-  ]}
-  `
-
 test "a member can create a data set, and a guest can't" with scenarios {
   with_server(() => {
-    created = sign_up("ann").post("/datasets", shop)
+    created = sign_up("ann").post("/datasets", mailing_list)
     expect created.status() == 201 and created.int_at("definition.types.0.count") == 1_000_000
-    expect anonymous().post("/datasets", shop).status() == 401
+    expect anonymous().post("/datasets", mailing_list).status() == 401
   })
 }
 
 test "a malformed definition is refused, and the reply says where" with scenarios {
   with_server(() => {
-    refused = sign_up("ann").post("/datasets", shop.replace("customers", "a/b"))
+    refused = sign_up("ann").post("/datasets", mailing_list.replace("customers", "a/b"))
     expect refused.status() == 400 and refused.text_at("field") == "types[0].name"
   })
 }
 
 // Creates a data set, and returns its path.
-pub fn create_dataset(designer: TestClient, definition: Str = shop) -> Text {
+pub fn create_dataset(designer: TestClient, definition: Str = mailing_list) -> Text {
   "/datasets/{designer.post("/datasets", definition).text_at("id")}"
 }
 
@@ -305,14 +294,11 @@ test "a page on another site can read records, and change them with a token" wit
   })
 }
 
-const example: [u8] = embed "../examples/shop.json"
-const school: [u8] = embed "../examples/school.json"
-
 // A definition is written as JSON and read back, once for its data set and again for an overlay.
 test "storing a definition loses none of its settings" with scenarios {
   with_server(() => {
     ann = sign_up("ann")
-    dataset = create_dataset(ann, school.utf8_lossy())
+    dataset = create_dataset(ann, school)
     schema = compile(json.decode_strict<Definition>(school))
     for base in [copy dataset, create_overlay(ann, dataset)] {
       for type_index, record_type in schema.types {
@@ -333,8 +319,8 @@ test "storing a definition loses none of its settings" with scenarios {
 // Creates one member for the tests below, which find each route by themselves.
 fn set_up_customer(name: Str) -> Customer {
   (owner, spare) = (sign_up(name), log_in(name))
-  _ = create_dataset(owner, example.utf8_lossy().replace("products", "products_of_{name}"))
-  dataset = create_dataset(owner, shop.replace("example.com", name))
+  _ = create_dataset(owner, shop.replace("products", "products_of_{name}"))
+  dataset = create_dataset(owner, mailing_list.replace("example.com", name))
   overlay = create_overlay(owner, dataset)
   edit_body = json.object().put("email", name).finish()
   expect owner.patch("{overlay}/records/customers/1", edit_body).status() == 200

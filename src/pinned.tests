@@ -5,10 +5,9 @@ import fnv
 import json
 import ./compile { compile }
 import ./definition { Definition }
+import ./samples { school }
 import ./schema { RecordKey }
 import ./view { View }
-
-const school: [u8] = embed "../examples/school.json"
 
 fn school_view() -> View { View(compile(json.decode_strict<Definition>(school))) }
 

@@ -1,14 +1,13 @@
 // Queries through the server. The slowest ones are in test/run.stet.
 import server/scenarios { TestClient, anonymous }
 import ./main { create_dataset, create_overlay, sign_up, with_server }
-
-const shop: [u8] = embed "../examples/shop.json"
+import ./samples { shop }
 
 // A data set or an overlay, and who is reading it.
 data Base { client: TestClient, path: Text }
 
-fn Base.new(definition: [u8]) -> Base {
-  Base { client: anonymous(), path: create_dataset(sign_up("designer"), definition.utf8_lossy()) }
+fn Base.new(definition: Str) -> Base {
+  Base { client: anonymous(), path: create_dataset(sign_up("designer"), definition) }
 }
 
 fn Base.overlay(self, tester: TestClient) -> Base {

@@ -2,6 +2,7 @@
 import tasks
 import server/scenarios { anonymous, kill, start }
 import ./main { create_overlay, sign_up, with_server }
+import ./samples { quota_filler }
 import ./tester { Overlay, refusal, stored_changes }
 
 test "an edited record is put back for good, and another's edit stays" with scenarios {
@@ -105,15 +106,7 @@ test "a repeated reset gets its first reply, even if that found nothing to undo"
 
 test "a reset works when the quota is full, and frees one change" with scenarios {
   with_server(() => {
-    mine = Overlay(`
-      {"seed": 1, "types": [
-        {"name": "shops", "count": 1, "fields": []},
-        {"name": "sales", "fields": [
-          {"name": "shop", "kind": "parent", "type": "shops", "min": 9999, "max": 9999}
-        ]}
-      ]}
-      `)
-
+    mine = Overlay(quota_filler)
     mine.delete("shops/1?cascade=true")
     expect mine.call("POST", "shops", "\{}").status() == 409
     mine.restore("shops/1")

@@ -2,6 +2,7 @@
 import tasks
 import server/scenarios { kill, start }
 import ./main { create_overlay, stored_bytes, with_server }
+import ./samples { quota_filler }
 import ./tester { Overlay }
 
 // Returns the new record's id.
@@ -37,15 +38,7 @@ test "a product can be added and deleted more times than the quota has changes" 
 
 test "deleting an added record frees its place, whether directly or by a cascade" with scenarios {
   with_server(() => {
-    mine = Overlay(`
-      {"seed": 1, "types": [
-        {"name": "shops", "count": 1, "fields": []},
-        {"name": "sales", "fields": [
-          {"name": "shop", "kind": "parent", "type": "shops", "min": 9999, "max": 9999}
-        ]}
-      ]}
-      `)
-
+    mine = Overlay(quota_filler)
     mine.delete("shops/1?cascade=true")
     mine.restore("shops/1")
     expect add(mine, "shops") == 2 and is_full(mine)

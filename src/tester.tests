@@ -1,15 +1,14 @@
 // One tester's overlay on a running server, for the tests that change records.
 import server/scenarios { Reply, TestClient }
 import ./main { create_dataset, create_overlay, sign_up }
-
-const shop: [u8] = embed "../examples/shop.json"
+import ./samples { shop }
 
 // Its methods take a path that follows "/overlays/ID/records/".
 pub data Overlay { client: TestClient, path: Text, dataset: Text }
 
-pub fn Overlay.new(definition: [u8] = shop) -> Overlay {
+pub fn Overlay.new(definition: Str = shop) -> Overlay {
   ann = sign_up("ann")
-  dataset = create_dataset(ann, definition.utf8_lossy())
+  dataset = create_dataset(ann, definition)
   Overlay { client: ann, path: create_overlay(ann, dataset), dataset }
 }
 
