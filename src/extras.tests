@@ -1,16 +1,14 @@
 // A reset or a delete refuses whatever it would otherwise ignore.
 import json
 import server/scenarios
-import ./main { sign_up, with_server }
-import ./tester { Overlay, refusal }
+import ./helpers { Base, anns_overlay, refusal, sign_up, stored_tables }
+import ./main { with_server }
 
-fn cities(mine: Overlay) -> List<Text> {
-  [7, 8].map(id => mine.get("customers/{id}").text_at("city"))
-}
+fn cities(mine: Base) -> List<Text> { [7, 8].map(id => mine.get("customers/{id}").text_at("city")) }
 
 test "an overlay's reset that names one record is refused" with scenarios {
   with_server(() => {
-    mine = Overlay()
+    mine = anns_overlay()
     for id in [7, 8] { mine.set("customers/{id}", `{"city":"Oslo"}`) }
     for body in [`{"type": "customers", "id": 7}`, "junk"] {
       expect mine.client.post("{mine.path}/reset", body).status() == 400
@@ -27,7 +25,7 @@ test "an overlay's reset that names one record is refused" with scenarios {
 
 test "a record's reset and each delete refuse a setting that they don't have" with scenarios {
   with_server(() => {
-    (mine, bo) = (Overlay(), sign_up("bo"))
+    (mine, bo) = (anns_overlay(), sign_up("bo"))
     mine.set("customers/7", `{"city":"Oslo"}`)
     (reset, fields) = ("/records/customers/7/reset", `{"fields": ["plan"]}`)
     for reply in [
@@ -54,16 +52,10 @@ test "a record's reset and each delete refuse a setting that they don't have" wi
 type Extra = query_name(Text) | json_body(json.Sample) | text_body(Text)
 
 // Each route that resets or deletes, as its method and a path that it would succeed on.
-fn destructive_routes(mine: Overlay) -> List<(Text, Text)> {
+fn destructive_routes(mine: Base) -> List<(Text, Text)> {
   scenarios.served_routes()
     .filter(((method, pattern)) => method == "DELETE" or pattern.ends_with("/reset"))
     .map(((method, pattern)) => (method, mine.fill_in(pattern, "orders/7")))
-}
-
-fn all_stored() -> List<List<Text>> {
-  ["datasets", "overlays", "changes", "retired_ids"].map(
-    name => scenarios.stored_rows(name).map(row => row.value)
-  )
 }
 
 // This finds the routes by itself, so it covers those that are added later.
@@ -79,9 +71,9 @@ test "no reset or delete goes ahead while ignoring something" (extra: Extra) wit
   if query.is_empty() and (body.is_empty() or body.words().list().join("") == "\{}") { return }
 
   with_server(() => {
-    mine = Overlay()
+    mine = anns_overlay()
     mine.set("orders/7", `{"quantity":1}`)
-    (before, routes) = (all_stored(), destructive_routes(mine))
+    (before, routes) = (stored_tables(), destructive_routes(mine))
     expect routes.size >= 6
     for (method, path) in routes {
       if extra == :query_name("cascade") and path.ends_with("/orders/7") { continue }
@@ -91,7 +83,7 @@ test "no reset or delete goes ahead while ignoring something" (extra: Extra) wit
       is_form = path == "/me" and not body.is_blank() and not body.trim().starts_with("\{")
       expect reply.status() == if is_form { 415 } else { 400 }
       if extra is :query_name(name) and name != "" { expect reply.text_at("field") == name }
-      expect all_stored() == before
+      expect stored_tables() == before
     }
   })
 }
@@ -99,7 +91,7 @@ test "no reset or delete goes ahead while ignoring something" (extra: Extra) wit
 test "an empty object, and a name that begins with _, stop no reset or delete" with scenarios {
   (index, body) = (each(0..6), each("", "\{}", " \{ }\n"))
   with_server(() => {
-    mine = Overlay()
+    mine = anns_overlay()
     (method, path) = destructive_routes(mine)[index]
     expect mine.client.call(method, "{path}?_=1&&_cache", body).status() is 200 | 204
   })

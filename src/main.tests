@@ -6,6 +6,10 @@ import server/request_search
 import server/scenarios { Reply, TestClient, anonymous, as_user, day, kill, start, wait }
 import ./compile { compile }
 import ./definition { Definition }
+import ./helpers {
+  add_customer, create_dataset, create_overlay, from_a_page, log_in, preflight, sign_up,
+  stored_bytes, stored_tables,
+}
 import ./samples { mailing_list, school, shop }
 import ./schema { RecordKey }
 
@@ -14,15 +18,6 @@ pub fn with_server(scenario: fn()) { scenarios.run(main, scenario) }
 // A client's address is then the one in its x-forwarded-for header.
 pub fn with_proxied_server(scenario: fn()) {
   scenarios.run(main, settings: ["STET_BEHIND_PROXY=http"], scenario)
-}
-
-pub fn sign_up(name: Str) -> TestClient {
-  as_user(name).with_login(anonymous().post("/join", "name={name}&password={name}+password", :form))
-}
-
-fn log_in(name: Str) -> TestClient {
-  as_user(name)
-    .with_login(anonymous().post("/login", "name={name}&password={name}+password", :form))
 }
 
 test "a member can create a data set, and a guest can't" with scenarios {
@@ -40,16 +35,11 @@ test "a malformed definition is refused, and the reply says where" with scenario
   })
 }
 
-// Creates a data set, and returns its path.
-pub fn create_dataset(designer: TestClient, definition: Str = mailing_list) -> Text {
-  "/datasets/{designer.post("/datasets", definition).text_at("id")}"
-}
-
 test "anyone with its id can read a data set, but only its designer lists or deletes it"
     with scenarios {
   with_server(() => {
     (ann, bo) = (sign_up("ann"), sign_up("bo"))
-    dataset = create_dataset(ann)
+    dataset = create_dataset(ann, mailing_list)
     kill()
     start([])
 
@@ -66,7 +56,7 @@ test "a record is the same in a list, alone, after a restart and in a twin data 
     with scenarios {
   with_server(() => {
     ann = sign_up("ann")
-    (dataset, twin) = (create_dataset(ann), create_dataset(ann))
+    (dataset, twin) = (create_dataset(ann, mailing_list), create_dataset(ann, mailing_list))
     page = anonymous().get("{dataset}/records/customers?offset=999997&limit=5")
     expect page.int_at("total") == 1_000_000 and page.int_at("items.size") == 3
     kill()
@@ -83,7 +73,7 @@ test "a record is the same in a list, alone, after a restart and in a twin data 
 
 test "an order's customer lists that order, and no other customer's" with scenarios {
   with_server(() => {
-    records = create_dataset(sign_up("ann")) + "/records"
+    records = create_dataset(sign_up("ann"), mailing_list) + "/records"
     order = anonymous().get("{records}/orders/4000000")
     customer = order.int_at("customer_id")
     listed = anonymous().get("{records}/customers/{customer}/orders")
@@ -96,7 +86,7 @@ test "an order's customer lists that order, and no other customer's" with scenar
 
 test "a record or a type that isn't there gets 404" with scenarios {
   with_server(() => {
-    dataset = create_dataset(sign_up("ann"))
+    dataset = create_dataset(sign_up("ann"), mailing_list)
     for path in [
       "customers/0", "customers/1000001", "customers/x", "cats", "cats/1", "customers/0/orders",
       "orders/1/orders",
@@ -106,16 +96,10 @@ test "a record or a type that isn't there gets 404" with scenarios {
   })
 }
 
-// Creates an overlay on the data set at this path, and returns the overlay's path.
-pub fn create_overlay(tester: TestClient, dataset: Str) -> Text {
-  body = json.object().put("dataset", dataset.trim_prefix("/datasets/")).put("name", tester.name)
-  "/overlays/{tester.post("/overlays", body.finish()).text_at("id")}"
-}
-
 test "only its owner lists or deletes an overlay" with scenarios {
   with_server(() => {
     (ann, bo) = (sign_up("ann"), sign_up("bo"))
-    overlay = create_overlay(bo, create_dataset(ann))
+    overlay = create_overlay(bo, create_dataset(ann, mailing_list))
     expect bo.post("/overlays", `{"dataset":"none","name":"a"}`).status() == 404
     expect bo.get("/overlays").text_at("overlays.0.name") == "bo"
     expect ann.get("/overlays").int_at("overlays.size") == 0
@@ -129,7 +113,7 @@ test "a new overlay has its data set's records, for its owner alone, even once t
     with scenarios {
   with_server(() => {
     (ann, bo) = (sign_up("ann"), sign_up("bo"))
-    dataset = create_dataset(ann)
+    dataset = create_dataset(ann, mailing_list)
     overlay = create_overlay(bo, dataset)
     paths = ["/records/customers", "/records/orders/7", "/records/customers/7/orders"]
     shared = paths.map(path => ann.get(dataset + path).body)
@@ -146,7 +130,7 @@ test "an edit shows in its own overlay alone, survives a crash, and is undone by
     with scenarios {
   with_server(() => {
     (ann, bo) = (sign_up("ann"), sign_up("bo"))
-    dataset = create_dataset(ann)
+    dataset = create_dataset(ann, mailing_list)
     (edited, other) = (create_overlay(bo, dataset), create_overlay(bo, dataset))
     record = "/records/customers/7"
     generated = bo.get(dataset + record).body
@@ -170,7 +154,7 @@ test "an edit shows in its own overlay alone, survives a crash, and is undone by
 test "a refused edit says which field is wrong, and changes nothing" with scenarios {
   with_server(() => {
     ann = sign_up("ann")
-    record = create_overlay(ann, create_dataset(ann)) + "/records/customers/7"
+    record = create_overlay(ann, create_dataset(ann, mailing_list)) + "/records/customers/7"
     before = ann.get(record).body
     for age in ["91", `"old"`] {
       refused = ann.patch(record, "\{\"email\":\"a\",\"age\":{age}}")
@@ -185,7 +169,7 @@ test "a refused edit says which field is wrong, and changes nothing" with scenar
 test "when three requests want the same unique value, only one gets it" with scenarios {
   with_server(() => {
     ann = sign_up("ann")
-    customers = create_overlay(ann, create_dataset(ann)) + "/records/customers"
+    customers = create_overlay(ann, create_dataset(ann, mailing_list)) + "/records/customers"
     statuses = simulate(only: [], () => tasks.map_index(3, i => {
       ann.patch("{customers}/{i + 1}", `{"email":"same"}`).status()
     }))
@@ -194,18 +178,13 @@ test "when three requests want the same unique value, only one gets it" with sce
   })
 }
 
-fn add_customer(tester: TestClient, overlay: Str, i: Int) -> Reply {
-  body = json.object().put("age", 30).put("email", "{tester.name}{i}").finish()
-  tester.with_header("idempotency-key", "key-{i}").post("{overlay}/records/customers", body)
-}
-
 // This runs many times, each with a different fault inside `simulate`: a crash, a power loss, a
 // full disk or a failed sync.
 test "whatever fails, an acknowledged record is kept and a retry doesn't add it twice"
     with scenarios {
   with_server(() => {
     ann = sign_up("ann")
-    overlay = create_overlay(ann, create_dataset(ann))
+    overlay = create_overlay(ann, create_dataset(ann, mailing_list))
     replies = simulate(() => tasks.map_index(3, i => add_customer(ann, overlay, i)))
     for reply in replies {
       if reply.end is :status(201) {
@@ -222,7 +201,7 @@ test "whatever fails, an acknowledged record is kept and a retry doesn't add it 
 test "a parent is deleted only along with its children" with scenarios {
   with_server(() => {
     ann = sign_up("ann")
-    records = create_overlay(ann, create_dataset(ann)) + "/records"
+    records = create_overlay(ann, create_dataset(ann, mailing_list)) + "/records"
     orders = ann.get("{records}/customers/1/orders")
     total = ann.get("{records}/orders").int_at("total")
     expect ann.delete("{records}/customers/1").text_at("error") == "has_children"
@@ -241,7 +220,7 @@ test "a parent is deleted only along with its children" with scenarios {
 test "a child can't be added to a parent while that's being deleted" with scenarios {
   with_server(() => {
     ann = sign_up("ann")
-    overlay = create_overlay(ann, create_dataset(ann))
+    overlay = create_overlay(ann, create_dataset(ann, mailing_list))
     id = add_customer(ann, overlay, 0).int_at("id")
     statuses = simulate(only: [], () => tasks.map_index(2, i => {
       if i == 0 {
@@ -276,21 +255,17 @@ test "a cascade to billions of records is refused" with scenarios {
 test "a page on another site can read records, and change them with a token" with scenarios {
   with_server(() => {
     ann = sign_up("ann")
-    dataset = create_dataset(ann)
+    dataset = create_dataset(ann, mailing_list)
     record = create_overlay(ann, dataset) + "/records/customers/1"
-    page = anonymous().with_header("origin", "https://screens.example")
+    site = "https://screens.example"
+    page = from_a_page(anonymous(), site)
     expect page.get("{dataset}/records/customers").header("access-control-allow-origin") == "*"
 
-    preflight = page
-      .with_header("access-control-request-method", "PATCH")
-      .with_header("access-control-request-headers", "authorization, content-type, idempotency-key")
-      .call("OPTIONS", record, "")
-
-    expect preflight.header("access-control-allow-methods").contains("PATCH")
-    expect preflight.header("access-control-allow-headers").contains("idempotency-key")
+    allowed = preflight("PATCH", record, "authorization, content-type, idempotency-key", site)
+    expect allowed.header("access-control-allow-methods").contains("PATCH")
+    expect allowed.header("access-control-allow-headers").contains("idempotency-key")
     expect page.patch(record, `{"age":20}`).status() == 401
-    expect ann.with_header("origin", "https://screens.example").patch(record, `{"age":20}`).status()
-      == 200
+    expect from_a_page(ann, site).patch(record, `{"age":20}`).status() == 200
   })
 }
 
@@ -360,8 +335,6 @@ test "an old session needs the password to delete the account" with scenarios {
   })
 }
 
-pub fn stored_bytes() -> Int { scenarios.stored_rows().sum(row => row.value.size) }
-
 // Each record has this many fields of 1,000 bytes.
 fn long_records(field_count: Size) -> Text {
   fields = List.filled_by(field_count, i => {
@@ -415,7 +388,7 @@ test "a repeated add is made once, and gets its first reply unless that was larg
 test "deleting an account removes all that it stored, and spares others' overlays" with scenarios {
   with_server(() => {
     (ann, bo) = (sign_up("ann"), sign_up("bo"))
-    dataset = create_dataset(ann)
+    dataset = create_dataset(ann, mailing_list)
     (anns, bos) = (create_overlay(ann, dataset), create_overlay(bo, dataset))
     expect add_customer(ann, anns, 0).status() == 201
     expect add_customer(ann, anns, 1).status() == 201
@@ -425,9 +398,8 @@ test "deleting an account removes all that it stored, and spares others' overlay
 
     // The rows are deleted just after the reply.
     expect scenarios.becomes_true(10s, () => anonymous().get(dataset).status() == 404)
-    expect ["datasets", "overlays", "changes", "retired_ids"].map(
-      name => scenarios.stored_rows(name).size
-    ) == [0, 1, 1, 0]
+    expect stored_tables().map((name, rows) => "{rows.size} {name}")
+      == ["0 datasets", "1 overlays", "1 changes", "0 retired_ids"]
     expect bo.get("{bos}/records/customers/{added.int_at("id")}").body == added.body
   })
 }

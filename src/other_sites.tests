@@ -1,27 +1,19 @@
 // What a browser asks before a page on another site may send its token.
 import codec
-import server/scenarios { TestClient, anonymous }
-import ./main { sign_up, with_proxied_server, with_server }
-import ./tester { Overlay }
-
-fn from_a_page(client: TestClient) -> TestClient {
-  client.with_header("origin", "http://localhost:3000")
-}
+import server/scenarios { anonymous }
+import ./helpers { Base, anns_overlay, from_a_page, preflight, sign_up }
+import ./main { with_proxied_server, with_server }
 
 // Returns the headers that a page may send with this call, given those that it wants to.
 fn allowed_headers(method: Str, path: Str, wanted: Str) -> List<Text> {
-  reply = from_a_page(anonymous())
-    .with_header("access-control-request-method", method)
-    .with_header("access-control-request-headers", wanted)
-    .call("OPTIONS", path, "")
-
+  reply = preflight(method, path, wanted)
   expect reply.status() == 204 and reply.header("access-control-allow-origin") == "*"
   reply.header("access-control-allow-headers").split(',').map(name => copy name.trim())
 }
 
 test "a page may send a data set its token, and a header of its own" with scenarios {
   with_server(() => {
-    dataset = Overlay().dataset
+    dataset = anns_overlay().dataset
     for path in ["", "/records/customers", "/records/customers/7", "/records/customers/7/orders"] {
       allowed = allowed_headers("GET", dataset + path, "authorization,x-requested-with")
       expect allowed.has("authorization") and allowed.has("x-requested-with")
@@ -31,7 +23,7 @@ test "a page may send a data set its token, and a header of its own" with scenar
 
 test "a data set reads the same with a good token, a wrong one or none" with scenarios {
   with_server(() => {
-    mine = Overlay()
+    mine = anns_overlay()
     mine.set("customers/7", `{"city":"Oslo"}`)
     for client in [
       anonymous(),
@@ -47,7 +39,7 @@ test "a data set reads the same with a good token, a wrong one or none" with sce
 
 // Each route under /datasets and /overlays, as its method and a path that it finds.
 // These come from the server, so the tests below cover routes that are added later.
-fn routes_for_pages(mine: Overlay) -> List<(Text, Text)> {
+fn routes_for_pages(mine: Base) -> List<(Text, Text)> {
   scenarios.served_routes()
     .filter(((_, pattern)) => pattern.starts_with("/datasets") or pattern.starts_with("/overlays"))
     .map(((method, pattern)) => (method, mine.fill_in(pattern, "customers/7")))
@@ -55,7 +47,7 @@ fn routes_for_pages(mine: Overlay) -> List<(Text, Text)> {
 
 test "a page may send its token, and the usual headers, to every route" with scenarios {
   with_server(() => {
-    routes = routes_for_pages(Overlay())
+    routes = routes_for_pages(anns_overlay())
     expect routes.size >= 18
     for (method, path) in routes {
       wanted: List<Text> = ["authorization", "content-type", "idempotency-key"]
@@ -69,7 +61,7 @@ test "no credential changes what a route that needs none answers, however often 
     with scenarios {
   // Wrong tokens are only counted against a public address, which takes a proxy.
   with_proxied_server(() => {
-    (mine, bo) = (Overlay(), sign_up("bo"))
+    (mine, bo) = (anns_overlay(), sign_up("bo"))
     mine.set("customers/7", `{"city":"Oslo"}`)
     expect bo.post("/logout", "").status() == 204
     wrong = [

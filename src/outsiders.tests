@@ -1,7 +1,8 @@
 // Nobody else can tell what's in an overlay, whether by reading or by how a write is answered.
 import server/scenarios { Reply, TestClient, anonymous }
 import server/two_worlds
-import ./main { create_dataset, create_overlay, sign_up, with_server }
+import ./helpers { create_dataset, create_overlay, sign_up }
+import ./main { with_server }
 
 // Deleting a customer changes 4 records, and deleting a shop changes 9,998.
 const market = `

@@ -1,34 +1,11 @@
 // Queries through the server. The slowest ones are in test/run.stet.
-import server/scenarios { TestClient, anonymous }
-import ./main { create_dataset, create_overlay, sign_up, with_server }
-import ./samples { shop }
-
-// A data set or an overlay, and who is reading it.
-data Base { client: TestClient, path: Text }
-
-fn Base.new(definition: Str) -> Base {
-  Base { client: anonymous(), path: create_dataset(sign_up("designer"), definition) }
-}
-
-fn Base.overlay(self, tester: TestClient) -> Base {
-  Base { client: tester, path: create_overlay(tester, @path) }
-}
-
-// Returns the page's ids and its total.
-fn Base.ask(self, list: Str) -> Text {
-  reply = @client.get("{@path}/records/{list}")
-  if reply.status() != 200 { return "{reply.status()} {reply.text_at("error")}" }
-  ids = List.filled_by(reply.int_at("items.size"), i => reply.int_at("items.{i}.id"))
-  "{ids} of {reply.int_at("total")}"
-}
-
-fn Base.change(self, method: Str, path: Str, body: Str = "") {
-  expect @client.call(method, "{@path}/{path}", body).status() is 200 | 201 | 204
-}
+import server/scenarios
+import ./helpers { public_dataset, sign_up }
+import ./main { with_server }
 
 test "a record has to pass every filter, and total counts them all" with scenarios {
   with_server(() => {
-    base = Base(shop)
+    base = public_dataset()
     expect base.ask("customers?plan=team&limit=3") == "[24, 29, 31] of 29993"
     expect base.ask("customers?plan=team&limit=3&offset=29991") == "[999899, 999917] of 29993"
     expect base.ask("customers?plan=team&plan.is=pro&newsletter=true&city=Buenos%20Aires&limit=3")
@@ -40,7 +17,7 @@ test "a record has to pass every filter, and total counts them all" with scenari
 
 test "bounds are exact and inclusive, and ties keep their order when descending" with scenarios {
   with_server(() => {
-    (base, dearest) = (Base(shop), "products?price.min=10&sort=-price")
+    (base, dearest) = (public_dataset(), "products?price.min=10&sort=-price")
     expect base.ask("{dearest}&price.max=20.5&limit=5") == "[482, 3232, 3902, 1076, 1918] of 196"
     expect base.ask("{dearest}&price.max=20.459&limit=4") == "[3232, 3902, 1076, 1918] of 195"
     expect base.ask("{dearest}&price.max=20.46&offset={1 << 56}") == "[] of 196"
@@ -51,13 +28,12 @@ test "bounds are exact and inclusive, and ties keep their order when descending"
 
 test "a query goes by its own overlay's changes, and saves nothing" with scenarios {
   with_server(() => {
-    (base, ann) = (Base(shop), sign_up("ann"))
-    (changed, other) = (base.overlay(ann), base.overlay(ann))
-    changed.change("PATCH", "records/customers/7", `{"plan":"team","email":"Ann@example.org"}`)
-    changed.change("DELETE", "records/customers/24?cascade=true")
-    changed.change(
-      "POST",
-      "records/customers",
+    (base, ann) = (public_dataset(), sign_up("ann"))
+    (changed, other) = (base.new_overlay(ann), base.new_overlay(ann))
+    changed.set("customers/7", `{"plan":"team","email":"Ann@example.org"}`)
+    changed.delete("customers/24?cascade=true")
+    _ = changed.add(
+      "customers",
       `
         {"first_name": "Bo", "last_name": "Li", "email": "bo", "city": "Oslo", "plan": "team",
           "newsletter": false, "signup": "2024-01-01"}
@@ -73,7 +49,7 @@ test "a query goes by its own overlay's changes, and saves nothing" with scenari
     expect scenarios.stored_rows().map(row => row.value) == stored
 
     for unchanged in [base, other, copy changed] {
-      if unchanged.path == changed.path { changed.change("POST", "reset") }
+      if unchanged.path == changed.path { changed.reset_all() }
       expect unchanged.ask("customers?plan=team&limit=3") == "[24, 29, 31] of 29993"
       expect unchanged.ask("customers?email=Ann@example.org") == "[] of 0"
       expect unchanged.ask(old_email) == "[7] of 1"
@@ -83,8 +59,8 @@ test "a query goes by its own overlay's changes, and saves nothing" with scenari
 
 test "a type's list and a parent's each keep their own usual order" with scenarios {
   with_server(() => {
-    base = Base(shop).overlay(sign_up("ann"))
-    base.change("PATCH", "records/orders/859086", `{"customer_id":8}`)
+    base = public_dataset().new_overlay(sign_up("ann"))
+    base.set("orders/859086", `{"customer_id":8}`)
     expect base.ask("orders?customer_id=8") == "[674860, 859086, 951276, 1274823] of 4"
     expect base.ask("customers/8/orders?sort=-quantity") == "[951276, 859086, 674860, 1274823] of 4"
     expect base.ask("customers/9/orders?quantity=5") == "[1246265, 698640] of 2"
@@ -93,8 +69,8 @@ test "a type's list and a parent's each keep their own usual order" with scenari
 
 test "a mistake gets 400 and names its field, unless the list isn't the caller's" with scenarios {
   with_server(() => {
-    (base, bo) = (Base(shop), sign_up("bo"))
-    anns = base.overlay(sign_up("ann"))
+    (base, bo) = (public_dataset(), sign_up("bo"))
+    anns = base.new_overlay(sign_up("ann"))
     for mistake in [
       "paln=team", "plan=gold", "city.min=A", "signup.has=2024", "signup.min=2024-02-30",
       "newsletter=yes", "sort=age", "sort=city,-city",
@@ -110,7 +86,7 @@ test "a mistake gets 400 and names its field, unless the list isn't the caller's
 
 test "texts and choices go by code points, either way" with scenarios {
   with_server(() => {
-    base = Base(`
+    base = public_dataset(`
       {"seed": 1, "types": [{"name": "t", "count": 0, "fields": [
         {"name": "text", "kind": "text", "pattern": ""},
         {"name": "choice", "kind": "choice", "options": [
@@ -119,10 +95,10 @@ test "texts and choices go by code points, either way" with scenarios {
         ]}
       ]}]}
       `)
-      .overlay(sign_up("ann"))
+      .new_overlay(sign_up("ann"))
 
     for text in ["ab", "é", "", "😀", "Z", `a\u0000`, `\uff21`, "a"] {
-      base.change("POST", "records/t", `{"text":"?","choice":"?"}`.replace("?", text))
+      _ = base.add("t", `{"text":"?","choice":"?"}`.replace("?", text))
     }
 
     for field in ["text", "choice"] {
@@ -142,7 +118,7 @@ const cards = `
 
 test "a huge list takes only a query that has a lookup" with scenarios {
   with_server(() => {
-    base = Base(cards)
+    base = public_dataset(cards)
     expect base.ask("cards?code=4ee5cb532c0a&active=false") == "[999999999999] of 1"
     expect base.ask("cards?code=4ee5cb532c0a&active=true") == "[] of 0"
     expect base.ask("cards?active=true") == "422 list_too_large"
@@ -170,7 +146,7 @@ const sales = `
 
 test "a parent's list goes by its own size, and not by its type's" with scenarios {
   with_server(() => {
-    base = Base(sales)
+    base = public_dataset(sales)
     expect base.ask("tills/5/sales?shop=1") == base.ask("tills/5/sales")
     expect base.ask("shops/1/sales?till=5&sort=-id") == base.ask("tills/5/sales?sort=-id")
     expect base.ask("shops/1/sales?till=5").ends_with("of 10")

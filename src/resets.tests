@@ -1,13 +1,13 @@
 // Resetting one record, through the server. Drawn resets are in server_model.tests.
 import tasks
 import server/scenarios { anonymous, kill, start }
-import ./main { create_overlay, sign_up, with_server }
+import ./helpers { Base, anns_overlay, from_a_page, preflight, refusal, sign_up, stored_in }
+import ./main { with_server }
 import ./samples { quota_filler }
-import ./tester { Overlay, refusal, stored_changes }
 
 test "an edited record is put back for good, and another's edit stays" with scenarios {
   with_server(() => {
-    mine = Overlay()
+    mine = anns_overlay()
     mine.set("customers/7", `{"plan":"team","email":"Ann@example.org"}`)
     mine.set("customers/8", `{"city":"Oslo"}`)
     mine.restore("customers/7")
@@ -25,7 +25,7 @@ test "an edited record is put back for good, and another's edit stays" with scen
 
 test "the records that a cascade deleted come back one at a time, in their places" with scenarios {
   with_server(() => {
-    mine = Overlay()
+    mine = anns_overlay()
     mine.delete("customers/8?cascade=true")
     mine.restore("customers/8")
     expect ["first_name", "last_name", "city"].map(name => mine.get("customers/8").text_at(name))
@@ -42,7 +42,7 @@ test "the records that a cascade deleted come back one at a time, in their place
 
 test "a child that was moved goes back to its place under its own parent" with scenarios {
   with_server(() => {
-    mine = Overlay()
+    mine = anns_overlay()
     mine.set("orders/859086", `{"customer_id":8,"quantity":1}`)
     mine.restore("orders/859086")
     expect ["customer_id", "quantity"].map(name => mine.get("orders/859086").int_at(name)) == [9, 5]
@@ -58,9 +58,9 @@ const new_customer = `
 
 test "an unchanged record is left as it is, and an added one can't be reset" with scenarios {
   with_server(() => {
-    mine = Overlay()
+    mine = anns_overlay()
     for _ in 0..2 { mine.restore("customers/7") }
-    expect stored_changes().is_empty()
+    expect stored_in("changes").is_empty()
 
     added = mine.call("POST", "customers", new_customer)
     expect added.int_at("id") == 1_000_001
@@ -77,13 +77,13 @@ test "an unchanged record is left as it is, and an added one can't be reset" wit
 
 test "only the owner can reset a record, and only in the overlay that they name" with scenarios {
   with_server(() => {
-    (first, bo) = (Overlay(), sign_up("bo"))
-    second = Overlay { ..first, path: create_overlay(first.client, first.dataset) }
+    (first, bo) = (anns_overlay(), sign_up("bo"))
+    second = first.new_overlay(first.client)
     for overlay in [first, second] { overlay.set("customers/7", `{"plan":"team"}`) }
-    refused = Overlay { ..first, client: bo }.reset("customers/7")
-    missing = Overlay { ..first, client: bo, path: "/overlays/none" }.reset("customers/7")
+    refused = Base { ..first, client: bo }.reset("customers/7")
+    missing = Base { ..first, client: bo, path: "/overlays/none" }.reset("customers/7")
     expect refused.status() == 404 and missing.status() == 404 and refused.body == missing.body
-    expect Overlay { ..first, client: anonymous() }.reset("customers/7").status() == 401
+    expect Base { ..first, client: anonymous() }.reset("customers/7").status() == 401
     expect first.get("customers/7").text_at("plan") == "team"
 
     first.restore("customers/7")
@@ -94,7 +94,7 @@ test "only the owner can reset a record, and only in the overlay that they name"
 test "a repeated reset gets its first reply, even if that found nothing to undo" with scenarios {
   was_edited = each(true, false)
   with_server(() => {
-    mine = Overlay()
+    mine = anns_overlay()
     if was_edited { mine.set("customers/7", `{"plan":"team"}`) }
     first = mine.under_key("once").reset("customers/7")
     mine.set("customers/7", `{"plan":"pro"}`)
@@ -106,7 +106,7 @@ test "a repeated reset gets its first reply, even if that found nothing to undo"
 
 test "a reset works when the quota is full, and frees one change" with scenarios {
   with_server(() => {
-    mine = Overlay(quota_filler)
+    mine = anns_overlay(quota_filler)
     mine.delete("shops/1?cascade=true")
     expect mine.call("POST", "shops", "\{}").status() == 409
     mine.restore("shops/1")
@@ -119,13 +119,13 @@ test "a reset works when the quota is full, and frees one change" with scenarios
 test "a reset that clashes with another change gets an edit's 409, and changes nothing"
     with scenarios {
   with_server(() => {
-    mine = Overlay()
+    mine = anns_overlay()
     mine.delete("customers/8?cascade=true")
     mine.set("customers/7", `{"email":"seven"}`)
     mine.set("customers/6", `{"email":"anders.lopez956104@example.com"}`)
     mine.set("customers/9", `{"signup":"2020-01-01"}`)
     mine.set("orders/859086", `{"placed":"2020-01-02","shipped":"2020-01-03"}`)
-    stored = stored_changes()
+    stored = stored_in("changes")
     for (path, code, field) in [
       ("orders/674860", "no_such_parent", "customer_id"),
       ("customers/7", "not_unique", "email"),
@@ -134,7 +134,7 @@ test "a reset that clashes with another change gets an edit's 409, and changes n
       before = mine.get(path).body
       refused = mine.reset(path)
       expect refusal(refused) == "409 {code}" and refused.text_at("field") == field
-      expect mine.get(path).body == before and stored_changes() == stored
+      expect mine.get(path).body == before and stored_in("changes") == stored
     }
 
     for path in [
@@ -147,7 +147,7 @@ test "a reset that clashes with another change gets an edit's 409, and changes n
 
 test "a reset and an edit that race for a unique value can't both have it" with scenarios {
   with_server(() => {
-    mine = Overlay()
+    mine = anns_overlay()
     mine.set("customers/7", `{"email":"seven"}`)
     statuses = simulate(only: [], () => tasks.map_index(2, i => {
       if i == 0 { return mine.reset("customers/7").status() }
@@ -161,7 +161,7 @@ test "a reset and an edit that race for a unique value can't both have it" with 
 
 test "whatever fails, an acknowledged reset is kept, and so is every other change" with scenarios {
   with_server(() => {
-    mine = Overlay()
+    mine = anns_overlay()
     for id in 1..=3 {
       mine.set("products/{id}", `{"sku":"?"}`.replace("?", "{id}"))
     }
@@ -180,7 +180,7 @@ test "whatever fails, an acknowledged reset is kept, and so is every other chang
 test "a page on another site can reset a record, and a list may still be named reset"
     with scenarios {
   with_server(() => {
-    mine = Overlay(`
+    mine = anns_overlay(`
       {"seed": 1, "types": [
         {"name": "shops", "count": 1, "fields": []},
         {"name": "reset", "count": 1, "fields": [
@@ -189,20 +189,21 @@ test "a page on another site can reset a record, and a list may still be named r
       ]}
       `)
 
-    page = Overlay { ..mine, client: mine.client.with_header("origin", "https://screens.example") }
+    site = "https://screens.example"
+    page = Base { ..mine, client: from_a_page(mine.client, site) }
     mine.delete("reset/1")
     reply = page.reset("reset/1")
     expect reply.status() == 200 and reply.header("access-control-allow-origin") == "*"
     expect page.ask("shops/1/reset") == "[1] of 1"
     for method in ["GET", "POST"] {
-      preflight = anonymous()
-        .with_header("origin", "https://screens.example")
-        .with_header("access-control-request-method", method)
-        .with_header("access-control-request-headers", "authorization, idempotency-key")
-        .call("OPTIONS", "{mine.path}/records/shops/1/reset", "")
-
-      expect preflight.header("access-control-allow-methods").contains(method)
-      expect preflight.header("access-control-allow-headers").contains("idempotency-key")
+      allowed = preflight(
+        method,
+        "{mine.path}/records/shops/1/reset",
+        "authorization, idempotency-key",
+        site,
+      )
+      expect allowed.header("access-control-allow-methods").contains(method)
+      expect allowed.header("access-control-allow-headers").contains("idempotency-key")
     }
   })
 }

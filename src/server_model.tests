@@ -1,32 +1,33 @@
 // Compares the whole server with one plain model for each overlay, through resets and crashes.
 import random
-import server/scenarios { Reply, TestClient, kill, power_loss, start }
+import server/scenarios { Reply, kill, power_loss, start }
 import ./against_model { club, model_of, seeded }
-import ./main { create_dataset, create_overlay, sign_up, with_server }
+import ./helpers { Base, create_dataset, sign_up, stored_in }
+import ./main { with_server }
 import ./model { Model, Request, Row }
 
-data Overlay { owner: TestClient, path: Text, model: Model }
+// `model` holds what `base` should.
+data Modeled { base: Base, model: Model }
 
-fn Overlay.send(self, request: Request) -> Reply {
-  (list, body) = ("{@path}/records/{request.type_name}", model.json_of(request.cells))
+fn Modeled.send(self, request: Request) -> Reply {
+  (record, body) = ("{request.type_name}/{request.id}", model.json_of(request.cells))
   match request.action {
-    :add => @owner.post(list, body)
-    :update => @owner.patch("{list}/{request.id}", body)
-    :delete => @owner.delete("{list}/{request.id}")
-    :delete_with_descendants => @owner.delete("{list}/{request.id}?cascade=true")
-    :reset => @owner.post("{list}/{request.id}/reset", "")
+    :add => @base.call("POST", request.type_name, body)
+    :update => @base.call("PATCH", record, body)
+    :delete => @base.call("DELETE", record)
+    :delete_with_descendants => @base.call("DELETE", "{record}?cascade=true")
+    :reset => @base.reset(record)
   }
 }
 
-fn Overlay.expect_list(self, target: Str, rows: [Row]) {
+fn Modeled.expect_list(self, target: Str, rows: [Row]) {
   items = rows.map(row => row.json()).join(",")
-  expect @owner.get("{@path}/records/{target}").body
-    == "\{\"items\":[{items}],\"total\":{rows.size}}"
+  expect @base.get(target).body == "\{\"items\":[{items}],\"total\":{rows.size}}"
 }
 
 // The queries are drawn afresh from the path and the seed, so the same one is often asked of
 // several overlays, and before and after a change.
-fn Overlay.expect_same(self, seed: Int) {
+fn Modeled.expect_same(self, seed: Int) {
   for path, rows in @model.lists() {
     @expect_list(path, rows)
     var rng = random.new(seed + path.size)
@@ -36,7 +37,7 @@ fn Overlay.expect_same(self, seed: Int) {
 }
 
 // Sends a few drawn requests.
-fn Overlay.change(edit self, seed: Int) {
+fn Modeled.change(edit self, seed: Int) {
   var rng = random.new(seed)
   for _ in 0..8 {
     action = model.draw_action(edit rng)
@@ -53,23 +54,22 @@ type Events = List<Event> where it.size <= 8
 
 fn play(events: [Event]) {
   (ann, bo) = (sign_up("ann"), sign_up("bo"))
-  (dataset, generated) = (create_dataset(bo, club), model_of(seeded(club, 0)))
-  var overlays = [copy ann, ann, copy bo].map(owner => {
-    Overlay { owner, path: create_overlay(owner, dataset), model: generated }
-  })
+  (path, generated) = (create_dataset(bo, club), model_of(seeded(club, 0)))
+  dataset = Base { client: bo, path, dataset: path }
+  var overlays =
+    [copy ann, ann, bo].map(owner => Modeled { base: dataset.new_overlay(owner), model: generated })
 
   for event in events {
     match event {
       :change(which, seed) => overlays[which].change(seed)
       :reset(which) => {
-        edit overlay = overlays[which]
-        expect overlay.owner.post("{overlay.path}/reset", "").status() == 204
-        overlay.model = generated
+        overlays[which].base.reset_all()
+        overlays[which].model = generated
       }
       :replace(which) => {
-        edit overlay = overlays[which]
-        expect overlay.owner.delete(overlay.path).status() == 204
-        (overlay.path, overlay.model) = (create_overlay(overlay.owner, dataset), generated)
+        gone = overlays[which].base
+        expect gone.client.delete(gone.path).status() == 204
+        overlays[which] = Modeled { base: dataset.new_overlay(gone.client), model: generated }
       }
       :crash | :power_cut => {
         if event is :crash { kill() } else { power_loss() }
@@ -80,10 +80,10 @@ fn play(events: [Event]) {
     for overlay in overlays { overlay.expect_same(events.size) }
 
     // The quotas count these rows.
-    expect scenarios.stored_rows("changes").size == overlays.sum(it => it.model.changes_counted())
+    expect stored_in("changes").size == overlays.sum(it => it.model.changes_counted())
   }
 
-  Overlay { owner: bo, path: dataset, model: generated }.expect_same(events.size)
+  Modeled { base: dataset, model: generated }.expect_same(events.size)
 }
 
 test "each overlay agrees with its own model" (events: Events) with scenarios {
