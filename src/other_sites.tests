@@ -1,14 +1,34 @@
-// What a browser asks before a page on another site may send its token.
+// Calls from pages on other sites, and what a browser asks before it makes them.
 import codec
 import server/scenarios { anonymous }
-import ./helpers { Base, anns_overlay, from_a_page, preflight, sign_up }
+import ./helpers {
+  Base, anns_overlay, create_dataset, create_overlay, from_a_page, preflight, sign_up,
+}
 import ./main { with_proxied_server, with_server }
+import ./samples { mailing_list }
 
 // Returns the headers that a page may send with this call, given those that it wants to.
 fn allowed_headers(method: Str, path: Str, wanted: Str) -> List<Text> {
   reply = preflight(method, path, wanted)
   expect reply.status() == 204 and reply.header("access-control-allow-origin") == "*"
   reply.header("access-control-allow-headers").split(',').map(name => copy name.trim())
+}
+
+test "a page on another site can read records, and change them with a token" with scenarios {
+  with_server(() => {
+    ann = sign_up("ann")
+    dataset = create_dataset(ann, mailing_list)
+    record = create_overlay(ann, dataset) + "/records/customers/1"
+    site = "https://screens.example"
+    page = from_a_page(anonymous(), site)
+    expect page.get("{dataset}/records/customers").header("access-control-allow-origin") == "*"
+
+    allowed = preflight("PATCH", record, "authorization, content-type, idempotency-key", site)
+    expect allowed.header("access-control-allow-methods").contains("PATCH")
+    expect allowed.header("access-control-allow-headers").contains("idempotency-key")
+    expect page.patch(record, `{"age":20}`).status() == 401
+    expect from_a_page(ann, site).patch(record, `{"age":20}`).status() == 200
+  })
 }
 
 test "a page may send a data set its token, and a header of its own" with scenarios {
