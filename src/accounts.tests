@@ -1,8 +1,32 @@
-// Deleting an account, through the server.
+// Deleting an account, and what needs none, through the server.
 import server/scenarios { anonymous, day, wait }
 import ./helpers { add_customer, create_dataset, create_overlay, sign_up, stored_tables }
 import ./main { with_server }
 import ./samples { mailing_list }
+
+test "the health check needs no token" with scenarios {
+  with_server(() => { expect anonymous().get("/healthz").status() == 200 })
+}
+
+test "deleting an account refuses a query name, and a body that has no password" with scenarios {
+  with_server(() => {
+    ann = sign_up("ann")
+    expect ann.delete("/me?dry_run=true").status() == 400
+    expect ann.call("DELETE", "/me", `{"name":"ann"}`).status() == 400
+    expect ann.get("/overlays").status() == 200
+    expect ann.call("DELETE", "/me", `{"name":"ann","password":"ann password"}`).status() == 204
+    expect ann.get("/overlays").status() == 401
+  })
+}
+
+test "a password is checked only once ten minutes have passed since logging in" with scenarios {
+  (waited, status) = each((9m, 204), (11m, 403))
+  with_server(() => {
+    ann = sign_up("ann")
+    wait(waited)
+    expect ann.call("DELETE", "/me", `{"password":"a wrong password"}`).status() == status
+  })
+}
 
 test "an old session needs the password to delete the account" with scenarios {
   with_server(() => {

@@ -1,9 +1,9 @@
 // Editing, adding and deleting records, through the server. Resets are in resets.tests.
 import tasks
 import server/scenarios
-import ./helpers { add_customer, create_dataset, create_overlay, sign_up }
+import ./helpers { add_customer, anns_overlay, create_dataset, create_overlay, refusal, sign_up }
 import ./main { with_server }
-import ./samples { mailing_list }
+import ./samples { mailing_list, quota_filler }
 
 test "a refused edit says which field is wrong, and changes nothing" with scenarios {
   with_server(() => {
@@ -71,6 +71,19 @@ test "a parent is deleted only along with its children" with scenarios {
   })
 }
 
+test "a delete cascades only if cascade is true, and is sent once" with scenarios {
+  with_server(() => {
+    mine = anns_overlay()
+    for query in ["cascade=maybe", "cascade=true&cascade=true"] {
+      refused = mine.call("DELETE", "customers/8?{query}")
+      expect refused.status() == 400 and refused.text_at("field") == "cascade"
+    }
+
+    expect refusal(mine.call("DELETE", "customers/8?cascade=false")) == "409 has_children"
+    expect mine.get("customers/8").status() == 200
+  })
+}
+
 test "a child can't be added to a parent while that's being deleted" with scenarios {
   with_server(() => {
     ann = sign_up("ann")
@@ -85,6 +98,17 @@ test "a child can't be added to a parent while that's being deleted" with scenar
     }))
 
     expect statuses == [204, 409] or statuses == [409, 201]
+  })
+}
+
+test "one delete takes at most 10,000 records, counting added ones" with scenarios {
+  with_server(() => {
+    mine = anns_overlay(quota_filler)
+    note = mine.add("notes", `{"shop":1}`)
+    expect refusal(mine.call("DELETE", "shops/1?cascade=true")) == "409 too_many_changes"
+    expect mine.get("sales").int_at("total") == 9999
+    mine.delete("notes/{note}")
+    mine.delete("shops/1?cascade=true")
   })
 }
 

@@ -41,6 +41,14 @@ test "a page may send a data set its token, and a header of its own" with scenar
   })
 }
 
+test "a page may send an overlay its token, but no header of its own" with scenarios {
+  with_server(() => {
+    record = "{anns_overlay().path}/records/customers/7"
+    allowed = allowed_headers("GET", record, "authorization,x-requested-with")
+    expect allowed.has("authorization") and not allowed.has("x-requested-with")
+  })
+}
+
 test "a data set reads the same with a good token, a wrong one or none" with scenarios {
   with_server(() => {
     mine = anns_overlay()

@@ -1,6 +1,7 @@
 // Creating, resetting and deleting overlays, through the server.
+import json
 import server/scenarios { anonymous, kill, start }
-import ./helpers { create_dataset, create_overlay, sign_up }
+import ./helpers { anns_overlay, create_dataset, create_overlay, sign_up }
 import ./main { with_server }
 import ./samples { mailing_list }
 
@@ -14,6 +15,22 @@ test "only its owner lists or deletes an overlay" with scenarios {
     expect ann.delete(overlay).status() == 404
     expect bo.delete(overlay).status() == 204
     expect bo.get("/overlays").int_at("overlays.size") == 0
+  })
+}
+
+test "an overlay's name has 1 to 200 bytes" with scenarios {
+  with_server(() => {
+    mine = anns_overlay()
+    longest = "é".repeat(100)
+    for name in [copy longest, longest + "a", ""] {
+      body = json.object().put("dataset", mine.dataset.trim_prefix("/datasets/")).put("name", name)
+      reply = mine.client.post("/overlays", body.finish())
+      if name == longest {
+        expect reply.status() == 201
+      } else {
+        expect reply.status() == 400 and reply.text_at("field") == "name"
+      }
+    }
   })
 }
 

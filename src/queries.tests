@@ -1,6 +1,6 @@
 // Queries through the server. The slowest ones are in test/run.stet.
 import server/scenarios
-import ./helpers { public_dataset, sign_up }
+import ./helpers { anns_overlay, public_dataset, sign_up }
 import ./main { with_server }
 
 test "a record has to pass every filter, and total counts them all" with scenarios {
@@ -64,6 +64,22 @@ test "a type's list and a parent's each keep their own usual order" with scenari
     expect base.ask("orders?customer_id=8") == "[674860, 859086, 951276, 1274823] of 4"
     expect base.ask("customers/8/orders?sort=-quantity") == "[951276, 859086, 674860, 1274823] of 4"
     expect base.ask("customers/9/orders?quantity=5") == "[1246265, 698640] of 2"
+  })
+}
+
+test "records that tie on a bounded date keep their list's usual order" with scenarios {
+  with_server(() => {
+    mine = anns_overlay()
+    mine.set("orders/698640", `{"placed":"2026-02-25","shipped":"2026-03-01"}`)
+    order = `
+      {"customer_id": 9, "product_id": 1, "quantity": 5, "placed": "2026-02-28",
+        "shipped": "2026-03-01"}
+      `
+
+    expect mine.add("orders", order) == 4_500_001
+    query = "shipped.min=2025-12-12&shipped.max=2026-03-01&sort=-quantity,-shipped"
+    expect mine.ask("customers/9/orders?{query}") == "[859086, 698640, 4500001, 3886384] of 4"
+    expect mine.ask("orders?customer_id=9&{query}") == "[698640, 859086, 4500001, 3886384] of 4"
   })
 }
 

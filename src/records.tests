@@ -1,6 +1,6 @@
 // Reading records and plain lists, through the server. Queries are in queries.tests.
 import server/scenarios { anonymous, kill, start }
-import ./helpers { create_dataset, sign_up }
+import ./helpers { anns_overlay, create_dataset, sign_up }
 import ./main { with_server }
 import ./samples { mailing_list }
 
@@ -44,6 +44,19 @@ test "a record or a type that isn't there gets 404" with scenarios {
       "orders/1/orders",
     ] {
       expect anonymous().get("{dataset}/records/{path}").status() == 404
+    }
+  })
+}
+
+test "a page has 50 records, unless it's given a limit of 1 to 200" with scenarios {
+  with_server(() => {
+    mine = anns_overlay()
+    expect mine.get("customers").int_at("items.size") == 50
+    expect mine.get("customers?limit=200").int_at("items.size") == 200
+    expect mine.ask("customers?offset=1000000") == "[] of 1000000"
+    for mistake in ["limit=0", "limit=201", "limit=1&limit=2", "offset=-1"] {
+      refused = mine.get("customers?{mistake}")
+      expect refused.status() == 400 and refused.text_at("field") == mistake.cut('=').0
     }
   })
 }

@@ -145,6 +145,23 @@ test "a reset that clashes with another change gets an edit's 409, and changes n
   })
 }
 
+test "two records that have swapped a unique value block each other's reset" with scenarios {
+  with_server(() => {
+    mine = anns_overlay()
+    mine.set("customers/7", `{"first_name":"Bo"}`)
+    expect mine.get("customers/7").text_at("email") == "anders.lopez956104@example.com"
+    mine.set("customers/7", `{"email":"x"}`)
+    mine.set("customers/8", `{"email":"anders.lopez956104@example.com"}`)
+    mine.set("customers/7", `{"email":"haruto.walker970377@example.com"}`)
+    for id in [7, 8] {
+      expect refusal(mine.reset("customers/{id}")) == "409 not_unique"
+    }
+
+    mine.set("customers/7", `{"email":"x"}`)
+    for id in [8, 7] { mine.restore("customers/{id}") }
+  })
+}
+
 test "a reset and an edit that race for a unique value can't both have it" with scenarios {
   with_server(() => {
     mine = anns_overlay()

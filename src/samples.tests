@@ -25,6 +25,7 @@ pub const quota_filler = `
     {"name": "shops", "count": 1, "fields": []},
     {"name": "sales", "fields": [
       {"name": "shop", "kind": "parent", "type": "shops", "min": 9999, "max": 9999}
-    ]}
+    ]},
+    {"name": "notes", "count": 0, "fields": [{"name": "shop", "kind": "reference", "type": "shops"}]}
   ]}
   `
