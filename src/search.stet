@@ -5,6 +5,7 @@ import ./matching { Numbered, cell }
 import ./query { Column, Filter, Query, SortField }
 import ./schema { FieldKey, RecordKey, RecordType }
 import ./selection
+import ./sort_key { Ordering }
 import ./values { Value }
 import ./view as views { Page, View }
 
@@ -46,9 +47,9 @@ pub fn page(view: View, list: ListKey, query: Query, offset: Size, limit: Size) 
     offset,
     offset + limit,
     sample_size,
-    item => sort_key(view, type_index, leading, meaning, item),
+    item => key_of(view, type_index, leading, meaning, item),
     item => (
-      sort_key(view, type_index, others, meaning, item),
+      key_of(view, type_index, others, meaning, item),
       usual_place(view, list, meaning.id(item)),
     ),
   )
@@ -120,7 +121,7 @@ fn usual_place(view: View, list: ListKey, id: Int) -> Int {
 }
 
 // Returns bytes that `<` puts in the order that was asked for.
-fn sort_key(
+fn key_of(
   view: View,
   type_index: Size,
   orderings: [Ordering],
@@ -135,34 +136,4 @@ fn sort_key(
   }
 
   key
-}
-
-// A choice has `option_ranks`, which says where each option comes in the order of their texts.
-data Ordering { by: SortField, option_ranks: List<Int>? }
-
-fn Ordering.new(record_type: RecordType, by: SortField) -> Ordering {
-  :choice(options) = by.column.notation(record_type) else return Ordering { by, option_ranks: none }
-  sorted = options.sorted()
-  Ordering { by, option_ranks: options.map(option => sorted.partition_point(it => it < option)) }
-}
-
-fn Ordering.write(self, value: Value, edit key: List<u8>) {
-  start = key.size
-  match value {
-    :number(number) => {
-      rank = if @option_ranks is some(ranks) { ranks[number] } else { number }
-      key.put_be64(u64(i128(rank) - Int.min_value()))
-    }
-    :text(text) => {
-      // UTF-8's bytes are in the order of its code points, and none is 0xff. Adding 1 to each
-      // leaves 0 to mark the end, so that "an" comes before "ann" whatever follows it in the key.
-      key.extend(text)
-      for edit byte in key[start..] { byte += 1 }
-      key.push(0)
-    }
-  }
-
-  if @by.is_descending {
-    for edit byte in key[start..] { byte = ~byte }
-  }
 }
