@@ -3,68 +3,116 @@
 part proofs/matching
 
 import error
-import ./query { Column, Filter }
-import ./schema { FieldKey, RecordKey, Schema }
+import ./query { Column, Filter, SortField }
+import ./schema { FieldKey, RecordKey, RecordType, Schema }
+import ./selection { Place }
 import ./values { Value }
 import ./view as views { View }
 
 // A query may visit this many generated records, and any number of a tester's.
 const max_visited = 5_000_000
 
-// Returns the ids of the records that pass every filter, in no particular order.
-pub fn matches(view: View, type_index: Size, filters: [Filter]) -> List<Int> {
-  claim if succeeds { are_all_that_pass(view, type_index, filters, result) }
-
-  lookup = choose_lookup(view.schema, type_index, filters)
-  var ids = lookup.ids(view)
-  ids.retain(id => passes(view, type_index, filters, id))
-  ids
+// The records that a query found, in no particular order. A record's place is its index in `ids`.
+// A date may take a walk through many ancestors, so what a filter worked out for one column may be
+// kept for the sort.
+pub type Matches {
+  pub readonly type_index: Size,
+  pub readonly ids: List<Int>,
+  kept_column: Column?,
+  kept_numbers: List<Int>,
 }
 
-// `numbers` has what each of these records holds in the column.
-pub data Numbered { column: Column, ids: List<Int>, numbers: List<Int> }
+// Returns what the record at this place has in a column.
+pub fn Matches.value(self, view: View, column: Column, place: Place) -> Value {
+  claim if @keeps_true_numbers(view) { is_cell(view, @type_index, column, @ids[place], result) }
 
-// Like `matches`, but keeps the numbers that it works out for the filter at `bounded`.
-pub fn matches_with_numbers(
-  view: View,
-  type_index: Size,
-  filters: [Filter],
-  bounded: Size,
-) -> Numbered {
+  if column == @kept_column { return :number(@kept_numbers[place]) }
+  cell(view, @type_index, column, @ids[place])
+}
+
+// Returns the records that pass every filter. `order` only decides which column is kept.
+pub fn matches(view: View, type_index: Size, filters: [Filter], order: [SortField]) -> Matches {
   claim if succeeds { are_all_that_pass(view, type_index, filters, result.ids) }
-  claim if succeeds { are_numbers_of(view, type_index, result) }
+  claim if succeeds {
+    result.type_index == type_index and result.keeps_true_numbers(view)
+  }
 
-  tried = choose_lookup(view.schema, type_index, filters).ids(view)
-  (earlier, filter, later) = (filters[..bounded], filters[bounded], filters[bounded + 1..])
+  var ids = choose_lookup(view.schema, type_index, filters).ids(view)
+  kept_column = column_to_keep(view.schema.types[type_index], filters, order)
 
-  // Lists that grew by doubling could use up a request's memory.
-  var ids = List<Int>(), numbers = List<Int>()
-  ids.reserve(tried.size)
-  numbers.reserve(tried.size)
-  for at, id in tried {
-    invariant views.has_no_repeats(ids) and every it: Int {
-      ids.has(it) == (tried[..at].has(it) and passes_all(view, type_index, filters, it))
+  // A second list of ids, or one that grew by doubling, could use up a request's memory. So those
+  // that pass are moved to the front.
+  var kept_numbers = List<Int>(), passed: Size = 0
+  if kept_column is not none { kept_numbers.reserve(ids.size) }
+  spec tried = ids
+  for at in 0..ids.size {
+    invariant passed <= at
+      and ids.size == tried.size
+      and every i in at..ids.size { ids[i] == tried[i] }
+    invariant views.has_no_repeats(ids[..passed]) and every it: Int {
+      ids[..passed].has(it) == (tried[..at].has(it) and passes_all(view, type_index, filters, it))
     }
 
-    if not passes(view, type_index, earlier, id) { continue }
-    value = cell(view, type_index, filter.column, id)
-    if filter.condition.allows(value) and passes(view, type_index, later, id) {
-      ids.push(id)
-      numbers.push(value.as_number())
+    invariant if kept_column is some(column) {
+      are_numbers_of(view, type_index, column, ids[..passed], kept_numbers)
+    }
+
+    id = ids[at]
+    :passed(kept) = try_filters(view, type_index, filters, kept_column, id) else continue
+    ids[passed] = id
+    passed += 1
+    if kept is some(number) { kept_numbers.push(number) }
+  }
+
+  ids.truncate(passed)
+  Matches { type_index, ids, kept_column, kept_numbers }
+}
+
+// Returns the first of the sort's fields that a filter bounds, among those that take longer to work
+// out again than to keep.
+fn column_to_keep(record_type: RecordType, filters: [Filter], order: [SortField]) -> Column? {
+  claim if result is some(column) { filters.any(it => it.column == column) }
+
+  for by in order {
+    :field(index) = by.column else continue
+    if record_type.fields[index].source is :uniform(_) { continue }
+    if filters.any(it => it.column == by.column and it.condition is :between(_, _)) {
+      return by.column
     }
   }
 
-  Numbered { column: filter.column, ids, numbers }
+  none
 }
 
-fn passes(view: View, type_index: Size, filters: [Filter], id: Int) -> Bool {
-  claim result == passes_all(view, type_index, filters, id)
+// A record that passes has a number to keep if a filter read the column that's kept.
+type Outcome = left_out | passed(kept: Int?)
 
-  filters.all(filter => filter.condition.allows(cell(view, type_index, filter.column, id)))
+fn try_filters(
+  view: View,
+  type_index: Size,
+  filters: [Filter],
+  kept_column: Column?,
+  id: Int,
+) -> Outcome {
+  claim (result is :passed(_)) == passes_all(view, type_index, filters, id)
+  claim if result is :passed(kept)
+      and kept_column is some(column)
+      and filters.any(it => it.column == column) {
+    kept is some(number) and is_cell(view, type_index, column, id, :number(number))
+  }
+
+  var kept: Int? = none
+  for filter in filters {
+    value = cell(view, type_index, filter.column, id)
+    if not filter.condition.allows(value) { return :left_out }
+    if filter.column == kept_column { kept = value.as_number() }
+  }
+
+  :passed(kept)
 }
 
 // Returns what one of the view's records has in this column.
-pub fn cell(view: View, type_index: Size, column: Column, id: Int) -> Value {
+fn cell(view: View, type_index: Size, column: Column, id: Int) -> Value {
   claim is_cell(view, type_index, column, id, result)
 
   match column {

@@ -30,7 +30,7 @@ fn View.read_path(self, path: Str) -> (Size, List<Filter>) {
 
 fn View.found(self, path: Str) -> List<Int> {
   (type_index, filters) = @read_path(path)
-  matches(self, type_index, filters).sorted()
+  matches(self, type_index, filters, []).ids.sorted()
 }
 
 fn View.visits(self, path: Str) -> Int {

@@ -1,10 +1,11 @@
-// Answers a query on a list. It's worked out from the view each time, and nothing is kept.
+// Answers a query on a list, by finding the records that match and then picking the page that a
+// sort of them would give. It's worked out from the view each time, and nothing is kept.
 part proofs/search
 
-import ./matching { Numbered, cell }
+import ./matching { Matches }
 import ./query { Column, Filter, Query, SortField }
-import ./schema { FieldKey, RecordKey, RecordType }
-import ./selection
+import ./schema { FieldKey, RecordKey }
+import ./selection { Place }
 import ./sort_key { Ordering }
 import ./values { Value }
 import ./view as views { Page, View }
@@ -28,73 +29,31 @@ pub fn page(view: View, list: ListKey, query: Query, offset: Size, limit: Size) 
     is_page_of(result, wanted_ids(view, list, query.filters), offset, limit)
   }
 
-  if query.is_empty() {
-    return match list {
-      :of_type(type_index) => view.page(type_index, offset, limit)
-      :of_parent(field, parent_id) => view.children(field, parent_id, offset, limit)
-    }
+  if query.is_empty() { return plain_page(view, list, offset, limit) }
+  found = find(view, list, query)
+  places = sorted_places(view, list, found, query.order, offset, limit)
+  keys = places.map(place => RecordKey { type_index: found.type_index, id: found.ids[place] })
+  Page { keys, total: found.ids.size }
+}
+
+fn plain_page(view: View, list: ListKey, offset: Size, limit: Size) -> Page {
+  match list {
+    :of_type(type_index) => view.page(type_index, offset, limit)
+    :of_parent(field, parent_id) => view.children(field, parent_id, offset, limit)
+  }
+}
+
+// Returns the list's records that pass the query's filters.
+fn find(view: View, list: ListKey, query: Query) -> Matches {
+  spec wanted = wanted_ids(view, list, query.filters)
+  claim if succeeds and list.is_in(view) {
+    result.ids.size == wanted.size and every id in result.ids { wanted.has(id) }
   }
 
-  type_index = list.type_index()
   filters = filters_within(list, query.filters)
-  (items, meaning) = find_items(view, type_index, filters, query.order)
-  proof the_matches_are_the_wanted_ids(view, list, query.filters, filters, meaning.all_ids(items))
-  total = items.size
-  orderings = query.order.map(by => Ordering(view.schema.types[type_index], by))
-  (leading, others) = (orderings.first_items(1), orderings[min(1, orderings.size)..])
-  shown = selection.sorted_part(
-    items,
-    offset,
-    offset + limit,
-    sample_size,
-    item => key_of(view, type_index, leading, meaning, item),
-    item => (
-      key_of(view, type_index, others, meaning, item),
-      usual_place(view, list, meaning.id(item)),
-    ),
-  )
-
-  Page { keys: shown.map(item => RecordKey { type_index, id: meaning.id(item) }), total }
-}
-
-// What the items that are sorted stand for. A date may take a walk through many ancestors, so if a
-// filter has worked out one of the sort's fields, each item is a place in what that filter found.
-type Meaning = ids | places_in(Numbered)
-
-fn Meaning.id(self, item: Int) -> Int {
-  if self is :places_in(found) { found.ids[item] } else { item }
-}
-
-fn Meaning.known_value(self, column: Column, item: Int) -> Value? {
-  :places_in(found) = self else return none
-  if found.column == column { :number(found.numbers[item]) } else { none }
-}
-
-// Returns one item for each record that passes the filters.
-fn find_items(
-  view: View,
-  type_index: Size,
-  filters: [Filter],
-  order: [SortField],
-) -> (List<Int>, Meaning) {
-  bounded = filter_to_reuse(view.schema.types[type_index], order, filters)
-    else return (matching.matches(view, type_index, filters), :ids)
-
-  found = matching.matches_with_numbers(view, type_index, filters, bounded)
-  (List.filled_by(found.ids.size, place => place), :places_in(found))
-}
-
-// Returns the position of a filter that bounds one of the sort's fields, if that field takes longer
-// to work out again than to keep.
-fn filter_to_reuse(record_type: RecordType, order: [SortField], filters: [Filter]) -> Size? {
-  for by in order {
-    :field(index) = by.column else continue
-    if record_type.fields[index].source is :uniform(_) { continue }
-    found = filters.find_where(it => it.column == by.column and it.condition is :between(_, _))
-    if found is not none { return found }
-  }
-
-  none
+  found = matching.matches(view, list.type_index(), filters, query.order)
+  proof the_matches_are_the_wanted_ids(view, list, query.filters, filters, found.ids)
+  found
 }
 
 // A parent's list is its children's type with one more `is` filter. If the query's own `is` on that
@@ -112,28 +71,53 @@ fn filters_within(list: ListKey, filters: [Filter]) -> List<Filter> {
   filters + [Filter { column, condition: :one_of(parents) }]
 }
 
+// Returns the places of the matches that are on this page, in order.
+fn sorted_places(
+  view: View,
+  list: ListKey,
+  found: Matches,
+  order: [SortField],
+  offset: Size,
+  limit: Size,
+) -> List<Place> {
+  claim result.size == max(min(limit, found.ids.size - offset), 0)
+
+  orderings = order.map(by => Ordering(view.schema.types[found.type_index], by))
+  (first, others) = (orderings.first_items(1), orderings[min(1, orderings.size)..])
+  selection.sorted_part(
+    selection.all_places(found.ids.size),
+    offset,
+    offset + limit,
+    sample_size,
+    place => key_of(view, found, first, place),
+    place => tie_breaker(view, list, found, others, place),
+  )
+}
+
+// Records that tie on the sort's first field go by its others, and then by the list's usual order.
+fn tie_breaker(
+  view: View,
+  list: ListKey,
+  found: Matches,
+  others: [Ordering],
+  place: Place,
+) -> (List<u8>, Int) {
+  (key_of(view, found, others, place), usual_order(view, list, found.ids[place]))
+}
+
+fn key_of(view: View, found: Matches, orderings: [Ordering], place: Place) -> List<u8> {
+  var key = List<u8>()
+  for ordering in orderings {
+    ordering.write(found.value(view, ordering.by.column, place), edit key)
+  }
+
+  key
+}
+
 // Returns a number that puts the list's records in their usual order.
-fn usual_place(view: View, list: ListKey, id: Int) -> Int {
+fn usual_order(view: View, list: ListKey, id: Int) -> Int {
   match list {
     :of_type(_) => id
     :of_parent(field, parent_id) => view.place_among_children(field, parent_id, id)
   }
-}
-
-// Returns bytes that `<` puts in the order that was asked for.
-fn key_of(
-  view: View,
-  type_index: Size,
-  orderings: [Ordering],
-  meaning: Meaning,
-  item: Int,
-) -> List<u8> {
-  var key = List<u8>()
-  for ordering in orderings {
-    column = ordering.by.column
-    value = meaning.known_value(column, item) else cell(view, type_index, column, meaning.id(item))
-    ordering.write(value, edit key)
-  }
-
-  key
 }

@@ -8,10 +8,22 @@ pub spec fn are_all_that_pass(view: View, type_index: Size, filters: [Filter], i
   }
 }
 
-pub spec fn are_numbers_of(view: View, type_index: Size, found: Numbered) -> Bool {
-  found.numbers.size == found.ids.size and every at, id in found.ids {
-    is_cell(view, type_index, found.column, id, :number(found.numbers[at]))
+pub spec fn Matches.keeps_true_numbers(self, view: View) -> Bool {
+  if @kept_column is some(column) {
+    are_numbers_of(view, @type_index, column, @ids, @kept_numbers)
   }
+}
+
+// Whether `numbers` has what each of these records holds in the column.
+spec fn are_numbers_of(
+  view: View,
+  type_index: Size,
+  column: Column,
+  ids: [Int],
+  numbers: [Int],
+) -> Bool {
+  numbers.size == ids.size
+    and every at, id in ids { is_cell(view, type_index, column, id, :number(numbers[at])) }
 }
 
 pub spec fn passes_all(view: View, type_index: Size, filters: [Filter], id: Int) -> Bool {

@@ -18,10 +18,6 @@ spec fn wanted_ids(view: View, list: ListKey, filters: [Filter]) -> [Int] {
   plain_ids(view, list).filter(id => matching.passes_all(view, list.type_index(), filters, id))
 }
 
-spec fn Meaning.all_ids(self, items: [Int]) -> [Int] {
-  if self is :places_in(found) { found.ids } else { items }
-}
-
 // This leaves their order to `selection.sorted_part`.
 spec fn is_page_of(shown: Page, ids: [Int], offset: Int, limit: Int) -> Bool {
   shown.total == ids.size

@@ -1,92 +1,101 @@
-// Where a sort puts each id, and why splitting the ids doesn't change that.
+// Where a sort puts each place, and why splitting the places doesn't change that.
 part of selection
 
 pub spec fn is_before<H: Ordered + Exact, T: Ordered + Exact>(
-  a: Int,
-  b: Int,
-  head_of: fn(Int) -> H,
-  tail_of: fn(Int) -> T,
+  a: Place,
+  b: Place,
+  head_of: fn(Place) -> H,
+  tail_of: fn(Place) -> T,
 ) -> Bool {
   (head_of(a), tail_of(a)) < (head_of(b), tail_of(b))
 }
 
-// Whether a sort may put `id` at `rank`. If no keys tie, exactly that many ids are before it.
-pub spec fn has_rank(ids: [Int], id: Int, rank: Int, precedes: fn(Int, Int) -> Bool) -> Bool {
-  ids.has(id)
-    and ids.count(other => precedes(other, id)) <= rank
-    and rank < ids.count(other => not precedes(id, other))
+// Whether a sort may put `place` at `rank`. If no keys tie, exactly that many places are before it.
+pub spec fn has_rank(
+  places: [Place],
+  place: Place,
+  rank: Int,
+  precedes: fn(Place, Place) -> Bool,
+) -> Bool {
+  places.has(place)
+    and places.count(other => precedes(other, place)) <= rank
+    and rank < places.count(other => not precedes(place, other))
 }
 
 pub spec fn are_ranked(
-  ids: [Int],
-  part: [Int],
+  places: [Place],
+  part: [Place],
   first_rank: Int,
-  precedes: fn(Int, Int) -> Bool,
+  precedes: fn(Place, Place) -> Bool,
 ) -> Bool {
-  every i, id in part { has_rank(ids, id, first_rank + i, precedes) }
+  every i, place in part { has_rank(places, place, first_rank + i, precedes) }
 }
 
-proof fn sorting_ranks(ids: [Int], sorted: [Int], precedes: fn(Int, Int) -> Bool) {
-  require is_permutation(sorted, ids)
-  require sorted.sorted(precedes), every id in sorted { not precedes(id, id) }
-  claim every i, id in sorted { has_rank(ids, id, i, precedes) } by {
-    prove sorted[i..].count(other => precedes(other, id)) == 0
-    prove sorted[..i + 1].count(other => not precedes(id, other)) == i + 1
-    prove sorted.count(other => not precedes(id, other)) > i
+proof fn sorting_ranks(places: [Place], sorted: [Place], precedes: fn(Place, Place) -> Bool) {
+  require is_permutation(sorted, places)
+  require sorted.sorted(precedes), every place in sorted { not precedes(place, place) }
+  claim every i, place in sorted { has_rank(places, place, i, precedes) } by {
+    prove sorted[i..].count(other => precedes(other, place)) == 0
+    prove sorted[..i + 1].count(other => not precedes(place, other)) == i + 1
+    prove sorted.count(other => not precedes(place, other)) > i
   }
 }
 
-spec fn are_all_before(first: [Int], second: [Int], precedes: fn(Int, Int) -> Bool) -> Bool {
+spec fn are_all_before(
+  first: [Place],
+  second: [Place],
+  precedes: fn(Place, Place) -> Bool,
+) -> Bool {
   every a in first {
     every b in second { precedes(a, b) and not precedes(b, a) }
   }
 }
 
 spec fn keeps_ranks(
-  whole: [Int],
-  part: [Int],
+  whole: [Place],
+  part: [Place],
   skipped: Int,
-  precedes: fn(Int, Int) -> Bool,
+  precedes: fn(Place, Place) -> Bool,
 ) -> Bool {
-  every id in part {
+  every place in part {
     every rank in 0..part.size {
-      if has_rank(part, id, rank, precedes) { has_rank(whole, id, skipped + rank, precedes) }
+      if has_rank(part, place, rank, precedes) { has_rank(whole, place, skipped + rank, precedes) }
     }
   }
 }
 
 proof fn a_part_keeps_its_ranks(
-  whole: [Int],
-  before: [Int],
-  part: [Int],
-  after: [Int],
-  precedes: fn(Int, Int) -> Bool,
+  whole: [Place],
+  before: [Place],
+  part: [Place],
+  after: [Place],
+  precedes: fn(Place, Place) -> Bool,
 ) {
   require is_permutation(before + part + after, whole)
   require are_all_before(before, part, precedes), are_all_before(part, after, precedes)
   claim keeps_ranks(whole, part, before.size, precedes)
 
-  prove every id in part {
-    whole.count(other => precedes(other, id))
-      == before.size + part.count(other => precedes(other, id))
+  prove every place in part {
+    whole.count(other => precedes(other, place))
+      == before.size + part.count(other => precedes(other, place))
   } by {
-    counts_add_up(whole, before, part, after, other => precedes(other, id))
+    counts_add_up(whole, before, part, after, other => precedes(other, place))
   }
 
-  prove every id in part {
-    whole.count(other => not precedes(id, other))
-      == before.size + part.count(other => not precedes(id, other))
+  prove every place in part {
+    whole.count(other => not precedes(place, other))
+      == before.size + part.count(other => not precedes(place, other))
   } by {
-    counts_add_up(whole, before, part, after, other => not precedes(id, other))
+    counts_add_up(whole, before, part, after, other => not precedes(place, other))
   }
 }
 
 proof fn ranks_add_up(
-  whole: [Int],
-  early: [Int],
-  middle: [Int],
-  late: [Int],
-  precedes: fn(Int, Int) -> Bool,
+  whole: [Place],
+  early: [Place],
+  middle: [Place],
+  late: [Place],
+  precedes: fn(Place, Place) -> Bool,
 ) {
   require is_permutation(early + middle + late, whole)
   require are_all_before(early, middle + late, precedes), are_all_before(middle, late, precedes)
@@ -100,14 +109,14 @@ proof fn ranks_add_up(
 }
 
 proof fn a_pivot_separates<H: Ordered + Exact, T: Ordered + Exact>(
-  first: [Int],
-  second: [Int],
+  first: [Place],
+  second: [Place],
   pivot: (H, T),
-  head_of: fn(Int) -> H,
-  tail_of: fn(Int) -> T,
+  head_of: fn(Place) -> H,
+  tail_of: fn(Place) -> T,
 ) {
-  require every id in first { is_below(id, pivot, head_of, tail_of) }
-  require every id in second { not is_below(id, pivot, head_of, tail_of) }
+  require every place in first { is_below(place, pivot, head_of, tail_of) }
+  require every place in second { not is_below(place, pivot, head_of, tail_of) }
   claim every a in first {
     every b in second {
       is_before(a, b, head_of, tail_of) and not is_before(b, a, head_of, tail_of)
@@ -116,23 +125,24 @@ proof fn a_pivot_separates<H: Ordered + Exact, T: Ordered + Exact>(
 }
 
 spec fn is_below<H: Ordered + Exact, T: Ordered + Exact>(
-  id: Int,
+  place: Place,
   pivot: (H, T),
-  head_of: fn(Int) -> H,
-  tail_of: fn(Int) -> T,
+  head_of: fn(Place) -> H,
+  tail_of: fn(Place) -> T,
 ) -> Bool {
-  (head_of(id), tail_of(id)) < pivot
+  (head_of(place), tail_of(place)) < pivot
 }
 
 proof fn counts_add_up(
-  whole: [Int],
-  before: [Int],
-  part: [Int],
-  after: [Int],
-  is_counted: fn(Int) -> Bool,
+  whole: [Place],
+  before: [Place],
+  part: [Place],
+  after: [Place],
+  is_counted: fn(Place) -> Bool,
 ) {
   require is_permutation(before + part + after, whole)
-  require every id in before { is_counted(id) }, every id in after { not is_counted(id) }
+  require every place in before { is_counted(place) },
+    every place in after { not is_counted(place) }
   claim whole.count(is_counted) == before.size + part.count(is_counted)
 
   prove before.count(is_counted) == before.size and after.count(is_counted) == 0
