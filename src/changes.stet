@@ -10,7 +10,7 @@ import ./access
 import ./edits
 import ./extras
 import ./schema { RecordKey }
-import ./state as states { database, max_changes, State }
+import ./state as states { database, State }
 import ./values { Value }
 import ./view { Change, View }
 
@@ -60,6 +60,9 @@ fn update(
   })
 }
 
+// This counts added records too, though deleting those uses none of a member's quota.
+const max_deleted_at_once = 10_000
+
 data DeleteOptions is http.Query { cascade: Bool = false }
 
 fn delete(
@@ -75,8 +78,8 @@ fn delete(
     view = access.overlay_view(state, access.writer_for(tx), overlay)
     key = error.found(view.find(type_name, id))
     keys = if options.cascade {
-      edits.with_descendants(view, key, max_changes) else fail error.conflict(
-        "that would delete over {max_changes} records",
+      edits.with_descendants(view, key, max_deleted_at_once) else fail error.conflict(
+        "that would delete over {max_deleted_at_once} records",
         code: "too_many_changes",
       )
     } else {

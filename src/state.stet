@@ -3,7 +3,7 @@ part proofs/state
 
 import server/private_rows { Private }
 import server/saved_state { Tx }
-import server/store
+import server/store { SavedKey }
 import ./access
 import ./edits
 import ./schema { RecordKey, Schema }
@@ -26,7 +26,8 @@ pub type OverlayName = Text where 1 <= it.size <= 200, "must have 1 to 200 bytes
 // other people's work with it.
 pub data Overlay { dataset: Text, name: OverlayName, definition: Text }
 
-pub const max_changes = 10_000
+// A member's quotas, over all of their overlays.
+const max_changes = 10_000
 const max_text_changed = 20_000_000
 
 // The owner, the overlay's id, the type's place in the definition, and the record's id.
@@ -79,83 +80,41 @@ pub State is saved_state.Stored {
   // This runs after every change, whichever route made it. If a rule is broken, nothing is saved.
   fn rules(before: State, after: State, edit tx: Tx) {
     // A new table won't compile until it's listed here.
-    State { datasets, overlays, changes, retired_ids } = after
+    State { datasets: _, overlays: _, changes: _, retired_ids: _ } = after
 
-    own_datasets = datasets.all_old_rows(before.datasets, row => row.owner == tx.user_id)
-      and datasets.all_new_values(before.datasets, row => row.owner, id => id == tx.user_id)
+    own_datasets = after.alters_only_datasets_of(tx.user_id, before)
     kept_own_datasets =
       tx.keeps_rule("a member can add and remove only their own data sets", own_datasets)
     proved require kept_own_datasets
 
-    never_edited = datasets.all_changes(before.datasets, (_, was, now) => {
-      was is none or now is none or was == now
-    })
-
-    kept_never_edited = tx.keeps_rule("a data set is never edited", never_edited)
+    kept_never_edited = tx.keeps_rule("a data set is never edited", after.edits_no_dataset(before))
     proved require kept_never_edited
+
+    own_overlays = after.alters_only_overlays_of(tx.user_id, before)
+    kept_own_overlays =
+      tx.keeps_rule("a member can change only their own overlays, and what's in them", own_overlays)
+    proved require kept_own_overlays
+
+    kept_in_an_overlay =
+      tx.keeps_rule("every change and retired id is in an overlay", after.orphans_no_row(before))
+    proved require kept_in_an_overlay
 
     tx.guard_rule(
       "a member has at most 100 data sets",
-      datasets.count_by(it => it.owner, tx.user_id) <= 100,
+      after.datasets.count_by(it => it.owner, tx.user_id) <= 100,
       message: "You have 100 data sets already. Delete one first.",
     )
 
-    own_overlays = overlays.all_changes(before.overlays, ((owner, _), _, _) => owner == tx.user_id)
-      and overlays.all_new_values(before.overlays, row => row.owner, id => id == tx.user_id)
-
-    kept_own_overlays = tx.keeps_rule("a member can change only their own overlays", own_overlays)
-    proved require kept_own_overlays
-
     tx.guard_rule(
       "a member has at most 100 overlays",
-      overlays.count_under(tx.user_id) <= 100,
+      after.overlays.count_under(tx.user_id) <= 100,
       message: "You have 100 overlays already. Delete one first.",
     )
 
-    own_changes = changes.all_changes(
-      before.changes,
-      ((owner, _, _, _), _, _) => owner == tx.user_id,
-    ) and changes.all_new_values(before.changes, row => row.owner, id => id == tx.user_id)
-
-    kept_own_changes = tx.keeps_rule("a member can change only their own records", own_changes)
-    proved require kept_own_changes
-
-    in_an_overlay = changes.all_changes(before.changes, ((owner, overlay, _, _), _, now) => {
-      now is none or overlays.has((owner, overlay))
-    })
-
-    none_left = overlays.all_changes(before.overlays, ((owner, overlay), _, now) => {
-      now is not none or changes.count_under((owner, overlay)) == 0
-    })
-
-    kept_in_an_overlay = tx.keeps_rule("every change is in an overlay", in_an_overlay and none_left)
-    proved require kept_in_an_overlay
-
-    own_ids = retired_ids.all_changes(
-      before.retired_ids,
-      ((owner, _, _), _, _) => owner == tx.user_id,
-    ) and retired_ids.all_new_values(before.retired_ids, row => row.owner, id => id == tx.user_id)
-
-    kept_own_ids = tx.keeps_rule("a member can change only their own retired ids", own_ids)
-    proved require kept_own_ids
-
-    ids_in_an_overlay = retired_ids.all_changes(
-      before.retired_ids,
-      ((owner, overlay, _), _, now) => { now is none or overlays.has((owner, overlay)) },
-    )
-
-    no_ids_left = overlays.all_changes(before.overlays, ((owner, overlay), _, now) => {
-      now is not none or retired_ids.count_under((owner, overlay)) == 0
-    })
-
-    kept_ids_in_an_overlay =
-      tx.keeps_rule("every retired id is in an overlay", ids_in_an_overlay and no_ids_left)
-    proved require kept_ids_in_an_overlay
-
     tx.guard_rule(
       "a member has at most 10,000 changed records, with 20 MB of text",
-      changes.count_under(tx.user_id) <= max_changes
-        and changes.sum_by(it => it.text_bytes, tx.user_id) <= max_text_changed,
+      after.changes.count_under(tx.user_id) <= max_changes
+        and after.changes.sum_by(it => it.text_bytes, tx.user_id) <= max_text_changed,
       message: "You have too many changes. Reset an overlay first.",
     )
 
@@ -167,4 +126,51 @@ pub State is saved_state.Stored {
       proved require if before.is_valid() { after.is_valid() }
     }
   }
+}
+
+inline fn State.alters_only_datasets_of(self, member: Str, before: State) -> Bool {
+  @datasets.all_old_rows(before.datasets, row => row.owner == member)
+    and @datasets.all_new_values(before.datasets, row => row.owner, owner => owner == member)
+}
+
+inline fn State.edits_no_dataset(self, before: State) -> Bool {
+  @datasets.all_changes(before.datasets, (_, was, now) => was is none or now is none or was == now)
+}
+
+// An overlay has rows in three tables: its own, its changes and its retired ids.
+inline fn State.alters_only_overlays_of(self, member: Str, before: State) -> Bool {
+  alters_own_rows(member, before.overlays, @overlays, key => key.0)
+    and alters_own_rows(member, before.changes, @changes, key => key.0)
+    and alters_own_rows(member, before.retired_ids, @retired_ids, key => key.0)
+}
+
+// Whether each row that's written or removed is under this member's key, and each that's written
+// is private to them.
+inline fn alters_own_rows<K: SavedKey, V: Equal + Copy + Owned, By: store.Indexes<K, Private<V>>>(
+  member: Str,
+  was: store.Table<K, Private<V>, store.InMemory, By>,
+  now: store.Table<K, Private<V>, store.InMemory, By>,
+  owner_of: fn(K) -> Str,
+) -> Bool {
+  now.all_changes(was, (key, _, _) => owner_of(key) == member)
+    and now.all_new_values(was, row => row.owner, owner => owner == member)
+}
+
+// Whether each change and retired id that's written is in an overlay, and an overlay that's removed
+// leaves neither behind.
+inline fn State.orphans_no_row(self, before: State) -> Bool {
+  @writes_in_overlays(before.changes, @changes, key => (key.0, key.1))
+    and @writes_in_overlays(before.retired_ids, @retired_ids, key => (key.0, key.1))
+    and @overlays.all_changes(before.overlays, (key, _, now) => {
+      now is not none or (@changes.count_under(key) == 0 and @retired_ids.count_under(key) == 0)
+    })
+}
+
+inline fn State.writes_in_overlays<K: SavedKey, V: Equal + Copy + Owned, By: store.Indexes<K, V>>(
+  self,
+  was: store.Table<K, V, store.InMemory, By>,
+  now: store.Table<K, V, store.InMemory, By>,
+  overlay_of: fn(K) -> (Text, Text),
+) -> Bool {
+  now.all_changes(was, (key, _, row) => row is none or @overlays.has(overlay_of(key)))
 }
