@@ -6,7 +6,7 @@ import server/saved_state { Tx }
 import server/verbs { Verbs }
 import ./access
 import ./extras
-import ./state as states { database, Overlay, OverlayName, State, TypeKey }
+import ./state as states { database, Overlay, OverlayName, State }
 import ./validity
 import ./view { View }
 
@@ -86,12 +86,7 @@ fn undo_changes(edit state: State, tx: Tx, overlay: Str) {
     retired_ids: state.retired_ids,
   })
 
-  claim state.differs_only_in(old state, tx.user_id, overlay)
-  claim every key: TypeKey {
-    (key.0 == tx.user_id and key.1 == overlay)
-      or identical(state.retired_ids.row(key), (old state).retired_ids.row(key))
-  }
-
+  claim state.touches_only(old state, tx.user_id, overlay)
   claim if (old state).is_valid() { state.is_valid() }
 
   _ = access.overlay(state, access.writer_for(tx), overlay)

@@ -28,15 +28,27 @@ pub spec fn State.shows(self, owner: Text, overlay: Text, view: View) -> Bool {
     }
 }
 
-// Whether this is `before` with only one overlay's changes altered, and only that overlay added or
-// removed.
-pub spec fn State.differs_only_in(self, before: State, owner: Text, overlay: Text) -> Bool {
-  (every key: (Text, Text) {
-    key == (owner, overlay) or identical(@overlays.row(key), before.overlays.row(key))
-  })
-    and every key: ChangeKey {
-      (key.0 == owner and key.1 == overlay) or identical(@changes.row(key), before.changes.row(key))
+// Whether this overlay is as it was in `before`: its own row, its changes and its retired ids.
+pub spec fn State.leaves_untouched(self, before: State, owner: Text, overlay: Text) -> Bool {
+  identical(@overlays.row((owner, overlay)), before.overlays.row((owner, overlay)))
+    and (every key: ChangeKey {
+      if key.0 == owner and key.1 == overlay {
+        identical(@changes.row(key), before.changes.row(key))
+      }
+    })
+    and every key: TypeKey {
+      if key.0 == owner and key.1 == overlay {
+        identical(@retired_ids.row(key), before.retired_ids.row(key))
+      }
     }
+}
+
+pub spec fn State.touches_only(self, before: State, owner: Text, overlay: Text) -> Bool {
+  every member: Text {
+    every id: Text {
+      (member == owner and id == overlay) or @leaves_untouched(before, member, id)
+    }
+  }
 }
 
 pub spec fn State.has_no_changes_in(self, owner: Text, overlay: Text) -> Bool {
@@ -128,24 +140,13 @@ spec fn State.resets_just(self, before: State, key: ChangeKey) -> Bool {
     }
 }
 
-// One write alters the changes of one overlay, unless it leaves the member with no overlays at all.
+// One write touches one overlay, unless it leaves the member with no overlays at all.
 spec fn State.alters_one_overlay_at_most(self, before: State, member: Text) -> Bool {
-  (every overlay: Text { @overlays.row((member, overlay)) is none }) or every one: ChangeKey {
-    every other: ChangeKey {
-      @agrees_at(before, one)
-        or @agrees_at(before, other)
-        or (one.0 == other.0 and one.1 == other.1)
+  (every overlay: Text { @overlays.row((member, overlay)) is none }) or every owner: Text {
+    every overlay: Text {
+      @leaves_untouched(before, owner, overlay) or @touches_only(before, owner, overlay)
     }
   }
-}
-
-// Whether both have the same change for this record, and the same retired id for its type.
-spec fn State.agrees_at(self, other: State, key: ChangeKey) -> Bool {
-  identical(@changes.row(key), other.changes.row(key))
-    and identical(
-      @retired_ids.row((key.0, key.1, key.2)),
-      other.retired_ids.row((key.0, key.1, key.2)),
-    )
 }
 
 // Every overlay's records fit its definition, and no change is left over from one that's gone.
@@ -166,7 +167,7 @@ pub spec fn State.has_valid(self, owner: Text, overlay: Text) -> Bool {
 pub proof fn a_new_server_is_valid() { claim State {}.is_valid() }
 
 proof fn other_overlays_stay_valid(before: State, after: State, owner: Text, overlay: Text) {
-  require before.is_valid(), after.differs_only_in(before, owner, overlay)
+  require before.is_valid(), after.touches_only(before, owner, overlay)
   require after.has_valid(owner, overlay)
   claim after.is_valid()
 
@@ -180,14 +181,7 @@ proof fn other_overlays_stay_valid(before: State, after: State, owner: Text, ove
 }
 
 proof fn an_untouched_overlay_stays_valid(before: State, after: State, owner: Text, overlay: Text) {
-  require before.is_valid()
-  require identical(after.overlays.row((owner, overlay)), before.overlays.row((owner, overlay)))
-  require every key: ChangeKey {
-    if key.0 == owner and key.1 == overlay {
-      identical(after.changes.row(key), before.changes.row(key))
-    }
-  }
-
+  require before.is_valid(), after.leaves_untouched(before, owner, overlay)
   claim after.has_valid(owner, overlay)
 
   prove before.has_valid(owner, overlay)
@@ -208,7 +202,7 @@ proof fn an_empty_overlay_is_valid(state: State, owner: Text, overlay: Text) {
 pub proof fn emptying_keeps_it_valid(before: State, after: State) {
   require every owner: Text {
     every overlay: Text {
-      after.has_no_changes_in(owner, overlay) or after.agrees_on(before, owner, overlay)
+      after.has_no_changes_in(owner, overlay) or after.leaves_untouched(before, owner, overlay)
     }
   }
 
@@ -227,18 +221,8 @@ pub proof fn emptying_keeps_it_valid(before: State, after: State) {
   }
 }
 
-pub spec fn State.agrees_on(self, other: State, owner: Text, overlay: Text) -> Bool {
-  identical(@overlays.row((owner, overlay)), other.overlays.row((owner, overlay)))
-    and every key: ChangeKey {
-      if key.0 == owner and key.1 == overlay {
-        identical(@changes.row(key), other.changes.row(key))
-      }
-    }
-}
-
 pub proof fn creating_keeps_it_valid(before: State, after: State, owner: Text, overlay: Text) {
-  require before.overlays.row((owner, overlay)) is none,
-    after.differs_only_in(before, owner, overlay)
+  require before.overlays.row((owner, overlay)) is none, after.touches_only(before, owner, overlay)
   require identical(after.changes, before.changes)
   claim if before.is_valid() { after.is_valid() and after.has_no_changes_in(owner, overlay) }
 
@@ -255,7 +239,7 @@ pub proof fn saving_keeps_it_valid(
   values: [Value],
 ) {
   require before.shows(owner, overlay, view), edits.is_safe_to_save(view, key, values)
-  require identical(after.overlays, before.overlays)
+  require identical(after, State { ..before, changes: after.changes })
   require after.changes.differs_only_at(before.changes, (owner, overlay, key.type_index, key.id))
   require after.change(owner, overlay, key.type_index, key.id) is some(:saved(saved))
     and saved == values
@@ -281,6 +265,7 @@ pub proof fn deleting_keeps_it_valid(
   require before.shows(owner, overlay, view), edits.is_safe_to_delete(view, keys)
   require identical(after.overlays, before.overlays),
     after.has_deleted(before, owner, overlay, view.schema, keys)
+  require after.only_raises_retired_ids(before, owner, overlay)
   claim if before.is_valid() { after.is_valid() }
 
   if before.is_valid() {
@@ -301,7 +286,7 @@ pub proof fn reverting_keeps_it_valid(
   key: RecordKey,
 ) {
   require before.shows(owner, overlay, view), edits.is_safe_to_revert(view, key)
-  require identical(after.overlays, before.overlays)
+  require identical(after, State { ..before, changes: after.changes })
   require after.changes.differs_only_at(before.changes, (owner, overlay, key.type_index, key.id))
   require after.changes.row((owner, overlay, key.type_index, key.id)) is none
   claim if before.is_valid() { after.is_valid() }
