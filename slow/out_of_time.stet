@@ -4,12 +4,13 @@ import exec
 import json
 import tasks
 import web
-import /test/run { Family, Page, create_overlay, ensure }
+import /test/built_server { Page, create_overlay, ensure, reset_overlay }
+import /test/definitions { Chain, definition }
 
 // Each of these 5,000,000 dates takes a walk through 99 ancestors, so sorting them takes minutes.
 fn serve_others_while_a_query_runs_out_of_time(api: web.Client, shop: Str) {
-  chain = Family { ancestors: 98, child_types: 1, dates_each: 1 }.definition()
-  overlay = create_overlay(api, chain.replace(`"count":1,`, `"count":500,`))
+  chain = Chain { depth: 98, roots: 500 }
+  overlay = create_overlay(api, definition(chain.types() + [chain.leaf_type("c0", 1)]))
   (reply, _) = tasks.all(
     () => api.send("/overlays/{overlay}/records/c0?sort=d0", web.Request { timeout: 1m }),
     () => edit_and_query_for_a_while(api, shop),
@@ -29,13 +30,13 @@ fn edit_and_query_for_a_while(api: web.Client, shop: Str) {
 
     teams = api.get_json<Page<json.RawJson>>("{customers}?plan=team")
     ensure(teams.total == 29994, "a quick query is answered meanwhile")
-    _ = api.request("/overlays/{shop}/reset", web.Request { method: "POST" })
+    reset_overlay(api, shop)
   }
 }
 
 fn main() {
-  server = run.start()
-  api = run.join()
-  serve_others_while_a_query_runs_out_of_time(api, create_overlay(api, run.example.utf8_lossy()))
+  server = built_server.start()
+  api = built_server.join()
+  serve_others_while_a_query_runs_out_of_time(api, create_overlay(api, definitions.shop()))
   _ = exec.stop(server, :term, 10s)
 }
