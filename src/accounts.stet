@@ -3,8 +3,8 @@ import server/account
 import server/http { Anyone, NoLimit, Request, Response, SignedIn }
 import server/members
 import server/verbs { Verbs }
-import ./extras
 import ./state { database, State }
+import ./stray_input
 
 pub fn add_routes(edit router: http.Router<Text>) {
   router.write("POST /logout", log_out)
@@ -36,6 +36,9 @@ fn log_out(caller: SignedIn<Text>, request: Request) -> Response {
 // Ten minutes after logging in, a member has to send their password to do this.
 fn leave(caller: SignedIn<Text>, request: Request) -> Response {
   password = account.password_if_sent(request)
-  extras.refuse(request, has_read_body: password is not none)
+  stray_input.refuse_query_names(request)
+
+  // A client may send the `name` that it logs in with beside its password.
+  if password is none { stray_input.refuse_body(request) }
   members.delete_account(request, caller, password, database, password_grace: 600s)
 }

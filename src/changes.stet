@@ -8,9 +8,9 @@ import server/saved_state { Tx }
 import server/verbs { Verbs }
 import ./access
 import ./edits
-import ./extras
 import ./schema { RecordKey }
 import ./state as states { database, State }
+import ./stray_input
 import ./values { Value }
 import ./view { Change, View }
 
@@ -73,7 +73,7 @@ fn delete(
   id: Int,
   options: DeleteOptions,
 ) -> Response {
-  extras.refuse(request, known_names: ["cascade"])
+  stray_input.refuse(request, known_names: ["cascade"])
   database.write(request, caller, (state, tx) => {
     view = access.overlay_view(state, access.writer_for(tx), overlay)
     key = error.found(view.find(type_name, id))
@@ -101,7 +101,7 @@ fn reset(
   type_name: Str,
   id: Int,
 ) -> Response {
-  extras.refuse(request)
+  stray_input.refuse(request)
   database.write(request, caller, (state, tx) => {
     view = access.overlay_view(state, access.writer_for(tx), overlay)
     key = RecordKey { type_index: error.found(view.schema.find_type(type_name)), id }

@@ -6,8 +6,8 @@ import server/verbs { Verbs }
 import ./access
 import ./compile { compile }
 import ./definition { Definition }
-import ./extras
 import ./state { database, Dataset }
+import ./stray_input
 
 pub fn add_routes(edit router: http.Router<Text>) {
   router.write("POST /datasets", create)
@@ -46,7 +46,7 @@ fn show(_: IfSignedIn<Text>, request: Request, dataset: Str) -> DatasetResponse 
 }
 
 fn delete(caller: SignedIn<Text>, request: Request, dataset: Str) -> Response {
-  extras.refuse(request)
+  stray_input.refuse(request)
   database.write(request, caller, (state, tx) => {
     access.require_designer(state, tx, dataset)
     state.datasets.remove(dataset)

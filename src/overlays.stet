@@ -5,8 +5,8 @@ import server/private_rows { Private }
 import server/saved_state { Tx }
 import server/verbs { Verbs }
 import ./access
-import ./extras
 import ./state as states { database, Overlay, OverlayName, State }
+import ./stray_input
 import ./validity
 import ./view { View }
 
@@ -53,7 +53,7 @@ fn list(caller: SignedIn<Text>, request: Request) -> OverlaysResponse {
 }
 
 fn reset(caller: SignedIn<Text>, request: Request, overlay: Str) -> Response {
-  extras.refuse(request)
+  stray_input.refuse(request)
   database.write(request, caller, (state, tx) => {
     undo_changes(edit state, tx, overlay)
     http.empty(204)
@@ -61,7 +61,7 @@ fn reset(caller: SignedIn<Text>, request: Request, overlay: Str) -> Response {
 }
 
 fn delete(caller: SignedIn<Text>, request: Request, overlay: Str) -> Response {
-  extras.refuse(request)
+  stray_input.refuse(request)
   database.write(request, caller, (state, tx) => {
     undo_changes(edit state, tx, overlay)
     state.overlays.remove((tx.user_id, overlay))

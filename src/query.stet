@@ -3,7 +3,7 @@
 import error
 import json
 import time
-import url
+import ./query_string
 import ./schema { RecordType }
 import ./values { Notation, Places, Value }
 
@@ -63,13 +63,8 @@ fn find_column(record_type: RecordType, name: Str) -> Column? {
 
 // `source` is what follows the `?`. The route reads `offset` and `limit` itself.
 pub fn Query.parse(record_type: RecordType, source: Str) -> Query {
-  var given = Map<Text, List<List<u8>>>()
-  for param in url.parse_query_bytes(source, :ampersand) {
-    given.get_or_insert(param.name.utf8_lossy(), []).push(param.value)
-  }
-
   var query = Query { filters: [], order: [] }
-  for name, sent in given {
+  for name, sent in query_string.parse(source) {
     if name == "offset" or name == "limit" { continue }
     query.add_parameter(record_type, name, sent) catch e { fail error.with_field(e, name) }
   }
@@ -85,10 +80,8 @@ fn Query.add_parameter(edit self, record_type: RecordType, name: Str, sent: [Lis
   }
 
   (field_name, ending) = name.cut('.')
-  column = find_column(record_type, field_name) else {
-    // Pages add such names to defeat caches.
-    return error.check(name.starts_with("_"), "the type has no such field")
-  }
+  column = find_column(record_type, field_name)
+    else return error.check(query_string.is_ignorable(name), "the type has no such field")
 
   @add_filter(column, read_condition(column.notation(record_type), ending else "is", sent))
 }

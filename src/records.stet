@@ -5,6 +5,7 @@ import server/http { IfSignedIn, Request, Response, SignedIn }
 import server/verbs { Verbs }
 import ./access
 import ./query { Query }
+import ./query_string
 import ./search { ListKey }
 import ./state { database }
 import ./view { Page, View }
@@ -28,7 +29,7 @@ fn list_shared(
   type_name: Str,
   paging: Paging,
 ) -> Response {
-  query = query_string(request)
+  query = query_string.of(request)
   database.read(
     request,
     state => list(access.shared_view(state, dataset), type_name, query, paging),
@@ -54,7 +55,7 @@ fn children_shared(
   list_name: Str,
   paging: Paging,
 ) -> Response {
-  query = query_string(request)
+  query = query_string.of(request)
   database.read(request, state => {
     children(access.shared_view(state, dataset), type_name, id, list_name, query, paging)
   })
@@ -67,7 +68,7 @@ fn list_own(
   type_name: Str,
   paging: Paging,
 ) -> Response {
-  query = query_string(request)
+  query = query_string.of(request)
   database.read(request, state => {
     list(access.overlay_view(state, access.viewer_for(caller), overlay), type_name, query, paging)
   })
@@ -94,15 +95,12 @@ fn children_own(
   list_name: Str,
   paging: Paging,
 ) -> Response {
-  query = query_string(request)
+  query = query_string.of(request)
   database.read(request, state => {
     view = access.overlay_view(state, access.viewer_for(caller), overlay)
     children(view, type_name, id, list_name, query, paging)
   })
 }
-
-// The names in it depend on the definition, so no record can declare them.
-fn query_string(request: Request) -> Text { request.target().cut('?').1 else "" }
 
 fn list(view: View, type_name: Str, query: Str, paging: Paging) -> Response {
   type_index = error.found(view.schema.find_type(type_name))

@@ -49,7 +49,7 @@ test "a record's reset and each delete refuse a setting that they don't have" wi
 }
 
 // Something that no reset or delete has a use for.
-type Extra = query_name(Text) | json_body(json.Sample) | text_body(Text)
+type Stray = query_name(Text) | json_body(json.Sample) | text_body(Text)
 
 // Each route that resets or deletes, as its method and a path that it would succeed on.
 fn destructive_routes(mine: Base) -> List<(Text, Text)> {
@@ -59,15 +59,15 @@ fn destructive_routes(mine: Base) -> List<(Text, Text)> {
 }
 
 // This finds the routes by itself, so it covers those that are added later.
-test "no reset or delete goes ahead while ignoring something" (extra: Extra) with scenarios {
-  (query, body) = match extra {
+test "no reset or delete goes ahead while ignoring something" (stray: Stray) with scenarios {
+  (query, body) = match stray {
     :query_name(name) => ("?_=1&{name.percent_encode()}=1", "")
     :json_body(sample) => ("", json.encode(sample.tree()))
     :text_body(text) => ("", copy text)
   }
 
   // These ask for nothing, and the next test has them.
-  if extra is :query_name(name) and name.starts_with("_") { return }
+  if stray is :query_name(name) and name.starts_with("_") { return }
   if query.is_empty() and (body.is_empty() or body.words().list().join("") == "\{}") { return }
 
   with_server(() => {
@@ -76,13 +76,13 @@ test "no reset or delete goes ahead while ignoring something" (extra: Extra) wit
     (before, routes) = (stored_tables(), destructive_routes(mine))
     expect routes.size >= 6
     for (method, path) in routes {
-      if extra == :query_name("cascade") and path.ends_with("/orders/7") { continue }
+      if stray == :query_name("cascade") and path.ends_with("/orders/7") { continue }
       reply = mine.client.call(method, path + query, body)
 
       // An account's delete takes any text but a JSON object for a form that's wrongly labeled.
       is_form = path == "/me" and not body.is_blank() and not body.trim().starts_with("\{")
       expect reply.status() == if is_form { 415 } else { 400 }
-      if extra is :query_name(name) and name != "" { expect reply.text_at("field") == name }
+      if stray is :query_name(name) and name != "" { expect reply.text_at("field") == name }
       expect stored_tables() == before
     }
   })
