@@ -60,6 +60,8 @@ pub fn Unique.value_at(self, position: Int) -> Value {
 // Returns the position of the one record that was generated with this value, if there is one.
 pub fn Unique.position_of(self, value: Value) -> Int? {
   claim if result is some(position) { 0 <= position < @count and @gives(position, value) }
+
+  // It misses no record, which is what stops an edit from taking a generated one's value.
   claim every position in 0..@count {
     if @gives(position, value) { result == position }
   } by {
@@ -90,26 +92,6 @@ pub spec fn Pool.value_count(self) -> Int {
   match self {
     :numbers(span) => span.high - span.low + 1
     :texts(pattern) => pattern.text_count()
-  }
-}
-
-pub proof fn no_value_repeats(unique: Unique, a: Int, b: Int) {
-  require 0 <= a < unique.count, 0 <= b < unique.count, a != b
-  claim unique.value_at(a) != unique.value_at(b)
-
-  shuffle.no_place_is_shared(unique.shuffle, a, b)
-  if unique.pool is :texts(texts) {
-    // The two texts read back as different numbers, so they differ.
-    pattern.a_spelling_reads_back(texts, unique.shuffle.forward(a), a)
-    pattern.a_spelling_reads_back(texts, unique.shuffle.forward(b), b)
-  }
-}
-
-// This is what stops an edit from taking a value that a generated record has.
-pub proof fn a_value_leads_to_its_record(unique: Unique, position: Int) {
-  require 0 <= position < unique.count
-  claim if unique.value_at(position) returns value {
-    if unique.position_of(value) returns found { found == position }
   }
 }
 
