@@ -11,10 +11,13 @@ import ./state { Dataset, Overlay, State }
 import ./validity
 import ./view { View }
 
-// A data set is shared by its id, which can't be guessed, so this doesn't ask who is calling.
 pub fn shared_definition(state: State, id: Str) -> Definition {
-  decode_definition(open_dataset(error.found(state.datasets.get(id))))
+  stored = shared_json(state, id)
+  json.decode<Definition>(stored) catch _ { panic("a stored definition was accepted") }
 }
+
+// A data set is shared by its id, which can't be guessed, so this doesn't ask who is calling.
+fn shared_json(state: State, id: Str) -> Text { open_dataset(error.found(state.datasets.get(id))) }
 
 // This reads as someone other than the caller, so it's given one data set's row and nothing else.
 pub fn open_dataset(stored: Private<Dataset>) -> Text {
@@ -27,7 +30,7 @@ pub fn shared_view(state: State, id: Str) -> View {
     validity.has_no_changes(result) and validity.is_valid(result)
   }
 
-  view = unchanged_view(shared_definition(state, id))
+  view = unchanged_view(shared_json(state, id))
   proof validity.generated_records_are_valid(view)
   view
 }
@@ -74,7 +77,7 @@ pub fn overlay_view(state: State, viewer: Viewer, id: Str) -> View {
   claim if succeeds and state.is_valid() { validity.is_valid(result) }
 
   definition = overlay(state, viewer, id).definition
-  var view = View(schema_of(definition) else panic("a stored definition was accepted"))
+  var view = unchanged_view(definition)
   for row in state.changes.all().under((viewer.reader.owner, id)) {
     invariant identical(schema_of(definition), some(view.schema))
     invariant every type_index: Size {
@@ -112,10 +115,6 @@ pub fn schema_of(stored: Str) -> Schema? {
   compile(json.decode<Definition>(stored)) catch _ { return none }
 }
 
-fn decode_definition(stored: Str) -> Definition {
-  json.decode<Definition>(stored) catch _ { panic("a stored definition was accepted") }
-}
-
-fn unchanged_view(definition: Definition) -> View {
-  View(compile(definition) catch _ { panic("a stored definition was accepted") })
+fn unchanged_view(stored: Str) -> View {
+  View(schema_of(stored) else panic("a stored definition was accepted"))
 }

@@ -118,6 +118,6 @@ fn key_of(view: View, found: Matches, orderings: [Ordering], place: Place) -> Li
 fn usual_order(view: View, list: ListKey, id: Int) -> Int {
   match list {
     :of_type(_) => id
-    :of_parent(field, parent_id) => view.place_among_children(field, parent_id, id)
+    :of_parent(field, parent_id) => view.order_among_children(field, parent_id, id)
   }
 }

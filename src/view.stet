@@ -260,7 +260,7 @@ pub fn View.children(self, field: FieldKey, parent_id: Int, offset: Size, limit:
         }
     }
 
-    was_child = id <= relation.child_count() and relation.parent_of(id - 1) + 1 == parent_id
+    was_child = is_generated_child(relation, parent_id, id)
     is_child = change.value is :saved(values) and values[field.field_index] == :number(parent_id)
     if was_child and not is_child { gaps.push(relation.rank_of(id - 1)) }
     if is_child and not was_child { added.push(id) }
@@ -284,10 +284,17 @@ pub fn View.children(self, field: FieldKey, parent_id: Int, offset: Size, limit:
 }
 
 // Returns a number that puts one of this parent's children in the order that `children` lists them.
-pub fn View.place_among_children(self, field: FieldKey, parent_id: Int, id: Int) -> Int {
+pub fn View.order_among_children(self, field: FieldKey, parent_id: Int, id: Int) -> Int {
   relation = @schema.link(field).relation
-  was_child = id <= relation.child_count() and relation.parent_of(id - 1) + 1 == parent_id
-  if was_child { relation.rank_of(id - 1) - relation.child_count() } else { id }
+  if not is_generated_child(relation, parent_id, id) { return id }
+
+  // Every rank is below `child_count`, so this is negative, and comes before any newcomer's id.
+  relation.rank_of(id - 1) - relation.child_count()
+}
+
+// Whether this record was generated with this parent, whichever one it names now.
+fn is_generated_child(relation: Relation, parent_id: Int, id: Int) -> Bool {
+  id <= relation.child_count() and relation.parent_of(id - 1) + 1 == parent_id
 }
 
 // Returns the ids of the records whose `field` names any of these parents. A parent may have
