@@ -113,47 +113,48 @@ pub fn model_of(definition: Definition) -> Model {
   model
 }
 
-// This marks an added record as deleted, as overlays from earlier releases do, so it retires no id.
-// server_model.tests covers the way that it's stored now.
-fn changes_for(view: View, request: Request) -> List<(RecordKey, Change)> {
+// How an added record is deleted. The current release drops it and retires its id. Earlier ones
+// marked it as deleted, and overlays that they saved still have such marks.
+pub type Release = current | earlier
+
+// What the server stores of an overlay. `retired_ids` is by type, as in `State.retired_ids`.
+data Stored { view: View, retired_ids: List<Int>, release: Release }
+
+fn Stored.delete(edit self, key: RecordKey) {
+  if @view.schema.generates(key) or @release is :earlier {
+    @view.apply(key, Frozen.of(Change.deleted))
+  } else {
+    @view.revert(key)
+    @retired_ids[key.type_index] = max(@retired_ids[key.type_index], key.id)
+  }
+}
+
+// Makes the change, or else fails as the route would.
+fn Stored.apply(edit self, request: Request) {
   body = json.parse(model.json_of(request.cells))
-  if request.action is :add {
-    type_index = error.found(view.schema.find_type(request.type_name))
-    (key, values) = edits.add(view, type_index, 0, body.root())
-    return [(key, Change.saved(values))]
+  type_index = error.found(@view.schema.find_type(request.type_name))
+  match request.action {
+    :add => {
+      (key, values) = edits.add(@view, type_index, @retired_ids[type_index], body.root())
+      @view.apply(key, Frozen.of(Change.saved(values)))
+    }
+    :update => {
+      key = error.found(@view.find(request.type_name, request.id))
+      @view.apply(key, Frozen.of(Change.saved(edits.update(@view, key, body.root()))))
+    }
+    :delete | :delete_with_descendants => {
+      key = error.found(@view.find(request.type_name, request.id))
+      most = if request.action is :delete { 1 } else { 999 }
+      keys = edits.with_descendants(@view, key, most) else fail error.conflict("it has children")
+      for doomed in keys { @delete(doomed) }
+    }
+    :reset => {
+      key = RecordKey { type_index, id: request.id }
+      values = edits.reset(@view, key)
+      @view.revert(key)
+      expect @view.values(key) == values
+    }
   }
-
-  key = error.found(view.find(request.type_name, request.id))
-  if request.action is :update {
-    return [(key, Change.saved(edits.update(view, key, body.root())))]
-  }
-
-  most = if request.action is :delete { 1 } else { 999 }
-  keys = edits.with_descendants(view, key, most) else fail error.conflict("it has children")
-  keys.map(doomed => (doomed, Change.deleted))
-}
-
-fn reset(edit view: View, request: Request) {
-  key = RecordKey {
-    type_index: error.found(view.schema.find_type(request.type_name)),
-    id: request.id,
-  }
-
-  values = edits.reset(view, key)
-  view.revert(key)
-  expect view.values(key) == values
-}
-
-// Makes the change, or else returns the status with which it's refused.
-fn apply(edit view: View, request: Request) -> Int? {
-  if request.action is :reset {
-    reset(edit view, request) catch error.Error(refusal) { return refusal.status }
-    return none
-  }
-
-  changes = changes_for(view, request) catch error.Error(refusal) { return refusal.status }
-  for (key, change) in changes { view.apply(key, Frozen.of(change)) }
-  none
 }
 
 fn expect_pages(view: View, target: Str, rows: [Row]) {
@@ -178,21 +179,23 @@ fn expect_same(view: View, model: Model, edit rng: Rng) {
 pub data Step { action: Action, details: u16 }
 
 // Takes the steps in both, and returns how many were accepted.
-pub fn compare(definition: Definition, steps: [Step]) -> Int {
-  var view = View(compile(definition)), plain = model_of(definition), accepted = 0
-  var queries = random.new(definition.seed)
-  expect_same(view, plain, edit queries)
+pub fn compare(definition: Definition, steps: [Step], release: Release) -> Int {
+  retired_ids = List.filled(definition.types.size, 0)
+  var stored = Stored { view: View(compile(definition)), retired_ids, release }
+  var plain = model_of(definition), accepted = 0, queries = random.new(definition.seed)
+  expect_same(stored.view, plain, edit queries)
   for step in steps {
     var rng = random.new(step.details)
     request = plain.draw_request(edit rng, step.action)
     faults = plain.apply(request)
-    if apply(edit view, request) is some(status) {
-      expect faults.has(status)
-    } else {
-      expect faults.is_empty()
-      expect_same(view, plain, edit queries)
-      accepted += 1
+    stored.apply(request) catch error.Error(refusal) {
+      expect faults.has(refusal.status)
+      continue
     }
+
+    expect faults.is_empty()
+    expect_same(stored.view, plain, edit queries)
+    accepted += 1
   }
 
   accepted
@@ -207,11 +210,13 @@ pub fn long_run(seed: Int, size: Size) -> List<Step> {
 }
 
 test "an overlay agrees with the model" (seed: Int, steps: List<Step>) {
-  for source in [review_site, club] { _ = compare(seeded(source, seed), steps) }
+  for source in [review_site, club] {
+    for release in Release.all { _ = compare(seeded(source, seed), steps, release) }
+  }
 }
 
 // Generated lists are short, so these are long.
 test "an overlay agrees with the model over long runs" {
   (source, seed) = (each(review_site, club), each(0..20))
-  expect compare(seeded(source, seed), long_run(seed, 150)) >= 10
+  expect compare(seeded(source, seed), long_run(seed, 150), each(Release.all)) >= 10
 }

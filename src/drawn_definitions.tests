@@ -108,7 +108,10 @@ fn try_definition(seed: Int) -> Int? {
   }
 
   expect not has_too_few
-  compare(wanted, long_run(seed, 60))
+  steps = long_run(seed, 60)
+  accepted = compare(wanted, steps, :current)
+  expect compare(wanted, steps, :earlier) == accepted
+  accepted
 }
 
 test "a definition is refused only for too few values, and otherwise agrees with the model" (

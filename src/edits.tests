@@ -1,3 +1,4 @@
+import ./against_model { Release }
 import ./compile { compile }
 import ./definition { Definition }
 
@@ -117,9 +118,9 @@ test "an order stays after its customer's signup, whichever of them is edited" {
 }
 
 // Adds the record and returns its JSON, or returns why it was refused.
-fn View.try_add(edit self, type_index: Size, body: Str) -> Text {
+fn View.try_add(edit self, type_index: Size, body: Str, retired_id: Int = 0) -> Text {
   doc = json.parse(body)
-  (key, values) = add(self, type_index, 0, doc.root()) catch e {
+  (key, values) = add(self, type_index, retired_id, doc.root()) catch e {
     return "{e.status} {e.public_message()}"
   }
 
@@ -174,8 +175,27 @@ fn View.try_reset(edit self, key: RecordKey) -> Text {
   ""
 }
 
+// Deletes as the server does, which marks a generated record and drops an added one.
 fn View.delete(edit self, keys: [RecordKey]) {
-  for key in keys { @apply(key, Frozen.of(Change.deleted)) }
+  for key in keys {
+    if @schema.generates(key) { @apply(key, Frozen.of(Change.deleted)) } else { @revert(key) }
+  }
+}
+
+// Earlier releases marked an added record too.
+fn View.delete_added(edit self, key: RecordKey, release: Release) {
+  match release {
+    :current => @delete([key])
+    :earlier => @apply(key, Frozen.of(Change.deleted))
+  }
+}
+
+test "a deleted record's id isn't used again, whether it was retired or marked" {
+  (release, retired_id) = each((Release.current, 4), (Release.earlier, 0))
+  var view = new_view()
+  _ = view.try_add(0, new_customer)
+  view.delete_added(customer(4), release)
+  expect view.try_add(0, new_customer, retired_id) == `{"id":5,` + new_customer[1..]
 }
 
 test "only a generated record can be reset" {
@@ -183,7 +203,7 @@ test "only a generated record can be reset" {
   expect view.try_reset(customer(3)) == ""
   _ = view.try_add(0, new_customer)
   expect view.try_reset(customer(4)) == "409 an added record has nothing to go back to"
-  view.delete([customer(4)])
+  view.delete_added(customer(4), each(Release.all))
   for id in [4, 5, 0, -1, Int.min_value(), Int.max_value()] {
     expect view.try_reset(customer(id)).starts_with("404 ")
   }
@@ -212,7 +232,7 @@ test "a child can only be reset if its parent exists and has room" {
 
   _ = view.try_add(1, new_order.replace(":4,", ":1,"))
   expect view.try_reset(first) == "409 customer: record 1 may have at most 2 of these"
-  view.delete([RecordKey { type_index: 1, id: 7 }])
+  view.delete_added(RecordKey { type_index: 1, id: 7 }, each(Release.all))
   expect view.try_reset(first) == "" and view.orders_of(1) == [first, second]
 }
 
