@@ -1,39 +1,81 @@
 # Endless sample data endpoints
 
-An HTTP service that serves millions of consistent, related fake records from a definition and a
-seed, and stores only the changes that its callers make.
+This is an HTTP service for developers and testers who need a large, believable data set to try
+their screens against. You describe your records in a short definition, and it serves millions of
+them at once, with lists, filters and relations that agree with each other. It works out each record
+when you ask for it, and the same definition always gives the same records.
 
-## Running it
+Anyone who has a data set's id can read it. A tester who wants to edit, add or delete records makes
+an *overlay*, which is a private version that they can reset at any time. Only definitions and those
+changes are stored, and never the generated records.
+
+## Trying it
+
+Build the server and start it:
 
     stet build
-    tmp/main        # serves at http://127.0.0.1:8080, and keeps its data in data/
+    tmp/main
 
-`HOST`, `PORT` and `DATA` change those, and `HOSTS` lists the names that it answers to. In another
-shell, sign up and create the example shop, which has a million customers and 4.5 million orders:
+It serves at http://127.0.0.1:8080, and keeps its data in data/. The variables `HOST`, `PORT` and
+`DATA` change those, and `HOSTS` lists the names that it answers to.
+
+The rest needs curl 7.82 or later, and Python. In another shell, sign up:
 
     field() { python3 -c "import json, sys; print(json.load(sys.stdin)['$1'])"; }
     API=http://127.0.0.1:8080
     AUTH="Authorization: Bearer $(curl -s $API/join --json '{"name": "ann", "password": "a long password"}' | field token)"
+
+Create a data set of a million readers, who each have up to four loans dated after they joined:
+
+    LIBRARY=$(curl -s $API/datasets -H "$AUTH" --json '{"seed": 1, "types": [
+      {"name": "readers", "count": 1000000, "fields": [
+        {"name": "name", "kind": "text", "pattern": "{first_name} {last_name}"},
+        {"name": "card", "kind": "text", "pattern": "{digit*8}", "unique": true},
+        {"name": "joined", "kind": "date", "from": "2020-01-01", "to": "2025-12-31"}
+      ]},
+      {"name": "loans", "fields": [
+        {"name": "reader_id", "kind": "parent", "type": "readers", "max": 4},
+        {"name": "lent", "kind": "date", "after": "reader_id.joined", "to": "2026-12-31"}
+      ]}
+    ]}' | field id)
+
+Read a record, a page of its children, and the answer to a query. Each reply is shown after a `#`.
+
+    curl -s $API/datasets/$LIBRARY/records/readers/7
+    # {"id":7,"name":"Wei Turner","card":"19478307","joined":"2023-03-13"}
+    curl -s "$API/datasets/$LIBRARY/records/readers/7/loans?limit=1"
+    # {"items":[{"id":375250,"reader_id":7,"lent":"2025-11-07"}],"total":3}
+    curl -s "$API/datasets/$LIBRARY/records/readers?name.has=lopez&sort=-joined&limit=1"
+    # {"items":[{"id":309600,"name":"Elena Lopez","card":"57068615","joined":"2025-12-31"}],"total":8755}
+
+Then make an overlay, and rename that reader in it. A change that would break the definition is
+refused, and a reset undoes all of your changes.
+
+    MINE=$API/overlays/$(curl -s $API/overlays -H "$AUTH" --json '{"dataset": "'$LIBRARY'", "name": "demo"}' | field id)
+    curl -s -X PATCH $MINE/records/readers/7 -H "$AUTH" --json '{"name": "Bo Li"}'
+    # {"id":7,"name":"Bo Li","card":"19478307","joined":"2023-03-13"}
+    curl -s $MINE/records/loans -H "$AUTH" --json '{"reader_id": 7, "lent": "2019-01-01"}'
+    # {"error":"date_too_early","message":"lent: it has to be later than the date that it follows","field":"lent"}
+    curl -s -X POST $MINE/reset -H "$AUTH"
+    curl -s $MINE/records/readers/7 -H "$AUTH"
+    # {"id":7,"name":"Wei Turner","card":"19478307","joined":"2023-03-13"}
+
+The rest of this page uses [examples/shop.json](examples/shop.json), which has a million customers
+and 4.5 million orders. Create it the same way, from the project's folder:
+
     SHOP=$(curl -s $API/datasets -H "$AUTH" --json @examples/shop.json | field id)
 
-    curl "$API/datasets/$SHOP/records/customers?offset=999998"
-    curl $API/datasets/$SHOP/records/customers/7/orders
-
-Then change it in an overlay that only you can see:
-
-    MINE=$API/overlays/$(curl -s $API/overlays -H "$AUTH" --json '{"dataset": "'$SHOP'", "name": "checkout"}' | field id)
-    curl -X PATCH $MINE/records/customers/7 -H "$AUTH" --json '{"plan": "team"}'
-    curl $MINE/records/products -H "$AUTH" --json '{"title": "Kite", "sku": "KITE-1", "price": 19.99}'
-    curl -X DELETE "$MINE/records/customers/8?cascade=true" -H "$AUTH"
-    curl -X POST $MINE/records/customers/8/reset -H "$AUTH"
-    curl -X POST $MINE/reset -H "$AUTH"
+[NOTES.md](NOTES.md) has the limits and the finer rules.
 
 ## Definitions
 
-A definition is a `seed` and a list of `types`, as in [examples/shop.json](examples/shop.json). A
-type has a `name`, `fields`, and either a `count` or one `parent` field. Its records get an `id`,
-from 1 up. A field has a `name` and a `kind`, and can only refer to types and fields above it.
-[examples/school.json](examples/school.json) shows the settings that the shop doesn't use.
+A definition is a `seed` and a list of `types`. A type has a `name`, `fields`, and either a `count`
+or one `parent` field. Its records get an `id`, from 1 up, and are listed in that order. A field has
+a `name` and a `kind`, and can only refer to types and fields above it.
+[examples/school.json](examples/school.json) shows the settings that the shop doesn't use. A data
+set can't be edited, so post a new definition as another data set.
+
+In this table, a setting's default is in parentheses.
 
 | Kind | Settings | Value |
 |-|-|-|
@@ -70,14 +112,15 @@ a pattern repeats from another field doesn't add to its possible values.
 
 | Route | Who | What |
 |-|-|-|
+| `GET /healthz` | anyone | Returns 200 while the server is up |
 | `POST /join`, `/login` | anyone | Takes `name` and `password`, and returns a `token` |
 | `POST /logout`, `DELETE /me` | a member | Ends the session, or deletes the account and all that it stored |
 | `POST /datasets`, `GET /datasets` | a member | Creates a data set from a definition, or lists your own |
 | `GET /datasets/ID` | anyone | Its definition |
-| `DELETE /datasets/ID` | its designer | |
-| `POST /overlays`, `GET /overlays` | a member | Creates an overlay from `dataset` and `name`, or lists your own |
+| `DELETE /datasets/ID` | its designer | Deletes it |
+| `POST /overlays`, `GET /overlays` | a member | Creates an overlay from `dataset` and a `name` of 1 to 200 bytes, or lists your own |
 | `POST /overlays/ID/reset`, `DELETE /overlays/ID` | its owner | Undoes all of its changes, or deletes it |
-| `GET BASE/records/TYPE` | | A page, as `items` and `total`. Takes `offset`, `limit` up to 200, and a query |
+| `GET BASE/records/TYPE` | | A page, as `items` and `total`. Takes `offset`, `limit` and a query |
 | `GET BASE/records/TYPE/ID` | | One record |
 | `GET BASE/records/TYPE/ID/LIST` | | A page of its children, which takes the same |
 | `POST /overlays/ID/records/TYPE` | its owner | Adds a record, given every field |
@@ -85,17 +128,23 @@ a pattern repeats from another field doesn't add to its possible values.
 | `DELETE /overlays/ID/records/TYPE/ID` | its owner | Deletes a record. If others name it, this needs `?cascade=true`, which deletes them too |
 | `POST /overlays/ID/records/TYPE/ID/reset` | its owner | Puts an edited or deleted record back as it's generated, and returns it |
 
-`BASE` is `/datasets/ID`, which anyone may read, or `/overlays/ID`, which only its owner may. A write
-may have an `Idempotency-Key`. An error has an `error` code, a `message`, and the `field` if one is
-at fault.
+`BASE` is `/datasets/ID`, which anyone may read, or `/overlays/ID`, which only its owner may. A
+member sends their token as `Authorization: Bearer TOKEN`. A page starts at `offset`, which is 0 by
+default. It has up to `limit` records, which is 50 by default and may be 1 to 200. A write may have
+an `Idempotency-Key`. An error has an `error` code, a `message`, and the `field` if one is at fault.
+
+`DELETE /me` needs no password for ten minutes after you sign up or log in, and doesn't check one
+that's sent in that time. After that, its body has to give your `password`, or it gets 403. It
+ignores whatever else is in a body that has a password.
 
 Pages on any site may call the routes under `/datasets` and `/overlays`, and send their token to all
 of them. A data set reads the same with a good token, a wrong one or none. A page may send a header
 of its own, such as `X-Requested-With`, only to read a data set. An overlay doesn't allow one, nor
 does any other route that needs a token, so a browser won't send such a call.
 
-A record that you add and then delete, directly or by a cascade, counts toward neither quota. Its id
-isn't given to another record until the whole overlay is reset.
+A member has two quotas, on how many records they've changed and on the text in those. A record that
+you add and then delete, directly or by a cascade, counts toward neither. Its id isn't given to
+another record until the whole overlay is reset.
 
 A reset or a delete refuses what it has no use for, and then changes nothing. A body gets 400 unless
 it's empty or `{}`, or gives `DELETE /me` a `password`. A query name gets 400, with that name as its
@@ -144,100 +193,83 @@ machine. With 5,000,000 records, a chain of 7 parents took 23 s, and one of 10 g
 add up if a query uses several such dates. To stay within that, shorten the chain, or narrow the
 list by an `is` filter on a parent or a reference.
 
-## What's proved, and what isn't
+## What's proved, and what's only tested
+
+These are the main promises, and how each is checked.
+
+- **Your records fit their definition, whatever you change.** It's proved that a unique field never
+  repeats, that numbers and dates are in range, that a date comes after the one that it follows, and
+  that a parent lists exactly the children that name it. That a text follows its pattern is only
+  tested.
+- **The same definition gives the same records, in any order.** The compiler checks that making
+  them, or answering a query, uses no clock, random source or other state. That later releases agree
+  is only tested.
+- **Your overlay is your own.** It's proved that no route changes another member's data sets or
+  overlays, and that the step which reads an overlay sees its changes and no others. That no whole
+  reply gives anything away to an outsider is only tested.
+- **A reset puts back exactly what was generated, and spares your other changes.** That's proved of
+  the steps that do it. That a saved change survives a crash is only tested.
+- **A query finds exactly the records that match.** That's proved, and so is its `total`. Reading
+  the query from its URL, and the order of its pages, are only tested.
 
 The proofs are about calls that return, and take the store's library on trust. Most of them cover
 one step of a request, such as checking an edit or saving it. That each route takes the right steps,
-for the record or page that you asked for, is only tested. So are writing the answer as JSON, and
-storing a definition: that it reads back as it was sent, and that an overlay's copy is its data set's.
+for the record or page that you asked for, is only tested, and so is writing the answer as JSON.
 
-Proved of a definition that's accepted:
-- Each field is generated from the range, options, weights, parent type and `after` date that the
-  definition gives it. This trusts the code that reads a decimal or a date.
-- A generated number or date is in its range, whether or not it's unique.
-- An option of weight 0 never comes up. For a unique field that's only tested, as below.
-- A `parent` field gives each parent from `min` to `max` children.
-- A unique field passes the check for `too_few_values` exactly when it has a possible value for each
-  record. A pattern's possible values are its word lists' sizes multiplied, leaving out the fields
-  that it repeats.
+### More that's proved
 
-Proved of every data set, and of every overlay after any series of requests:
-- A unique field never repeats, and each number and date is in its range.
-- Each `parent` or `reference` names a record that exists, and no parent has over `max` children.
-- A date that follows another is after that of the same record, or of the parent that it names now,
-  and is within `to` and `within_days`.
-- A type's list has each of its records once, by id. A parent's list has each record that names it
-  once, and no other. A page is the part of that list that was asked for, with the right `total`.
+**Definitions.** Each field is generated from the range, options, weights, parent type and `after`
+date that its definition gives, though this trusts the code that reads a decimal or a date. A parent
+is generated with `min` to `max` children, and an option of weight 0 never comes up in a field that
+isn't unique. A unique field passes the check for `too_few_values` exactly when it has a possible
+value for each record.
 
-The first three are stated in src/validity.stet. They're proved of an empty store, and to be kept by
-every write. Nothing checks them again as stored changes are loaded, so they rely on later releases
-generating the same records.
+**Records.** Each `parent` or `reference` names a record that exists, and no parent has over `max`
+children. A date that follows another is within `to` and `within_days`. A plain list has each of its
+records once, and a page is the part that was asked for. Every write is proved to keep an overlay's
+records valid, as src/validity.stet defines that. Nothing checks them again as they're loaded, so
+this relies on later releases generating the same records.
 
-Proved of every route that writes:
-- It can't change another member's data sets, overlays or changed records, or edit a data set.
-- It changes records in one overlay at most, unless it leaves you with no overlays, as deleting your
-  account does. An overlay that's deleted leaves no changes behind.
-- If it resets anything, it resets either a whole overlay, or one generated record and nothing else.
-  The only other change that it can drop is an added record.
-- It can't give a deleted record's id to another, or forget that the id was used, unless it leaves
-  the whole overlay as a reset does.
+**Writes.** No route can edit a data set. A write touches one overlay at most, unless it leaves you
+with none, and an overlay that's deleted leaves no changes behind. A change is only dropped along
+with all of its overlay's, by a reset of its record, or by deleting a record that was added. No id
+is used twice until its overlay is reset. A delete takes a record and its descendants and nothing
+else, and those that were added leave no change to count toward a quota. The quotas are checked on
+every write.
 
-Proved of the steps that read and change an overlay:
-- You see the generated records, with your own changes to that overlay and no others. Anyone else's
-  overlay gets the same 404 as one that doesn't exist.
-- A delete takes a record and its descendants, and nothing else. Those that were added leave no
-  change behind to count toward a quota.
-- An added record never takes the id of a generated one, or of one that's been added or deleted
-  since the overlay was last reset.
-- Resetting an overlay leaves none of its changes, and touches no other overlay.
-- Resetting a record puts back exactly the generated record, and leaves every other change in every
-  overlay as it was. That it's refused only when it has to be is only tested.
+**Reads.** The step that finds an overlay gives the same 404 for someone else's as for one that
+doesn't exist. A query's page has only records that match, and as many as were asked for and are
+left. The step that picks a page agrees with a full sort.
 
-Proved of a query that's answered, once its filters have been read from the URL:
-- It finds exactly the plain list's records that pass every filter, whatever has changed. `total` is
-  how many there are. A page has only those records, and as many as were asked for and are left.
-- The step that picks a page agrees with a full sort. But that a query's pages come in the order you
-  asked for, and show each match just once, is only tested.
+### More that's only tested
 
-The compiler checks that compiling a definition, generating a record and answering a query use no
-clock, random source, file or other state, so the order of requests can't matter.
+**Against a plain model.** A model that stores every record checks that good definitions, changes
+and queries are accepted, and that bad ones get the right status. It checks that an edit sets just
+the fields that it gives, and that a query shows each match once, in the right order. It runs on two
+fixed definitions and many random ones, and on one through the server, with crashes and power cuts.
 
-Checked on every write: the quotas. They don't count the replies that are kept for repeated writes.
+**Generated values.** Tests check that weights are followed, that a tester's boolean or choice is
+one of its options, and that a `reference` is spread as this page says. They check that a choice is
+refused if it lists an option twice, or is unique with unequal weights, which the promise about
+unique fields relies on. Samples of both examples are pinned, so that a release can't change them.
 
-Only tested:
-- That a good definition or change is accepted, that a bad one gets the right status, and that an
-  edit sets just the fields that it gives. These are compared with a plain model that stores every
-  record, on two fixed definitions and many random ones. One of them is also run through the server,
-  with resets, crashes and power cuts.
-- That a choice is refused if it lists an option twice, or if it's unique and its weights differ. The
-  first keeps a unique choice from repeating a text, and the second from using an option of weight 0.
-- That a query is read rightly from its URL, is refused only for a mistake or for its size, and puts
-  its matches in the right order, each on one page. The plain model answers random queries as the
-  records change. The built server sorts the whole shop, and 5,000,000 of the longest texts. How
-  long that takes was measured by hand.
-- That bounding a date and sorting by it takes about as long as the sort alone. The two are timed on
-  the built server.
-- That a text follows its pattern, that a tester's boolean or choice is one of its options, and that
-  weights are followed. One test reads a million emails from the built server.
-- That a `reference` names no record more often than twice the average, rounded up.
-- That no whole reply tells an outsider anything about an overlay. That's tried with edits, adds,
-  deletes, resets and full quotas, and on every route in two worlds. Timing isn't compared.
-- That requests which race are kept apart, and that changes survive crashes and disk faults.
-- That the largest pages, and edits and resets of dates in large families, finish within a request's
-  limits.
-- That resetting a record frees its share of both quotas, and isn't done again under the same
-  `Idempotency-Key`.
-- That a reset or a delete refuses what it would ignore. Drawn bodies and query names are sent to
-  each such route that the server has.
-- That each route's preflight lets a page send its token, and that no token changes how a data set
-  reads. No browser is run.
-- That what's stored doesn't grow as records are added and deleted.
-- That deleting an account deletes all that it stored.
-- That records stay the same from one release to the next. Samples of both examples are pinned, and
-  between them they have every kind of field and every setting.
-- That a query which runs out of time gets an error, and that others are served meanwhile. This
-  takes 30 s, so the gate leaves it out. After `stet build`, run it with:
+**On a simulated server.** Tests cover requests that race, disk faults, repeated writes, stray
+input, calls from other sites and deleting an account. They check that a definition is stored as it
+was sent, that a reset frees its share of the quotas, and that adding and deleting records takes no
+room. No browser is run, and what an outsider could learn from timing isn't tested.
 
-      DATA=$(mktemp -d) PROGRAM=$PWD/tmp/main PORT=8081 URL=http://127.0.0.1:8081 stet run slow/out_of_time.stet
+**On the built server.** test/run.stet reads a million emails, sorts the longest lists, and checks
+that the largest pages, edits and resets finish within a request's limits. It checks that bounding a
+date and sorting by it takes about as long as the sort alone. The times on this page were measured
+by hand.
 
-  slow/date_chain.stet runs the same way, and times 4.5 million dates that follow four parents.
+### Running the checks
+
+    stet prove --thorough
+    stet test --thorough --scripts
+
+Those leave out two slow scripts. slow/out_of_time.stet checks that a query which runs out of time
+gets an error while others are served, and slow/date_chain.stet times 4.5 million dates that follow
+four parents. After `stet build`, run either one like this:
+
+    DATA=$(mktemp -d) PROGRAM=$PWD/tmp/main PORT=8081 URL=http://127.0.0.1:8081 stet run slow/out_of_time.stet
