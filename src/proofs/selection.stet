@@ -37,7 +37,6 @@ proof fn sorting_ranks(places: [Place], sorted: [Place], precedes: fn(Place, Pla
   claim every i, place in sorted { has_rank(places, place, i, precedes) } by {
     prove sorted[i..].count(other => precedes(other, place)) == 0
     prove sorted[..i + 1].count(other => not precedes(place, other)) == i + 1
-    prove sorted.count(other => not precedes(place, other)) > i
   }
 }
 
